@@ -1,0 +1,13 @@
+// How the district's records refer to things.
+
+// The name of a parcel, a levy, an agreement and so on. It's printed on statements as it is.
+pub type Name = Text where is_printable(it), "can't be blank or hold control characters"
+
+pub type Year = Int where 1000 <= it <= 9999
+
+fn is_printable(name: Str) -> Bool {
+  not name.is_blank() and name.chars.all(char => not char.is_unsafe_to_print())
+}
+
+expect is_printable("12-034 Café")
+expect not is_printable(" ") and not is_printable("two\nlines")

@@ -1,0 +1,92 @@
+// The district's parcels as they are today, each with its frozen starting value: its base.
+import ./money { Amount }
+import ./names { Name }
+
+// Any measure that a base can be divided by, such as acres.
+pub type Weight = Decimal(6) where it >= 0
+
+pub data Parcel { id: Name, base: Amount }
+pub data NewLot { id: Name, weight: Weight }
+
+// A split, a merger or a replat: the retired parcels' bases are pooled and divided among the lots.
+pub data Change { retired: List<Name>, created: List<NewLot> }
+
+// Where a change took base value from, and where it went.
+pub data Transfer { from: List<Parcel>, to: List<Parcel> }
+
+pub type Refusal = unknown(Name) | exists(Name) | retires_nothing | creates_nothing
+
+pub Refusal is Shown {
+  fn text(self) -> Text {
+    match self {
+      :unknown(id) => "parcel {id} isn't in the district"
+      :exists(id) => "parcel {id} is already in the district"
+      :retires_nothing => "a change has to retire a parcel"
+      :creates_nothing => "a change has to create a parcel whose weight is above 0"
+    }
+  }
+}
+
+pub type Parcels { pub readonly bases: Map<Name, Amount>, pub readonly total: Amount }
+  claim @total == @bases.values().sum()
+
+pub fn Parcels.new() -> Parcels { Parcels { bases: Map(), total: 0 } }
+
+// Adds one of the parcels that the district starts with.
+pub fn Parcels.freeze(edit self, parcel: Parcel) {
+  if @bases.has(parcel.id) { fail Refusal.exists(parcel.id) }
+  @total = money.total([@total, parcel.base])
+  @bases[parcel.id] = parcel.base
+}
+
+// Returns the parcels after the change. A new lot may keep the id of a parcel that it replaces.
+pub fn Parcels.after(take self, change: Change) -> (Parcels, Transfer) {
+  claim if succeeds { result.0.total == old @total }
+  claim every id: Name {
+    if succeeds and not change.retired.has(id) and change.created.all(lot => lot.id != id) {
+      result.0.bases.get(id) == (old @bases).get(id)
+    }
+  }
+
+  total = @total
+  var bases = take @bases
+  from = retire(edit bases, change.retired)
+  to = create(edit bases, change.created, money.total(from.map(parcel => parcel.base)))
+  (Parcels { bases, total }, Transfer { from, to })
+}
+
+fn retire(edit bases: Map<Name, Amount>, ids: [Name]) -> List<Parcel> {
+  claim if succeeds {
+    bases.values().sum() + result.sum(parcel => parcel.base) == (old bases).values().sum()
+  }
+
+  claim every id: Name { ids.has(id) or bases.get(id) == (old bases).get(id) }
+
+  if ids.is_empty() { fail Refusal.retires_nothing }
+  var retired = List<Parcel>()
+  for id in ids {
+    base = bases.swap_remove(id) else fail Refusal.unknown(id)
+    retired.push(Parcel { id, base })
+  }
+
+  retired
+}
+
+fn create(edit bases: Map<Name, Amount>, lots: [NewLot], pool: Amount) -> List<Parcel> {
+  claim if succeeds { bases.values().sum() == (old bases).values().sum() + pool }
+  claim every id: Name {
+    lots.any(lot => lot.id == id) or bases.get(id) == (old bases).get(id)
+  }
+
+  shares = money.divide(pool, lots.map(lot => lot.weight.units)) else fail Refusal.creates_nothing
+  var created = List<Parcel>()
+  for at, lot in lots {
+    invariant bases.values().sum() == (old bases).values().sum() + shares[..at].sum()
+
+    if bases.has(lot.id) { fail Refusal.exists(lot.id) }
+    bases[lot.id] = shares[at]
+    created.push(Parcel { id: lot.id, base: shares[at] })
+  }
+
+  created
+}
