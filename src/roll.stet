@@ -1,0 +1,84 @@
+// One tax year's parcels as they were in that year, with all that's known today about their values
+// and payments. Late payments and appeals change a roll after its year has closed.
+import json { Json }
+import ./money { Amount, SignedAmount, TooLarge }
+import ./names { Name }
+import ./tax { Account, Formula, Mills }
+
+pub type Refusal = not_on_roll(Name) | assessed_twice(Name) | reverses_too_much(Name)
+
+pub Refusal is Shown {
+  fn text(self) -> Text {
+    match self {
+      :not_on_roll(id) => "parcel {id} isn't on the roll for that tax year"
+      :assessed_twice(id) => "parcel {id} is assessed twice"
+      :reverses_too_much(id) => "this takes back more than parcel {id} has paid for that tax year"
+    }
+  }
+}
+
+pub type Roll {
+  pub readonly formula: Formula,
+  pub readonly captured_mills: Mills,
+  pub readonly accounts: Map<Name, Account>,
+  pub readonly growth_tax: SignedAmount,
+}
+  claim @captured_mills <= @formula.mills
+  claim @growth_tax == @accounts.values().sum(account => @formula.growth_tax(account))
+
+pub Roll is Json
+
+pub fn Roll.new(formula: Formula, captured_mills: Mills) -> Roll {
+  require captured_mills <= formula.mills
+
+  Roll { formula, captured_mills, accounts: Map(), growth_tax: 0 }
+}
+
+// All that owners have paid for this tax year, less their refunds.
+pub spec fn Roll.receipts(self) -> money.Money { @accounts.values().sum(account => account.paid) }
+
+// The district's share of the tax that has been collected on growth.
+pub fn Roll.revenue(self) -> Amount {
+  claim result <= @receipts()
+
+  if @growth_tax <= 0 or @captured_mills == 0 { return 0 }
+  share = @growth_tax.mul_div_decimal(@captured_mills, @formula.mills, :down)
+  Amount(share else panic("a share is at most the whole"))
+}
+
+pub fn Roll.account(self, id: Name) -> Account {
+  @accounts.get(id) else fail Refusal.not_on_roll(id)
+}
+
+pub fn Roll.assess(edit self, id: Name, base: Amount, assessed: Amount) {
+  if @accounts.has(id) { fail Refusal.assessed_twice(id) }
+  @put(id, Account { base, assessed, paid: 0 })
+}
+
+// A negative amount reverses a payment, such as a check that bounced.
+pub fn Roll.collect(edit self, id: Name, amount: SignedAmount) {
+  claim if succeeds { @receipts() == (old self).receipts() + amount }
+
+  account = @account(id)
+  if account.paid + amount < 0 { fail Refusal.reverses_too_much(id) }
+  paid = Amount.of(account.paid + amount) else fail TooLarge {}
+  @put(id, Account { ..account, paid })
+}
+
+// Sets the value that an appeal decided, and returns the tax that's refunded to the owner.
+pub fn Roll.reassess(edit self, id: Name, assessed: Amount) -> Amount {
+  claim if succeeds { @receipts() == (old self).receipts() - result }
+
+  before = @account(id)
+  after = Account { ..before, assessed }
+  refund = max(@formula.collected(before) - @formula.collected(after), 0)
+  @put(id, Account { ..after, paid: before.paid - refund })
+  refund
+}
+
+fn Roll.put(edit self, id: Name, account: Account) {
+  was = if @accounts.get(id) is some(earlier) { @formula.growth_tax(earlier) } else { 0 }
+  total = @growth_tax - was + @formula.growth_tax(account)
+  @growth_tax = SignedAmount.of(total) else fail TooLarge {}
+  @accounts[id] = account
+}
