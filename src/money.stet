@@ -31,6 +31,13 @@ pub fn divide(whole: Amount, weights: [Int]) -> List<Amount>? {
   claim (result is not none) == (weights.all(weight => weight >= 0) and weights.sum() > 0)
   claim if result is some(shares) { shares.size == weights.size and shares.sum() == whole }
 
+  // Each share is within a cent of its exact proportion.
+  claim if result is some(shares) {
+    every at, weight in weights {
+      (shares[at].units * weights.sum() - whole.units * weight).abs() < weights.sum()
+    }
+  }
+
   shares = try whole.split_by_weights(weights)
   shares.map(share => Amount(share))
 }
