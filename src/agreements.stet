@@ -1,0 +1,113 @@
+// Reimbursement agreements, with all that each has ever claimed and been paid.
+import json { Json }
+import ./money { Amount, Money, SignedAmount, TooLarge }
+import ./names { Name }
+import ./waterfall { Priority, Request }
+
+pub data Terms {
+  id: Name,
+  developer: Name,
+  priority: Priority,
+  lifetime_cap: Amount,
+  annual_cap: Amount?,
+}
+
+// A cost that the authority has approved. A negative amount withdraws one.
+pub data Claim { agreement: Name, reference: Name, amount: SignedAmount }
+
+pub type Refusal = unknown(Name) | terms_differ(Name) | repeated(Name) | withdraws_paid(Name)
+
+pub Refusal is Shown {
+  fn text(self) -> Text {
+    match self {
+      :unknown(id) => "there's no agreement {id}"
+      :terms_differ(id) => "agreement {id} is already in the ledger with other terms"
+      :repeated(reference) => "this agreement already has a claim {reference}"
+      :withdraws_paid(id) => "this withdraws more than agreement {id} has in unpaid claims"
+    }
+  }
+}
+
+pub type Agreement {
+  pub readonly terms: Terms,
+  pub readonly claimed: Amount,
+  pub readonly paid: Amount,
+  references: Set<Name>,
+}
+  claim @paid <= @terms.lifetime_cap
+  claim @paid <= @claimed
+
+pub Agreement is Json
+
+// The unpaid claims that fit under the lifetime cap.
+pub fn Agreement.owed(self) -> Amount { min(@claimed, @terms.lifetime_cap) - @paid }
+
+// The claims that can never be paid.
+pub fn Agreement.over_cap(self) -> Amount { max(@claimed - @terms.lifetime_cap, 0) }
+
+// The most that the agreement can take this year.
+pub fn Agreement.due(self) -> Amount {
+  if @terms.annual_cap is some(cap) { min(@owed(), cap) } else { @owed() }
+}
+
+// Listing an agreement again with the same terms does nothing, so one file can serve every year.
+pub fn register(edit agreements: List<Agreement>, terms: Terms) {
+  claim continues(old agreements, agreements)
+  claim total_paid(agreements) == total_paid(old agreements)
+
+  if agreements.first_where(agreement => agreement.terms.id == terms.id) is some(known) {
+    if known.terms != terms { fail Refusal.terms_differ(terms.id) }
+    return
+  }
+
+  agreements.push(Agreement { terms, claimed: 0, paid: 0, references: Set() })
+}
+
+pub fn add_claim(edit agreements: List<Agreement>, approved: Claim) {
+  claim continues(old agreements, agreements)
+  claim total_paid(agreements) == total_paid(old agreements)
+
+  edit agreement = agreements.first_where(each => each.terms.id == approved.agreement)
+    else fail Refusal.unknown(approved.agreement)
+  if agreement.references.has(approved.reference) { fail Refusal.repeated(approved.reference) }
+  claimed = agreement.claimed + approved.amount
+  if claimed < agreement.paid { fail Refusal.withdraws_paid(approved.agreement) }
+  agreement.claimed = Amount.of(claimed) else fail TooLarge {}
+  agreement.references.add(approved.reference)
+}
+
+// Makes one year's payments, and returns what each agreement got.
+pub fn pay(edit agreements: List<Agreement>, available: Amount) -> List<Amount> {
+  claim continues(old agreements, agreements) and agreements.size == old agreements.size
+  claim if succeeds { result.size == agreements.size and result.sum() <= available }
+  claim if succeeds {
+    total_paid(agreements) == total_paid(old agreements) + result.sum()
+  }
+
+  claim if succeeds {
+    every at, before in old agreements {
+      agreements[at].paid == before.paid + result[at]
+        and agreements[at].claimed == before.claimed
+        and if before.terms.annual_cap is some(cap) { result[at] <= cap } else { true }
+    }
+  }
+
+  requests = agreements.map(each => Request { priority: each.terms.priority, amount: each.due() })
+  payments = waterfall.allocate(available, requests)
+  for at, payment in payments {
+    invariant total_paid(agreements) == total_paid(old agreements) + payments[..at].sum()
+
+    agreements[at].paid += payment
+  }
+
+  payments
+}
+
+pub spec fn total_paid(agreements: [Agreement]) -> Money { agreements.sum(each => each.paid) }
+
+// No agreement has been dropped, had its terms changed, or had a payment forgotten.
+pub spec fn continues(before: [Agreement], after: [Agreement]) -> Bool {
+  before.size <= after.size and every at in 0..before.size {
+    after[at].terms == before[at].terms and after[at].paid >= before[at].paid
+  }
+}
