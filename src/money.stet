@@ -3,7 +3,7 @@
 pub type Money = Decimal(2)
 
 // No district comes near this. It leaves room to add a few amounts without overflow.
-pub const largest: Money = 999_999_999_999_999.99
+pub const largest: Money = 1_000_000_000_000_000
 
 pub type Amount = Money where 0 <= it <= largest
 pub type SignedAmount = Money where -largest <= it <= largest

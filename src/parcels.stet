@@ -1,4 +1,6 @@
 // The district's parcels as they are today, each with its frozen starting value: its base.
+import csv
+import json { Json }
 import ./money { Amount }
 import ./names { Name }
 
@@ -6,6 +8,8 @@ import ./names { Name }
 pub type Weight = Decimal(6) where it >= 0
 
 pub data Parcel { id: Name, base: Amount }
+pub Parcel is csv.Csv { id as "parcel" }
+
 pub data NewLot { id: Name, weight: Weight }
 
 // A split, a merger or a replat: the retired parcels' bases are pooled and divided among the lots.
@@ -29,6 +33,8 @@ pub Refusal is Shown {
 
 pub type Parcels { pub readonly bases: Map<Name, Amount>, pub readonly total: Amount }
   claim @total == @bases.values().sum()
+
+pub Parcels is Json
 
 pub fn Parcels.new() -> Parcels { Parcels { bases: Map(), total: 0 } }
 

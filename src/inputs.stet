@@ -1,0 +1,77 @@
+// The files that the authority supplies. Each row remembers where it was, for error messages.
+import csv
+import io
+import json
+import ./district { District }
+import ./parcels { Parcel }
+
+pub table Input | file_name: Str {
+  district      | "district.json"
+  parcels       | "parcels.csv"
+}
+
+pub data Row<T> { input: Input, line: Int, value: T }
+
+pub data Mistake { input: Input, line: Int? = none, message: Text }
+
+pub Mistake is Shown {
+  fn text(self) -> Text {
+    place = if @line is some(line) { " line {line}" } else { "" }
+    "{@input.file_name}{place}: {@message}"
+  }
+}
+
+pub fn Row.mistake(self, message: Str) -> Mistake {
+  Mistake { input: @input, line: @line, message }
+}
+
+pub data Opening { district: District, parcels: List<Row<Parcel>> }
+
+pub fn read_opening(folder: Path) -> Opening {
+  rules = read_file(folder, :district)
+  district = json.decode_strict<District>(rules) catch e {
+    fail Mistake { input: :district, message: "{e}" }
+  }
+
+  Opening { district, parcels: required<Parcel>(folder, :parcels) }
+}
+
+fn required<T: csv.Csv + Owned>(folder: Path, input: Input) -> List<Row<T>> {
+  parse<T>(input, read_file(folder, input))
+}
+
+fn read_file(folder: Path, input: Input) -> Text { io.read_text("{folder}/{input.file_name}") }
+
+fn parse<T: csv.Csv + Owned>(input: Input, text: Str) -> List<Row<T>> {
+  rows_of<T>(input, text) catch e {
+    fail match e {
+      csv.ParseError(bad) => Mistake { input, line: bad.line, message: "{bad.kind.message()}" }
+      csv.RecordError(bad) => {
+        hint = if bad.hint.is_empty() { "" } else { " ({bad.hint})" }
+        Mistake { input, line: bad.line, message: "{bad.column}: {bad.message}{hint}" }
+      }
+      Mistake(mistake) => mistake
+    }
+  }
+}
+
+fn rows_of<T: csv.Csv + Owned>(input: Input, text: Str) -> List<Row<T>> {
+  var reader = csv.named_reader(text, ',')
+
+  // Without this check, a file's only row could be taken for its header and never read.
+  for column in csv.column_names<T>() {
+    if not reader.names.any(name => name.trim() == column) {
+      fail Mistake { input, message: "there's no column {column}" }
+    }
+  }
+
+  var rows = List<Row<T>>()
+  while reader.next() {
+    // Spreadsheets often save rows that hold only commas.
+    if reader.row.all(cell => cell.is_blank()) { continue }
+    value = reader.decode<T>(csv.RecordOptions { trim_cells: true })
+    rows.push(Row { input, line: reader.line, value })
+  }
+
+  rows
+}
