@@ -1,0 +1,47 @@
+// The taxing bodies' rates for one year, and how much of each the district captures.
+import csv
+import ./district { District }
+import ./names { Name, Year }
+import ./tax { Mills }
+
+pub data Levy { name: Name, mills: Mills }
+pub Levy is csv.Csv { name as "levy" }
+
+pub data Rate { mills: Mills, captured: Mills } where captured <= mills
+pub data Rates { by_levy: Map<Name, Rate>, total: Rate }
+
+pub type Refusal = repeated(Name) | missing(Name) | too_high
+
+pub Refusal is Shown {
+  fn text(self) -> Text {
+    match self {
+      :repeated(name) => "levy {name} is listed twice"
+      :missing(name) => "the district's rules name levy {name}, so list it, even at 0 mills"
+      :too_high => "the levies come to over 1,000 mills, which is more than a property's value"
+    }
+  }
+}
+
+pub fn rates(district: District, year: Year, levies: [Levy]) -> Rates {
+  var by_levy = Map<Name, Rate>(), total = Rate { mills: 0, captured: 0 }
+  for levy in levies {
+    if by_levy.has(levy.name) { fail Refusal.repeated(levy.name) }
+    captured = captured_mills(district, year, levy)
+    by_levy[levy.name] = Rate { mills: levy.mills, captured }
+    mills = Mills.of(total.mills + levy.mills) else fail Refusal.too_high
+    total = Rate { mills, captured: total.captured + captured }
+  }
+
+  // Otherwise a misspelled levy would go uncaptured without a word.
+  for name, _ in district.capture {
+    if not by_levy.has(name) { fail Refusal.missing(name) }
+  }
+
+  Rates { by_levy, total }
+}
+
+fn captured_mills(district: District, year: Year, levy: Levy) -> Mills {
+  if not district.captures_in(year) { return 0 }
+  percent = district.capture.get(levy.name) else return 0
+  levy.mills.mul_div_decimal(percent, 100, :down) else panic("a share is at most the whole")
+}

@@ -1,0 +1,26 @@
+const downtown = District {
+  name: "Downtown",
+  base_year: 2020,
+  last_year: 2030,
+  capture: Map.of_pairs([("City", 100), ("County", 50)]),
+  losses: :offset,
+  partial_payments: :pro_rata,
+  admin_fee: 0,
+  surplus: :kept,
+}
+
+fn total(year: Year, levies: [(Name, Mills)]) -> Rate {
+  rates(downtown, year, levies.map(((name, mills)) => Levy { name, mills })).total
+}
+
+test "only the named levies are captured, up to and including the last year" {
+  levies: List<(Name, Mills)> = [("City", 10), ("County", 0.0001), ("Schools", 20)]
+  expect total(2030, levies) == Rate { mills: 30.0001, captured: 10.00005 }
+  expect total(2031, levies) == Rate { mills: 30.0001, captured: 0 }
+}
+
+test "a list of levies that can't be right is refused" {
+  expect total(2021, [("City", 1), ("county", 1)]) fails Refusal.missing("County")
+  expect total(2021, [("City", 1), ("City", 1)]) fails Refusal.repeated("City")
+  expect total(2021, [("City", 999), ("County", 2)]) fails Refusal.too_high
+}
