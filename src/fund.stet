@@ -1,0 +1,52 @@
+// The district's fund: what has come in and gone out since the ledger was opened.
+import ./agreements { Agreement, continues, total_paid }
+import ./district { District }
+import ./money { Amount, Money }
+import ./roll { Roll }
+
+pub data Totals { revenue: Amount, fees: Amount, paid: Amount, released: Amount }
+
+// This is negative when an appeal has taken back revenue that was already paid out.
+pub fn Totals.balance(self) -> Money { @revenue - @fees - @paid - @released }
+
+pub spec fn receipts(rolls: [Roll]) -> Money { rolls.sum(roll => roll.receipts()) }
+
+// The fee is a share of all the revenue to date, so an appeal takes some of it back too.
+pub fn totals(district: District, rolls: [Roll], payees: [Agreement], released: Amount) -> Totals {
+  claim if succeeds { result.revenue <= receipts(rolls) }
+  claim if succeeds {
+    result.paid == total_paid(payees) and result.released == released
+  }
+
+  revenue = money.total(rolls.map(roll => roll.revenue()))
+  fees = revenue.mul_div_decimal(district.admin_fee, 100, :down)
+    else panic("a share is at most the whole")
+  Totals { revenue, fees, paid: money.total(payees.map(payee => payee.paid)), released }
+}
+
+pub data Payout { payments: List<Amount>, after: Totals }
+
+// Pays the agreements from the balance, and then deals with any surplus.
+pub fn pay_out(district: District, before: Totals, edit payees: List<Agreement>) -> Payout {
+  proved require before.paid == total_paid(payees)
+  claim continues(old payees, payees)
+  claim if succeeds { result.after.paid == total_paid(payees) }
+
+  // Money goes out only if the revenue to date covers it and all that went out before.
+  claim if succeeds {
+    result.after.paid + result.after.released
+        <= max(before.revenue - before.fees, before.paid + before.released)
+      and result.after.released >= before.released
+  }
+
+  available = Amount(max(before.balance(), 0))
+  payments = agreements.pay(edit payees, available)
+  paid = money.total(payments)
+  released = match district.surplus {
+    :kept => Money(0)
+    :released => available - paid
+  }
+
+  after = Totals { ..before, paid: before.paid + paid, released: before.released + released }
+  Payout { payments, after }
+}
