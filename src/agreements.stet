@@ -1,4 +1,5 @@
 // Reimbursement agreements, with all that each has ever claimed and been paid.
+import csv
 import json { Json }
 import ./money { Amount, Money, SignedAmount, TooLarge }
 import ./names { Name }
@@ -12,8 +13,11 @@ pub data Terms {
   annual_cap: Amount?,
 }
 
+pub Terms is csv.Csv { id as "agreement" }
+
 // A cost that the authority has approved. A negative amount withdraws one.
 pub data Claim { agreement: Name, reference: Name, amount: SignedAmount }
+pub Claim is csv.Csv
 
 pub type Refusal = unknown(Name) | terms_differ(Name) | repeated(Name) | withdraws_paid(Name)
 

@@ -34,3 +34,5 @@ pub District is Json
 pub fn District.captures_in(self, year: Year) -> Bool {
   if @last_year is some(last) { year <= last } else { true }
 }
+
+pub fn District.first_year(self) -> Int { @base_year + 1 }

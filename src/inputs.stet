@@ -2,12 +2,21 @@
 import csv
 import io
 import json
+import ./agreements { Claim, Terms }
 import ./district { District }
+import ./levies { Levy }
+import ./money { Amount, SignedAmount }
+import ./names { Name, Year }
 import ./parcels { Parcel }
 
 pub table Input | file_name: Str {
   district      | "district.json"
   parcels       | "parcels.csv"
+  levies        | "levies.csv"
+  assessments   | "assessments.csv"
+  collections   | "collections.csv"
+  agreements    | "agreements.csv"
+  claims        | "claims.csv"
 }
 
 pub data Row<T> { input: Input, line: Int, value: T }
@@ -25,7 +34,30 @@ pub fn Row.mistake(self, message: Str) -> Mistake {
   Mistake { input: @input, line: @line, message }
 }
 
+pub data StrayFile { name: Text }
+
+pub StrayFile is Shown {
+  fn text(self) -> Text {
+    "{@name} isn't one of the input files, so rename it or move it away"
+  }
+}
+
 pub data Opening { district: District, parcels: List<Row<Parcel>> }
+
+pub data Assessment { parcel: Name, tax_year: Year, value: Amount }
+Assessment is csv.Csv
+
+pub data Collection { parcel: Name, tax_year: Year, amount: SignedAmount }
+Collection is csv.Csv
+
+// What one yearly run reads.
+pub data Records {
+  levies: List<Row<Levy>>,
+  assessments: List<Row<Assessment>>,
+  collections: List<Row<Collection>>,
+  agreements: List<Row<Terms>>,
+  claims: List<Row<Claim>>,
+}
 
 pub fn read_opening(folder: Path) -> Opening {
   rules = read_file(folder, :district)
@@ -34,6 +66,29 @@ pub fn read_opening(folder: Path) -> Opening {
   }
 
   Opening { district, parcels: required<Parcel>(folder, :parcels) }
+}
+
+pub fn read_records(folder: Path) -> Records {
+  // A closed year can't be reopened, so a misnamed file mustn't be passed over.
+  for name in io.list_names(folder) {
+    is_known = Input.all.any(input => input.file_name == name)
+    if name.lower_ascii().ends_with(".csv") and not name.starts_with(".") and not is_known {
+      fail StrayFile { name }
+    }
+  }
+
+  Records {
+    levies: required<Levy>(folder, :levies),
+    assessments: required<Assessment>(folder, :assessments),
+    collections: required<Collection>(folder, :collections),
+    agreements: optional<Terms>(folder, :agreements),
+    claims: optional<Claim>(folder, :claims),
+  }
+}
+
+// This asks the listing, so that a broken link is an error and not a file that was left out.
+fn optional<T: csv.Csv + Owned>(folder: Path, input: Input) -> List<Row<T>> {
+  if io.list_names(folder).has(input.file_name) { required<T>(folder, input) } else { [] }
 }
 
 fn required<T: csv.Csv + Owned>(folder: Path, input: Input) -> List<Row<T>> {

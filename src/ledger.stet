@@ -1,10 +1,40 @@
-// All that's remembered from one yearly run to the next.
+// All that's remembered from one yearly run to the next, and the run itself.
 import json { Json }
+import ./agreements { Agreement, continues, total_paid }
 import ./district { District }
-import ./inputs { Mistake, Opening }
+import ./fund { receipts }
+import ./inputs { Assessment, Mistake, Opening, Records, Row }
+import ./levies { Rate }
+import ./money { Amount }
+import ./names { Year }
 import ./parcels { Parcels }
+import ./report
+import ./roll { Roll }
+import ./tax { Formula }
 
-pub type Ledger { pub readonly district: District, pub readonly parcels: Parcels }
+pub type Refusal = already_closed(Year) | not_next(Int) | no_statement(Year)
+
+pub Refusal is Shown {
+  fn text(self) -> Text {
+    match self {
+      :already_closed(year) => "{year} is already closed"
+      :not_next(next) => "the next year to close is {next}"
+      :no_statement(year) => "{year} isn't a closed year, so it has no statement"
+    }
+  }
+}
+
+// There's a roll and a statement for each closed year, in order. A statement is kept as the text
+// that was issued, so that not even a later version of this program would print it differently.
+pub type Ledger {
+  district: District,
+  pub readonly parcels: Parcels,
+  agreements: List<Agreement>,
+  released: Amount,
+  rolls: List<Roll>,
+  statements: List<Text>,
+}
+  claim @rolls.size == @statements.size
 
 pub Ledger is Json { is_saved = true }
 
@@ -18,5 +48,123 @@ pub fn Ledger.new(opening: Opening) -> Ledger {
     frozen.freeze(row.value) catch e { fail row.mistake("{e}") }
   }
 
-  Ledger { district: opening.district, parcels: frozen }
+  Ledger {
+    district: opening.district,
+    parcels: frozen,
+    agreements: [],
+    released: 0,
+    rolls: [],
+    statements: [],
+  }
+}
+
+pub fn Ledger.statement(self, year: Year) -> Text {
+  @statements.get(year - @district.first_year()) else fail Refusal.no_statement(year)
+}
+
+// Closes the next year. This takes the ledger, so a failure leaves none that's half changed.
+pub fn Ledger.after_year(take self, year: Year, records: Records) -> Ledger {
+  claim if succeeds { year == old @district.base_year + old @statements.size + 1 }
+  claim if succeeds { identical(result.district, old @district) }
+  claim if succeeds { result.statements.size == old @statements.size + 1 }
+  claim if succeeds {
+    every at, issued in old @statements { result.statements[at] == issued }
+  }
+
+  claim if succeeds { result.parcels.total == old @parcels.total }
+  claim if succeeds { continues(old @agreements, result.agreements) }
+
+  // In a year when anyone is paid, owners' payments less refunds cover all that has ever gone out.
+  claim if succeeds and total_paid(result.agreements) > total_paid(old @agreements) {
+    total_paid(result.agreements) + result.released <= receipts(result.rolls)
+  }
+
+  // The books count no payment that wasn't in the collections.
+  claim if succeeds {
+    receipts(result.rolls)
+      <= receipts(old @rolls) + records.collections.sum(row => row.value.amount)
+  }
+
+  @check_is_next(year)
+  opening = fund.totals(@district, @rolls, @agreements, @released)
+  rates = levies.rates(@district, year, records.levies.map(row => row.value)) catch e {
+    fail Mistake { input: :levies, message: "{e}" }
+  }
+
+  var roll = assess(@district, @parcels, year, rates.total, records.assessments)
+  for row in records.collections {
+    if row.value.tax_year != year { fail row.mistake("the tax year has to be {year}") }
+    roll.collect(row.value.parcel, row.value.amount) catch e { fail row.mistake("{e}") }
+  }
+
+  @rolls.push(roll)
+  update_agreements(edit @agreements, records)
+  before_payout = fund.totals(@district, @rolls, @agreements, @released)
+  payout = fund.pay_out(@district, before_payout, edit @agreements)
+  @released = payout.after.released
+
+  statement = report.statement(report.Figures {
+    district: @district.name,
+    year,
+    opening,
+    payout,
+    agreements: @agreements,
+    claims: records.claims.map(row => row.value),
+    rates,
+    roll: @rolls[@rolls.size - 1],
+  })
+
+  @statements.push(statement)
+  self
+}
+
+fn Ledger.check_is_next(self, year: Year) {
+  next = @district.first_year() + @statements.size
+  if @district.first_year() <= year < next { fail Refusal.already_closed(year) }
+  if year != next { fail Refusal.not_next(next) }
+}
+
+// Makes the year's roll, on which every parcel of the district has to be assessed once.
+fn assess(
+  district: District,
+  parcels: Parcels,
+  year: Year,
+  rate: Rate,
+  rows: [Row<Assessment>],
+) -> Roll {
+  claim if succeeds { result.receipts() == 0 }
+
+  formula = Formula {
+    mills: rate.mills,
+    losses: district.losses,
+    partial_payments: district.partial_payments,
+  }
+
+  var roll = Roll.new(formula, rate.captured)
+  for row in rows {
+    Assessment { parcel, tax_year, value } = row.value
+    if tax_year != year { fail row.mistake("the tax year has to be {year}") }
+    base = parcels.bases.get(parcel) else fail row.mistake("parcel {parcel} isn't in the district")
+    roll.assess(parcel, base, value) catch e { fail row.mistake("{e}") }
+  }
+
+  for id, _ in parcels.bases {
+    if not roll.accounts.has(id) {
+      fail Mistake { input: :assessments, message: "parcel {id} has no assessment" }
+    }
+  }
+
+  roll
+}
+
+fn update_agreements(edit payees: List<Agreement>, records: Records) {
+  claim continues(old payees, payees) and total_paid(payees) == total_paid(old payees)
+
+  for row in records.agreements {
+    agreements.register(edit payees, row.value) catch e { fail row.mistake("{e}") }
+  }
+
+  for row in records.claims {
+    agreements.add_claim(edit payees, row.value) catch e { fail row.mistake("{e}") }
+  }
 }

@@ -5,12 +5,16 @@ import json
 import system
 import ./inputs
 import ./ledger { Ledger }
+import ./names { Year }
 import ./report
 
 // Keeps a redevelopment district's ledger of frozen values, tax growth and reimbursements.
 type Command =
   | open(ledger: cli.File, folder: cli.File)  // start a ledger from district.json and parcels.csv
-  | parcels(ledger: cli.File)                 // list today's parcels and their base values
+  // close the next year and print its statement
+  | close(ledger: cli.File, year: Year, folder: cli.File)
+  | statement(ledger: cli.File, year: Year)  // print a closed year's statement as it was issued
+  | parcels(ledger: cli.File)                // list today's parcels and their base values
 
 Command is cli.Cli
 
@@ -24,17 +28,33 @@ fn decode(saved: [u8]) -> Ledger {
   json.decode_saved<Ledger>(saved) catch e { fail Damaged { reason: "{e}" } }
 }
 
+fn load(path: Path) -> Ledger { decode(io.read(path)) }
+
 fn open(path: Path, folder: Path) -> Text {
   opened = Ledger.new(inputs.read_opening(folder))
   io.save_new(path, json.encode(opened))
   report.parcel_list(opened.parcels)
 }
 
+fn close(path: Path, year: Year, folder: Path) -> Text {
+  records = inputs.read_records(folder)
+  var statement = ""
+  io.update(path, saved => {
+    closed = decode(saved else fail io.error(path, :missing)).after_year(year, records)
+    statement = closed.statement(year)
+    json.encode(closed).into_bytes()
+  })
+
+  statement
+}
+
 // Returns what to print.
 fn run(command: Command) -> Text {
   match command {
     :open(file, folder) => open(file.path(), folder.path())
-    :parcels(file) => report.parcel_list(decode(io.read(file.path())).parcels)
+    :close(file, year, folder) => close(file.path(), year, folder.path())
+    :statement(file, year) => load(file.path()).statement(year)
+    :parcels(file) => report.parcel_list(load(file.path()).parcels)
   }
 }
 

@@ -4,6 +4,7 @@ import server/scenarios {
 }
 
 const example = embed "../example/"
+const statement_2024: Str = embed "../test/statements/2024.txt"
 
 fn with_example(scene: fn()) { scenarios.run(main, autostart: false, files: example, scene) }
 
@@ -69,6 +70,76 @@ test "a mistake in the opening files makes no ledger" with scenarios {
     expect bad_start("district.json", "2043", "2023")
       .contains("last_year has to be after base_year")
     expect bad_start("district.json", "100", "101").contains("must be 0 to 100")
+  })
+}
+
+// Opens the example's ledger and closes the years before this one.
+fn close_until(year: Year) {
+  _ = output_of("open ledger start")
+  for earlier in 2024..year { _ = output_of("close ledger {earlier} {earlier}") }
+}
+
+fn bad_year(year: Year, file: Str, from: Str, to: Str) -> Text {
+  refusal("close ledger {year} {year}", "{year}/{file}", from, to)
+}
+
+test "a year is closed once, in its turn, and its statement is kept" with scenarios {
+  with_example(() => {
+    close_until(2024)
+    expect run_command("close ledger 2025 2024") == refused("the next year to close is 2024")
+    expect output_of("close ledger 2024 2024") == statement_2024
+    expect run_command("close ledger 2024 2024") == refused("2024 is already closed")
+    expect output_of("statement ledger 2024") == statement_2024
+    year = each(2023, 2025)
+    expect run_command("statement ledger {year}")
+      == refused("{year} isn't a closed year, so it has no statement")
+  })
+}
+
+test "last year's folder can't be used again" with scenarios {
+  with_example(() => {
+    close_until(2025)
+    expect run_command("close ledger 2025 2024")
+      == refused("assessments.csv line 2: the tax year has to be 2025")
+  })
+}
+
+test "a mistake in a year's files is refused with its place" with scenarios {
+  with_example(() => {
+    close_until(2024)
+    expect bad_year(2024, "assessments.csv", "10-300,2024,50000", ",,")
+      == "assessments.csv: parcel 10-300 has no assessment"
+    expect bad_year(2024, "assessments.csv", "10-300", "9")
+      == "assessments.csv line 4: parcel 9 isn't in the district"
+    expect bad_year(2024, "collections.csv", "10-300", "9")
+      == "collections.csv line 5: parcel 9 isn't on the roll for that tax year"
+    expect bad_year(2024, "collections.csv", "13000", "0.001")
+      .starts_with("collections.csv line 4: amount:")
+    expect bad_year(2024, "collections.csv", "13000", "13,000")
+      .starts_with("collections.csv line 4:")
+    expect bad_year(2024, "levies.csv", "Schools", "City")
+      == "levies.csv: levy City is listed twice"
+    expect bad_year(2024, "claims.csv", "garage", "shed")
+      == "claims.csv line 3: there's no agreement shed"
+  })
+}
+
+test "a misnamed file is refused" with scenarios {
+  with_example(() => {
+    close_until(2024)
+    write_file("2024/claim.CSV", "")
+    expect run_command("close ledger 2024 2024")
+      == refused("claim.CSV isn't one of the input files, so rename it or move it away")
+  })
+}
+
+test "a ledger that's missing, or that breaks a rule, isn't used" with scenarios {
+  with_example(() => {
+    expect run_command("close ledger 2024 2024") == refused(`"ledger": no such file or folder`, 2)
+    close_until(2025)
+    edit_file("ledger", `"paid":30000.00`, `"paid":70000.01`)
+    ran = run_command("statement ledger 2024")
+    expect ran.exit_code == 2 and ran.stderr.starts_with("tif: the ledger can't be read:")
   })
 }
 

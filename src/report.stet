@@ -1,13 +1,136 @@
 // Lays out what the program prints.
 import unicode
-import ./money { show }
+import ./agreements { Agreement, Claim }
+import ./fund { Payout, Totals }
+import ./levies { Rate, Rates }
+import ./money { Amount, Money, show }
+import ./names { Name, Year }
 import ./parcels { Parcels }
+import ./roll { Roll }
+import ./tax { Account }
+
+// All that a year's statement shows.
+pub data Figures {
+  district: Name,
+  year: Year,
+  opening: Totals,
+  payout: Payout,
+  agreements: [Agreement],
+  claims: List<Claim>,
+  rates: Rates,
+  roll: read Roll,
+}
+
+pub fn statement(figures: Figures) -> Text {
+  "{figures.district}\nStatement for {figures.year}\n"
+    + fund_section(figures)
+    + agreements_section(figures.agreements, figures.payout.payments)
+    + claims_section(figures.claims)
+    + levies_section(figures.rates)
+    + roll_section(figures.roll)
+}
 
 pub fn parcel_list(parcels: Parcels) -> Text {
   var rows: List<List<Text>> = [["Parcel", "Base"]]
   for id in parcels.bases.keys().sorted() { rows.push([id, show(parcels.bases[id])]) }
   rows.push(["Total", show(parcels.total)])
   columns(rows, words: 1)
+}
+
+fn fund_section(figures: Figures) -> Text {
+  before = figures.opening
+  after = figures.payout.after
+  rows: List<List<Text>> = [
+    ["", "This year", "To date"],
+    ["Brought forward", show(before.balance())],
+    fund_row("Tax growth revenue", figures.roll.revenue(), after.revenue),
+    fund_row("Administration fee", before.fees - after.fees, -after.fees),
+    fund_row("Paid to agreements", before.paid - after.paid, -after.paid),
+    fund_row("Released to taxing bodies", before.released - after.released, -after.released),
+    fund_row("Carried forward", after.balance(), after.balance()),
+  ]
+
+  section("Fund", rows, words: 1)
+}
+
+fn fund_row(label: Str, this_year: Money, to_date: Money) -> List<Text> {
+  [label, show(this_year), show(to_date)]
+}
+
+fn agreements_section(agreements: [Agreement], payments: [Amount]) -> Text {
+  var rows: List<List<Text>> = [
+    ["Agreement", "Developer", "Priority", "Cap", "Paid now", "Paid to date", "Unpaid", "Over cap"],
+  ]
+
+  for at in List.filled_by(agreements.size, i => i).sorted_by(i => agreements[i].terms.priority) {
+    agreement = agreements[at]
+    terms = agreement.terms
+    rows.push([
+      terms.id,
+      terms.developer,
+      "{terms.priority}",
+      show(terms.lifetime_cap),
+      show(payments[at]),
+      show(agreement.paid),
+      show(agreement.owed()),
+      show(agreement.over_cap()),
+    ])
+  }
+
+  section("Agreements", rows, words: 2)
+}
+
+fn claims_section(claims: [Claim]) -> Text {
+  var rows: List<List<Text>> = [["Agreement", "Reference", "Amount"]]
+  for each in claims {
+    rows.push([each.agreement, each.reference, show(each.amount)])
+  }
+
+  section("New claims", rows, words: 2)
+}
+
+fn levies_section(rates: Rates) -> Text {
+  var rows: List<List<Text>> = [["Levy", "Mills", "Captured"]]
+  for name, rate in rates.by_levy { rows.push(levy_row(name, rate)) }
+  rows.push(levy_row("Total", rates.total))
+  section("Levies", rows, words: 1)
+}
+
+fn levy_row(label: Str, rate: Rate) -> List<Text> {
+  [label, rate.mills.text().without_trailing_zeros(), rate.captured.text().without_trailing_zeros()]
+}
+
+fn roll_section(roll: Roll) -> Text {
+  var rows: List<List<Text>> = [
+    ["Parcel", "Base", "Assessed", "Billed", "Collected", "Overpaid", "On growth"],
+  ]
+  var totals: [Amount; 5] = [0; 5]
+  for id in roll.accounts.keys().sorted() {
+    account = roll.accounts[id]
+    amounts = account_amounts(roll, account)
+    for at, amount in amounts { totals[at] = money.total([totals[at], amount]) }
+    rows.push(roll_row(id, amounts, roll.formula.growth_tax(account)))
+  }
+
+  rows.push(roll_row("Total", totals, roll.growth_tax))
+  section("Tax by parcel", rows, words: 1)
+}
+
+fn account_amounts(roll: Roll, account: Account) -> [Amount; 5] {
+  collected = roll.formula.collected(account)
+  billed = roll.formula.tax_on(account.assessed)
+  [account.base, account.assessed, billed, collected, account.paid - collected]
+}
+
+fn roll_row(label: Str, amounts: [Amount], growth_tax: Money) -> List<Text> {
+  var row: List<Text> = [label]
+  for amount in amounts { row.push(show(amount)) }
+  row + [show(growth_tax)]
+}
+
+// The first row is the header. A section that has nothing below it is left out.
+fn section(title: Str, rows: [List<Text>], words: Int) -> Text {
+  if rows.size == 1 { "" } else { "\n{title.upper_ascii()}\n{columns(rows, words)}" }
 }
 
 // The first columns hold words, and the rest hold numbers.

@@ -1,0 +1,4 @@
+levy,mills
+City,15
+County,10
+Schools,15
