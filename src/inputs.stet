@@ -7,7 +7,7 @@ import ./district { District }
 import ./levies { Levy }
 import ./money { Amount, SignedAmount }
 import ./names { Name, Year }
-import ./parcels { Parcel }
+import ./parcels { Change, NewLot, Parcel, Weight }
 
 pub table Input | file_name: Str {
   district      | "district.json"
@@ -15,6 +15,7 @@ pub table Input | file_name: Str {
   levies        | "levies.csv"
   assessments   | "assessments.csv"
   collections   | "collections.csv"
+  changes       | "changes.csv"
   agreements    | "agreements.csv"
   claims        | "claims.csv"
 }
@@ -50,11 +51,18 @@ Assessment is csv.Csv
 pub data Collection { parcel: Name, tax_year: Year, amount: SignedAmount }
 Collection is csv.Csv
 
+type Action = retire | create
+
+// One row of changes.csv. The rows that have the same `change` make up one Change.
+data ChangePart { change: Name, action: Action, parcel: Name, weight: Weight? }
+ChangePart is csv.Csv
+
 // What one yearly run reads.
 pub data Records {
   levies: List<Row<Levy>>,
   assessments: List<Row<Assessment>>,
   collections: List<Row<Collection>>,
+  changes: List<Row<Change>>,
   agreements: List<Row<Terms>>,
   claims: List<Row<Claim>>,
 }
@@ -81,9 +89,40 @@ pub fn read_records(folder: Path) -> Records {
     levies: required<Levy>(folder, :levies),
     assessments: required<Assessment>(folder, :assessments),
     collections: required<Collection>(folder, :collections),
+    changes: gather(optional<ChangePart>(folder, :changes)),
     agreements: optional<Terms>(folder, :agreements),
     claims: optional<Claim>(folder, :claims),
   }
+}
+
+fn gather(parts: [Row<ChangePart>]) -> List<Row<Change>> {
+  parts.group_by(row => row.value.change).map((_, rows) => change_of(rows))
+}
+
+fn change_of(rows: [Row<ChangePart>]) -> Row<Change> {
+  lot_count = rows.count(row => row.value.action is :create)
+  var change = Change { retired: [], created: [] }
+  for row in rows {
+    ChangePart { action, parcel, weight, .. } = row.value
+    match action {
+      :retire => {
+        if weight is not none {
+          fail row.mistake("a parcel is retired whole, so it takes no weight")
+        }
+
+        change.retired.push(parcel)
+      }
+      :create => {
+        if weight is none and lot_count > 1 {
+          fail row.mistake("each of several new lots needs a weight")
+        }
+
+        change.created.push(NewLot { id: parcel, weight: weight else 1 })
+      }
+    }
+  }
+
+  Row { input: :changes, line: rows[0].line, value: change }
 }
 
 // This asks the listing, so that a broken link is an error and not a file that was left out.

@@ -7,7 +7,7 @@ import ./inputs { Assessment, Mistake, Opening, Records, Row }
 import ./levies { Rate }
 import ./money { Amount }
 import ./names { Year }
-import ./parcels { Parcels }
+import ./parcels { Change, Parcels, Transfer }
 import ./report
 import ./roll { Roll }
 import ./tax { Formula }
@@ -91,6 +91,8 @@ pub fn Ledger.after_year(take self, year: Year, records: Records) -> Ledger {
     fail Mistake { input: :levies, message: "{e}" }
   }
 
+  (changed, transfers) = after_changes(@parcels, records.changes)
+  @parcels = changed
   var roll = assess(@district, @parcels, year, rates.total, records.assessments)
   for row in records.collections {
     if row.value.tax_year != year { fail row.mistake("the tax year has to be {year}") }
@@ -110,6 +112,7 @@ pub fn Ledger.after_year(take self, year: Year, records: Records) -> Ledger {
     payout,
     agreements: @agreements,
     claims: records.claims.map(row => row.value),
+    transfers,
     rates,
     roll: @rolls[@rolls.size - 1],
   })
@@ -122,6 +125,19 @@ fn Ledger.check_is_next(self, year: Year) {
   next = @district.first_year() + @statements.size
   if @district.first_year() <= year < next { fail Refusal.already_closed(year) }
   if year != next { fail Refusal.not_next(next) }
+}
+
+fn after_changes(take parcels: Parcels, rows: [Row<Change>]) -> (Parcels, List<Transfer>) {
+  claim if succeeds { result.0.total == old parcels.total }
+
+  var transfers = List<Transfer>()
+  for row in rows {
+    (changed, transfer) = parcels.after(row.value) catch e { fail row.mistake("{e}") }
+    parcels = changed
+    transfers.push(transfer)
+  }
+
+  (parcels, transfers)
 }
 
 // Makes the year's roll, on which every parcel of the district has to be assessed once.

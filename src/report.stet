@@ -5,7 +5,7 @@ import ./fund { Payout, Totals }
 import ./levies { Rate, Rates }
 import ./money { Amount, Money, show }
 import ./names { Name, Year }
-import ./parcels { Parcels }
+import ./parcels { Parcels, Transfer }
 import ./roll { Roll }
 import ./tax { Account }
 
@@ -17,6 +17,7 @@ pub data Figures {
   payout: Payout,
   agreements: [Agreement],
   claims: List<Claim>,
+  transfers: List<Transfer>,
   rates: Rates,
   roll: read Roll,
 }
@@ -26,6 +27,7 @@ pub fn statement(figures: Figures) -> Text {
     + fund_section(figures)
     + agreements_section(figures.agreements, figures.payout.payments)
     + claims_section(figures.claims)
+    + changes_section(figures.transfers)
     + levies_section(figures.rates)
     + roll_section(figures.roll)
 }
@@ -87,6 +89,21 @@ fn claims_section(claims: [Claim]) -> Text {
   }
 
   section("New claims", rows, words: 2)
+}
+
+fn changes_section(transfers: [Transfer]) -> Text {
+  var rows: List<List<Text>> = [["Change", "Action", "Parcel", "Base"]]
+  for at, transfer in transfers {
+    for parcel in transfer.from {
+      rows.push(["{at + 1}", "retired", parcel.id, show(-parcel.base)])
+    }
+
+    for parcel in transfer.to {
+      rows.push(["{at + 1}", "created", parcel.id, show(parcel.base)])
+    }
+  }
+
+  section("Parcel changes", rows, words: 3)
 }
 
 fn levies_section(rates: Rates) -> Text {

@@ -1,0 +1,4 @@
+parcel,tax_year,amount
+10-100,2025,84000
+10-201,2025,25200
+10-500,2025,31500

@@ -1,0 +1,4 @@
+levy,mills
+City,16
+County,10
+Schools,16
