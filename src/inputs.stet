@@ -16,6 +16,7 @@ pub table Input | file_name: Str {
   assessments   | "assessments.csv"
   collections   | "collections.csv"
   changes       | "changes.csv"
+  appeals       | "appeals.csv"
   agreements    | "agreements.csv"
   claims        | "claims.csv"
 }
@@ -51,6 +52,9 @@ Assessment is csv.Csv
 pub data Collection { parcel: Name, tax_year: Year, amount: SignedAmount }
 Collection is csv.Csv
 
+pub data Appeal { parcel: Name, tax_year: Year, new_value: Amount }
+Appeal is csv.Csv
+
 type Action = retire | create
 
 // One row of changes.csv. The rows that have the same `change` make up one Change.
@@ -63,6 +67,7 @@ pub data Records {
   assessments: List<Row<Assessment>>,
   collections: List<Row<Collection>>,
   changes: List<Row<Change>>,
+  appeals: List<Row<Appeal>>,
   agreements: List<Row<Terms>>,
   claims: List<Row<Claim>>,
 }
@@ -90,6 +95,7 @@ pub fn read_records(folder: Path) -> Records {
     assessments: required<Assessment>(folder, :assessments),
     collections: required<Collection>(folder, :collections),
     changes: gather(optional<ChangePart>(folder, :changes)),
+    appeals: optional<Appeal>(folder, :appeals),
     agreements: optional<Terms>(folder, :agreements),
     claims: optional<Claim>(folder, :claims),
   }

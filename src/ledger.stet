@@ -8,6 +8,7 @@ import ./levies { Rate }
 import ./money { Amount }
 import ./names { Year }
 import ./parcels { Change, Parcels, Transfer }
+import ./posting
 import ./report
 import ./roll { Roll }
 import ./tax { Formula }
@@ -93,13 +94,12 @@ pub fn Ledger.after_year(take self, year: Year, records: Records) -> Ledger {
 
   (changed, transfers) = after_changes(@parcels, records.changes)
   @parcels = changed
-  var roll = assess(@district, @parcels, year, rates.total, records.assessments)
-  for row in records.collections {
-    if row.value.tax_year != year { fail row.mistake("the tax year has to be {year}") }
-    roll.collect(row.value.parcel, row.value.amount) catch e { fail row.mistake("{e}") }
-  }
+  @rolls.push(assess(@district, @parcels, year, rates.total, records.assessments))
 
-  @rolls.push(roll)
+  // Collections go first, so that an appeal refunds a payment that came in the same year.
+  late = posting.post_collections(edit @rolls, @district.first_year(), records.collections)
+  appeals = posting.post_appeals(edit @rolls, @district.first_year(), records.appeals)
+
   update_agreements(edit @agreements, records)
   before_payout = fund.totals(@district, @rolls, @agreements, @released)
   payout = fund.pay_out(@district, before_payout, edit @agreements)
@@ -112,6 +112,8 @@ pub fn Ledger.after_year(take self, year: Year, records: Records) -> Ledger {
     payout,
     agreements: @agreements,
     claims: records.claims.map(row => row.value),
+    late,
+    appeals,
     transfers,
     rates,
     roll: @rolls[@rolls.size - 1],

@@ -5,6 +5,7 @@ import server/scenarios {
 
 const example = embed "../example/"
 const statement_2024: Str = embed "../test/statements/2024.txt"
+const statement_2025: Str = embed "../test/statements/2025.txt"
 
 fn with_example(scene: fn()) { scenarios.run(main, autostart: false, files: example, scene) }
 
@@ -192,6 +193,73 @@ test "a change that's unclear is refused" with scenarios {
       == "changes.csv line 5: parcel 10-100 is already in the district"
     expect bad_year(2025, "assessments.csv", "10-201", "10-200")
       == "assessments.csv line 3: parcel 10-200 isn't in the district"
+  })
+}
+
+// The words of the statement's first line that starts with this label, after the label.
+fn line_of(statement: Str, label: Str) -> Text {
+  line = statement.lines().first_where(each => each.trim().starts_with(label))
+    else panic("there's no such line")
+  line.trim().trim_prefix(label).words().list().join(" ")
+}
+
+test "an appeal adjusts this year, and leaves the earlier statement untouched" with scenarios {
+  with_example(() => {
+    close_until(2025)
+    expect output_of("close ledger 2025 2025") == statement_2025
+    expect output_of("statement ledger 2024") == statement_2024
+  })
+}
+
+test "an appeal reaches a parcel that has since been split" with scenarios {
+  with_example(() => {
+    close_until(2025)
+    edit_file("2025/appeals.csv", "10-100,2024,1900000", "10-200,2024,550000")
+    expect line_of(output_of("close ledger 2025 2025"), "Appeals of closed years") == "-2,000.00"
+  })
+}
+
+test "an appeal that outweighs the year's tax stops payments until it's made up" with scenarios {
+  with_example(() => {
+    close_until(2025)
+    edit_file("2025/appeals.csv", "1900000", "400000")
+    edit_file("2025/collections.csv", "10-100,2025,84000\n", "")
+    short = output_of("close ledger 2025 2025")
+    expect line_of(short, "Paid to agreements") == "0.00 -43,610.00"
+    expect line_of(short, "Carried forward") == "-13,720.00 -13,720.00"
+
+    write_file("2026/levies.csv", "levy,mills\nCity,0\nCounty,0\n")
+    write_file("2026/collections.csv", "parcel,tax_year,amount\n10-100,2025,84000\n")
+    assessments = read_file("2025/assessments.csv") else panic("the example has that file")
+    write_file("2026/assessments.csv", assessments.replace(",2025,", ",2026,"))
+    expect line_of(output_of("close ledger 2026 2026"), "Paid to agreements")
+      == "-19,208.00 -62,818.00"
+  })
+}
+
+test "a reversal may be listed above its payment" with scenarios {
+  with_example(() => {
+    close_until(2024)
+    edit_file("2024/collections.csv", "10-200,2024,13000", "10-200,2024,-7000\n10-200,2024,20000")
+    expect output_of("close ledger 2024 2024") == statement_2024
+  })
+}
+
+test "a row has to name a parcel and a year that have a roll" with scenarios {
+  with_example(() => {
+    close_until(2025)
+    for year in [2023, 2025, 9999] {
+      expect bad_year(2025, "appeals.csv", "2024", "{year}")
+        == "appeals.csv line 2: {year} isn't a closed year"
+    }
+
+    for year in [2023, 2026] {
+      expect bad_year(2025, "collections.csv", "2024", "{year}")
+        == "collections.csv line 5: the ledger has no roll for {year}"
+    }
+
+    expect bad_year(2025, "appeals.csv", "10-100", "10-201")
+      == "appeals.csv line 2: parcel 10-201 isn't on the roll for that tax year"
   })
 }
 

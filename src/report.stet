@@ -6,6 +6,7 @@ import ./levies { Rate, Rates }
 import ./money { Amount, Money, show }
 import ./names { Name, Year }
 import ./parcels { Parcels, Transfer }
+import ./posting { Adjustment }
 import ./roll { Roll }
 import ./tax { Account }
 
@@ -17,6 +18,8 @@ pub data Figures {
   payout: Payout,
   agreements: [Agreement],
   claims: List<Claim>,
+  late: List<Adjustment>,
+  appeals: List<Adjustment>,
   transfers: List<Transfer>,
   rates: Rates,
   roll: read Roll,
@@ -27,6 +30,7 @@ pub fn statement(figures: Figures) -> Text {
     + fund_section(figures)
     + agreements_section(figures.agreements, figures.payout.payments)
     + claims_section(figures.claims)
+    + adjustments_section(figures.late + figures.appeals)
     + changes_section(figures.transfers)
     + levies_section(figures.rates)
     + roll_section(figures.roll)
@@ -45,7 +49,10 @@ fn fund_section(figures: Figures) -> Text {
   rows: List<List<Text>> = [
     ["", "This year", "To date"],
     ["Brought forward", show(before.balance())],
-    fund_row("Tax growth revenue", figures.roll.revenue(), after.revenue),
+    ["  Tax growth in {figures.year}", show(figures.roll.revenue())],
+    ["  Collections for closed years", show(figures.late.sum(each => each.revenue))],
+    ["  Appeals of closed years", show(figures.appeals.sum(each => each.revenue))],
+    fund_row("Revenue", after.revenue - before.revenue, after.revenue),
     fund_row("Administration fee", before.fees - after.fees, -after.fees),
     fund_row("Paid to agreements", before.paid - after.paid, -after.paid),
     fund_row("Released to taxing bodies", before.released - after.released, -after.released),
@@ -89,6 +96,21 @@ fn claims_section(claims: [Claim]) -> Text {
   }
 
   section("New claims", rows, words: 2)
+}
+
+fn adjustments_section(adjustments: [Adjustment]) -> Text {
+  var rows: List<List<Text>> = [["Tax year", "Parcel", "Cause", "Revenue"]]
+  for adjustment in adjustments {
+    cause = match adjustment.cause {
+      :collection(amount) if amount < 0 => "payment of {show(-amount)} reversed"
+      :collection(amount) => "late payment of {show(amount)}"
+      :appeal(from, to, refund) => "appeal from {show(from)} to {show(to)}, {show(refund)} refunded"
+    }
+
+    rows.push(["{adjustment.tax_year}", adjustment.parcel, cause, show(adjustment.revenue)])
+  }
+
+  section("Adjustments for closed years", rows, words: 3)
 }
 
 fn changes_section(transfers: [Transfer]) -> Text {

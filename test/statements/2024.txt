@@ -2,13 +2,16 @@ Riverside Downtown District
 Statement for 2024
 
 FUND
-                            This year     To date
-Brought forward                  0.00
-Tax growth revenue          44,500.00   44,500.00
-Administration fee            -890.00     -890.00
-Paid to agreements         -43,610.00  -43,610.00
-Released to taxing bodies        0.00        0.00
-Carried forward                  0.00        0.00
+                                 This year     To date
+Brought forward                       0.00
+  Tax growth in 2024             44,500.00
+  Collections for closed years        0.00
+  Appeals of closed years             0.00
+Revenue                          44,500.00   44,500.00
+Administration fee                 -890.00     -890.00
+Paid to agreements              -43,610.00  -43,610.00
+Released to taxing bodies             0.00        0.00
+Carried forward                       0.00        0.00
 
 AGREEMENTS
 Agreement   Developer          Priority         Cap   Paid now  Paid to date     Unpaid   Over cap
