@@ -11,6 +11,8 @@ import ./report
 // Keeps a redevelopment district's ledger of frozen values, tax growth and reimbursements.
 type Command =
   | open(ledger: cli.File, folder: cli.File)  // start a ledger from district.json and parcels.csv
+  // print the next statement, saving nothing
+  | preview(ledger: cli.File, year: Year, folder: cli.File)
   // close the next year and print its statement
   | close(ledger: cli.File, year: Year, folder: cli.File)
   | statement(ledger: cli.File, year: Year)  // print a closed year's statement as it was issued
@@ -36,6 +38,13 @@ fn open(path: Path, folder: Path) -> Text {
   report.parcel_list(opened.parcels)
 }
 
+fn preview(path: Path, year: Year, folder: Path) -> Text {
+  claim never uses files except [files.read]
+
+  closed = load(path).after_year(year, inputs.read_records(folder))
+  "PREVIEW: nothing has been saved\n\n{closed.statement(year)}"
+}
+
 fn close(path: Path, year: Year, folder: Path) -> Text {
   records = inputs.read_records(folder)
   var statement = ""
@@ -52,6 +61,7 @@ fn close(path: Path, year: Year, folder: Path) -> Text {
 fn run(command: Command) -> Text {
   match command {
     :open(file, folder) => open(file.path(), folder.path())
+    :preview(file, year, folder) => preview(file.path(), year, folder.path())
     :close(file, year, folder) => close(file.path(), year, folder.path())
     :statement(file, year) => load(file.path()).statement(year)
     :parcels(file) => report.parcel_list(load(file.path()).parcels)

@@ -1,6 +1,7 @@
 // These tests run the real main on a simulated machine, which starts with the files in example/.
 import server/scenarios {
-  CommandResult, check_all_or_nothing, read_file, run_command, start_command, write_file,
+  CommandResult, check_all_or_nothing, check_concurrent, read_file, run_command, start_command,
+  write_file,
 }
 
 const example = embed "../example/"
@@ -260,6 +261,44 @@ test "a row has to name a parcel and a year that have a roll" with scenarios {
 
     expect bad_year(2025, "appeals.csv", "10-100", "10-201")
       == "appeals.csv line 2: parcel 10-201 isn't on the roll for that tax year"
+  })
+}
+
+test "a preview shows the statement and saves nothing" with scenarios {
+  with_example(() => {
+    close_until(2025)
+    before = read_file("ledger")
+    expect output_of("preview ledger 2025 2025")
+      == "PREVIEW: nothing has been saved\n\n{statement_2025}"
+    expect read_file("ledger") == before
+  })
+}
+
+table Concurrent | arguments: Str {
+  close          | "close ledger 2024 2024"
+  close_next     | "close ledger 2025 2025"
+  preview        | "preview ledger 2025 2025"
+  statement      | "statement ledger 2024"
+}
+
+test "two commands at once act as if one ran after the other" (
+  first: Concurrent,
+  second: Concurrent,
+) with scenarios {
+  with_example(() => {
+    close_until(2024)
+    check_concurrent(first.arguments, second.arguments)
+  })
+}
+
+test "whatever fails, a year is closed wholly or not at all" with scenarios {
+  with_example(() => {
+    close_until(2025)
+    check_all_or_nothing("close ledger 2025 2025", reads: [
+      "statement ledger 2024",
+      "statement ledger 2025",
+      "parcels ledger",
+    ])
   })
 }
 
