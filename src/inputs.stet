@@ -107,7 +107,7 @@ fn gather(parts: [Row<ChangePart>]) -> List<Row<Change>> {
 
 fn change_of(rows: [Row<ChangePart>]) -> Row<Change> {
   lot_count = rows.count(row => row.value.action is :create)
-  var change = Change { retired: [], created: [] }
+  var change = Change { name: rows[0].value.change, retired: [], created: [] }
   for row in rows {
     ChangePart { action, parcel, weight, .. } = row.value
     match action {

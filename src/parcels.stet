@@ -13,10 +13,10 @@ pub Parcel is csv.Csv { id as "parcel" }
 pub data NewLot { id: Name, weight: Weight }
 
 // A split, a merger or a replat: the retired parcels' bases are pooled and divided among the lots.
-pub data Change { retired: List<Name>, created: List<NewLot> }
+pub data Change { name: Name, retired: List<Name>, created: List<NewLot> }
 
 // Where a change took base value from, and where it went.
-pub data Transfer { from: List<Parcel>, to: List<Parcel> }
+pub data Transfer { change: Name, from: List<Parcel>, to: List<Parcel> }
 
 pub type Refusal = unknown(Name) | exists(Name) | retires_nothing | creates_nothing
 
@@ -58,7 +58,7 @@ pub fn Parcels.after(take self, change: Change) -> (Parcels, Transfer) {
   var bases = take @bases
   from = retire(edit bases, change.retired)
   to = create(edit bases, change.created, money.total(from.map(parcel => parcel.base)))
-  (Parcels { bases, total }, Transfer { from, to })
+  (Parcels { bases, total }, Transfer { change: change.name, from, to })
 }
 
 fn retire(edit bases: Map<Name, Amount>, ids: [Name]) -> List<Parcel> {

@@ -6,7 +6,7 @@ fn district() -> Parcels {
 }
 
 fn change(retired: List<Name>, lots: [(Name, Weight)]) -> Change {
-  Change { retired, created: lots.map(((id, weight)) => NewLot { id, weight }) }
+  Change { name: "plat", retired, created: lots.map(((id, weight)) => NewLot { id, weight }) }
 }
 
 fn after(change: Change) -> Text {

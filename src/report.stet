@@ -115,13 +115,13 @@ fn adjustments_section(adjustments: [Adjustment]) -> Text {
 
 fn changes_section(transfers: [Transfer]) -> Text {
   var rows: List<List<Text>> = [["Change", "Action", "Parcel", "Base"]]
-  for at, transfer in transfers {
+  for transfer in transfers {
     for parcel in transfer.from {
-      rows.push(["{at + 1}", "retired", parcel.id, show(-parcel.base)])
+      rows.push([transfer.change, "retired", parcel.id, show(-parcel.base)])
     }
 
     for parcel in transfer.to {
-      rows.push(["{at + 1}", "created", parcel.id, show(parcel.base)])
+      rows.push([transfer.change, "created", parcel.id, show(parcel.base)])
     }
   }
 

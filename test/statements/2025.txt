@@ -30,12 +30,12 @@ Tax year  Parcel  Cause                                                         
 
 PARCEL CHANGES
 Change  Action   Parcel         Base
-1       retired  10-200  -150,000.00
-1       created  10-201   100,000.00
-1       created  10-202    50,000.00
-2       retired  10-300   -50,000.00
-2       retired  10-400  -200,000.00
-2       created  10-500   250,000.00
+plat-7  retired  10-200  -150,000.00
+plat-7  created  10-201   100,000.00
+plat-7  created  10-202    50,000.00
+plat-8  retired  10-300   -50,000.00
+plat-8  retired  10-400  -200,000.00
+plat-8  created  10-500   250,000.00
 
 LEVIES
 Levy     Mills  Captured
