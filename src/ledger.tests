@@ -1,0 +1,201 @@
+// Runs generated histories through the ledger and through the model, and compares the statements.
+import random
+import ./agreements { Claim, Terms }
+import ./inputs { Appeal, Collection }
+import ./levies { Levy }
+import ./model { Deal, Lot, Model, Rules, TaxYear, apportion }
+import ./money { Money }
+import ./parcels { NewLot, Parcel }
+import ./tax { Mills }
+
+fn row<T>(take value: T) -> Row<T> { Row { input: :parcels, line: 1, value } }
+
+fn dollars(cents: Int) -> Money { Money.units(cents) }
+
+// Makes up a district's history. Each event is applied to the model and returned as input rows.
+type History { model: Model, rng: random.Rng, names_used: Int = 0 }
+
+fn History.new(rules: Rules, seed: u64) -> History {
+  var history = History { model: Model { rules, lots: [], deals: [] }, rng: random.new(seed) }
+  for _ in 0..4 {
+    lot = Lot { id: history.new_name(), base: history.below(1_000_000) }
+    history.model.lots.push(lot)
+    annual_cap: Int? = if history.below(2) == 0 { history.below(10_000) } else { none }
+    deal = Deal { priority: 1 + history.below(3), cap: history.below(50_000), annual_cap }
+    history.model.deals.push(deal)
+  }
+
+  history
+}
+
+fn History.below(edit self, limit: Int) -> Int { @rng.below(limit) }
+
+fn History.new_name(edit self) -> Text {
+  @names_used += 1
+  "n{@names_used}"
+}
+
+fn History.opening(self) -> Opening {
+  rules = @model.rules
+  district = District {
+    name: "Downtown",
+    base_year: 1999,
+    last_year: none,
+    capture: Map.of_pairs([("City", money.Percent(rules.city_percent))]),
+    losses: if rules.offsets_losses { :offset } else { :ignored },
+    partial_payments: if rules.base_first { :base_first } else { :pro_rata },
+    admin_fee: money.Percent(rules.fee_percent),
+    surplus: if rules.releases { :released } else { :kept },
+  }
+
+  Opening {
+    district,
+    parcels: @model.lots.map(lot => row(Parcel { id: lot.id, base: dollars(lot.base) })),
+  }
+}
+
+fn History.replat(edit self) -> Change {
+  var change = Change { name: @new_name(), retired: [], created: [] }, pool = 0
+  for _ in 0..=@below(min(@model.lots.size, 2)) {
+    at = @below(@model.lots.size)
+    lot = @model.lots.remove(at)
+    pool += lot.base
+    change.retired.push(lot.id)
+  }
+
+  weights = List.filled_by(1 + @below(3), _ => 1 + @below(5))
+  for at, base in apportion(pool, weights) {
+    id = @new_name()
+    @model.lots.push(Lot { id, base })
+    change.created.push(NewLot { id, weight: parcels.Weight(weights[at]) })
+  }
+
+  change
+}
+
+// Returns all of the next year's records but its collections and appeals.
+fn History.begin_year(edit self) -> Records {
+  tax_year = 2000 + @model.years.size
+  changes = List.filled_by(@below(3), _ => row(@replat()))
+  var year = TaxYear { city_mills: @below(30), school_mills: @below(30), lots: @model.lots }
+  for edit lot in year.lots { lot.assessed = @below(3_000_000) }
+  @model.years.push(year)
+
+  Records {
+    levies: [
+      row(Levy { name: "City", mills: Mills(year.city_mills) }),
+      row(Levy { name: "Schools", mills: Mills(year.school_mills) }),
+    ],
+    assessments: year.lots.map(lot => row(Assessment {
+      parcel: lot.id,
+      tax_year,
+      value: dollars(lot.assessed),
+    })),
+    collections: [],
+    changes,
+    appeals: [],
+    agreements: List.filled_by(@model.deals.size, at => row(@terms(at))),
+    claims: List.filled_by(@below(5), _ => row(@new_claim())),
+  }
+}
+
+fn History.terms(self, at: Int) -> Terms {
+  deal = @model.deals[at]
+  Terms {
+    id: "deal{at}",
+    developer: "Ada",
+    priority: deal.priority,
+    lifetime_cap: dollars(deal.cap),
+    annual_cap: deal.annual_cap.map(cap => Amount(dollars(cap))),
+  }
+}
+
+fn History.new_claim(edit self) -> Claim {
+  (at, cents) = (@below(@model.deals.size), @below(20_000))
+  @model.deals[at].claimed += cents
+  Claim { agreement: "deal{at}", reference: @new_name(), amount: dollars(cents) }
+}
+
+// Each owner in each year may pay up, pay any amount at all, have a check bounce or do nothing.
+fn History.collections(edit self) -> List<Row<Collection>> {
+  var rows = List<Row<Collection>>()
+  for index, year in copy @model.years {
+    for at, lot in year.lots {
+      cents = match @below(6) {
+        0..=2 => max(year.tax(lot.assessed) - lot.paid, 0)
+        3 => @below(50_000)
+        4 => -@below(lot.paid + 1)
+        else => continue
+      }
+
+      @model.years[index].lots[at].paid += cents
+      rows.push(row(Collection { parcel: lot.id, tax_year: 2000 + index, amount: dollars(cents) }))
+    }
+  }
+
+  rows
+}
+
+fn History.appeals(edit self) -> List<Row<Appeal>> {
+  closed_years = @model.years.size - 1
+  List.filled_by(if closed_years == 0 { 0 } else { @below(4) }, _ => {
+    index = @below(closed_years)
+    (at, value) = (@below(@model.years[index].lots.size), @below(2_000_000))
+    @model.years[index].appeal(at, value)
+    parcel = @model.years[index].lots[at].id
+    row(Appeal { parcel, tax_year: 2000 + index, new_value: dollars(value) })
+  })
+}
+
+// The amounts on the first line that starts with the label, in cents.
+fn amounts(statement: Str, label: Str) -> List<Int> {
+  line = statement.lines().first_where(each => each.trim().starts_with(label))
+    else panic("there's no such line")
+  line.words().filter(word => word.contains(".")).map(word => {
+    word.replace(",", "").replace(".", "").to_int() else panic("that isn't an amount")
+  })
+}
+
+fn expect_payout(statement: Str, before: Model, after: Model) {
+  paid_before = before.deals.sum(deal => deal.paid)
+  paid = after.deals.sum(deal => deal.paid)
+  revenue = after.revenue_booked
+  expect amounts(statement, "Brought forward") == [before.cash]
+  expect amounts(statement, "Revenue") == [revenue - before.revenue_booked, revenue]
+  expect amounts(statement, "Administration fee") == [before.fees - after.fees, -after.fees]
+  expect amounts(statement, "Paid to agreements") == [paid_before - paid, -paid]
+  expect amounts(statement, "Released") == [before.released - after.released, -after.released]
+  expect amounts(statement, "Carried forward") == [after.cash, after.cash]
+  for at, deal in after.deals {
+    paid_now = deal.paid - before.deals[at].paid
+    over_cap = max(deal.claimed - deal.cap, 0)
+    unpaid = deal.claimed - over_cap - deal.paid
+    expect amounts(statement, "deal{at}") == [deal.cap, paid_now, deal.paid, unpaid, over_cap]
+  }
+}
+
+test "six years of statements match a simple model" (rules: Rules, seed: u64) {
+  var history = History.new(rules, seed), issued = List<Text>()
+  var saved = json.encode(Ledger.new(history.opening()))
+  for year in 2000..2006 {
+    before = history.model
+    var records = history.begin_year()
+    records.collections = history.collections()
+    before_appeals = history.model.closed_revenue()
+    records.appeals = history.appeals()
+    history.model.settle()
+    after = history.model
+
+    closed = json.decode_saved<Ledger>(saved).after_year(year, records)
+    saved = json.encode(closed)
+    statement = closed.statement(year)
+    expect amounts(statement, "Tax growth") == [after.revenue_booked - after.closed_revenue()]
+    expect amounts(statement, "Collections for") == [before_appeals - before.revenue_booked]
+    expect amounts(statement, "Appeals of") == [after.closed_revenue() - before_appeals]
+    expect_payout(statement, before, after)
+    expect closed.parcels.bases.size == after.lots.size
+    for lot in after.lots { expect closed.parcels.bases[lot.id] == dollars(lot.base) }
+    issued.push(statement)
+    expect closed.statements == issued
+  }
+}

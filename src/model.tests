@@ -1,0 +1,106 @@
+// A slow and obvious ledger in whole cents, for ledger.tests. It calls none of the program's code.
+
+pub data Rules {
+  offsets_losses: Bool,
+  base_first: Bool,
+  releases: Bool,
+  fee_percent: Percent,
+  city_percent: Percent,
+}
+
+pub type Percent = Int where 0 <= it <= 100
+
+pub data Lot { id: Text, base: Int, assessed: Int = 0, paid: Int = 0 }
+
+// The city's levy is captured in part, and the schools' isn't at all.
+pub data TaxYear { city_mills: Int, school_mills: Int, lots: List<Lot> }
+
+pub data Deal { priority: Int, cap: Int, annual_cap: Int?, claimed: Int = 0, paid: Int = 0 }
+
+pub data Model {
+  rules: Rules,
+  lots: List<Lot>,
+  deals: List<Deal>,
+  years: List<TaxYear> = [],
+  cash: Int = 0,
+  revenue_booked: Int = 0,
+  fees: Int = 0,
+  released: Int = 0,
+}
+
+pub fn TaxYear.tax(self, value: Int) -> Int { (value * (@city_mills + @school_mills) + 500) / 1000 }
+
+pub fn TaxYear.appeal(edit self, at: Int, value: Int) {
+  tax_paid = min(@lots[at].paid, @tax(@lots[at].assessed))
+  if tax_paid > @tax(value) { @lots[at].paid -= tax_paid - @tax(value) }
+  @lots[at].assessed = value
+}
+
+pub fn Model.revenue_of(self, year: TaxYear) -> Int {
+  var growth = 0
+  for lot in year.lots {
+    bill = year.tax(lot.assessed)
+    on_base = year.tax(lot.base)
+    unpaid = max(bill - lot.paid, 0)
+    if bill <= on_base {
+      if @rules.offsets_losses { growth -= on_base - bill }
+    } else if @rules.base_first {
+      growth += max(bill - on_base - unpaid, 0)
+    } else {
+      growth += (bill - on_base) * (bill - unpaid) / bill
+    }
+  }
+
+  if growth <= 0 { return 0 }
+  growth * year.city_mills * @rules.city_percent / (100 * (year.city_mills + year.school_mills))
+}
+
+pub fn Model.closed_revenue(self) -> Int {
+  @years[..@years.size - 1].sum(year => @revenue_of(year))
+}
+
+pub fn Model.settle(edit self) {
+  revenue = @years.sum(year => @revenue_of(year))
+  fees = revenue * @rules.fee_percent / 100
+  @cash += revenue - @revenue_booked - (fees - @fees)
+  @revenue_booked = revenue
+  @fees = fees
+  for priority in 1..=3 {
+    if @cash > 0 { @pay_priority(priority) }
+  }
+
+  if @rules.releases and @cash > 0 {
+    @released += @cash
+    @cash = 0
+  }
+}
+
+fn Deal.wants(self) -> Int {
+  min(min(@claimed - @paid, @cap - @paid), @annual_cap else @cap)
+}
+
+fn Model.pay_priority(edit self, priority: Int) {
+  wants = @deals.map(deal => if deal.priority == priority { deal.wants() } else { 0 })
+  if wants.sum() == 0 { return }
+  for at, share in apportion(min(@cash, wants.sum()), wants) {
+    @deals[at].paid += share
+    @cash -= share
+  }
+}
+
+// Rounds each share down, and hands out the odd cents one at a time.
+pub fn apportion(cents: Int, weights: [Int]) -> List<Int> {
+  var shares = weights.map(weight => cents * weight / weights.sum())
+  var lost = weights.map(weight => cents * weight % weights.sum())
+  while shares.sum() < cents {
+    var most = 0
+    for at in 0..lost.size {
+      if lost[at] > lost[most] { most = at }
+    }
+
+    shares[most] += 1
+    lost[most] = -1
+  }
+
+  shares
+}
