@@ -126,6 +126,16 @@ test "a mistake in a year's files is refused with its place" with scenarios {
   })
 }
 
+test "the largest total is accepted, and a cent more is refused" with scenarios {
+  with_example(() => {
+    close_until(2024)
+    expect bad_year(2024, "assessments.csv", "2400000", "999999999125000.01")
+      == "a total would be more than 1,000,000,000,000,000.00"
+    edit_file("2024/assessments.csv", "2400000", "999999999125000")
+    expect output_of("close ledger 2024 2024").contains(" 1,000,000,000,000,000.00 ")
+  })
+}
+
 test "a misnamed file is refused" with scenarios {
   with_example(() => {
     close_until(2024)

@@ -1,0 +1,36 @@
+#!/bin/sh
+# Closes a district far larger than a downtown. Every parcel is renumbered each year, and all of
+# its tax is paid a year late and then appealed. It starts in an empty folder.
+set -eu
+parcels=${PARCELS:-20000}
+years=${YEARS:-3}
+
+# Writes a file of that many rows, in which & stands for the row's number and ; starts a line.
+table() {
+  { echo "$3"; seq "$2" | sed "s/.*/$4/" | tr ';' '\n'; } > "in/$1"
+}
+
+mkdir in
+cat > in/district.json <<END
+{"name": "Large", "base_year": 2000, "capture": {"City": 100}, "losses": "offset",
+ "partial_payments": "pro_rata", "admin_fee": 0, "surplus": "kept"}
+END
+table parcels.csv "$parcels" parcel,base '2000-&,100000'
+"$PROGRAM" open ledger.json in > statement
+
+table levies.csv 1 levy,mills City,10
+table agreements.csv 1000 agreement,developer,priority,lifetime_cap,annual_cap 'a&,Ada,1,1000000000,'
+table collections.csv 0 parcel,tax_year,amount ''
+for year in $(seq 2001 $((2000 + years))); do
+  table changes.csv "$parcels" change,action,parcel,weight "&,retire,$((year - 1))-&,;&,create,$year-&,"
+  table assessments.csv "$parcels" parcel,tax_year,value "$year-&,$year,300000"
+  table claims.csv 1000 agreement,reference,amount "a&,$year,1000000"
+  "$PROGRAM" close ledger.json "$year" in > statement
+  table collections.csv "$parcels" parcel,tax_year,amount "$year-&,$year,3000"
+  table appeals.csv "$parcels" parcel,tax_year,new_value "$year-&,$year,200000"
+done
+
+# After its appeal, each parcel has given 1,000 for each year but the last.
+tr -d , < statement > plain
+grep -q "^Paid to agreements .* -$((parcels * 1000 * (years - 1))).00$" plain
+grep -q "^Total  *$((parcels * 100000)).00 " plain
