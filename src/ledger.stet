@@ -74,6 +74,7 @@ pub fn Ledger.after_year(take self, year: Year, records: Records) -> Ledger {
 
   claim if succeeds { result.parcels.total == old @parcels.total }
   claim if succeeds { continues(old @agreements, result.agreements) }
+  claim agreements.pay.calls.size <= 1  // So an annual cap holds for the whole year.
 
   // In a year when anyone is paid, owners' payments less refunds cover all that has ever gone out.
   claim if succeeds and total_paid(result.agreements) > total_paid(old @agreements) {
