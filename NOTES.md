@@ -10,6 +10,9 @@
 - **Is an agreement paid only from its own project's parcels?** We assumed not. The district has
   one fund.
 - **Can an appeal change a frozen starting value?** We assumed not, since the spec calls it frozen.
+- **Can an agreement be amended?** We assumed not. More funding takes a second agreement.
+- **Do collections have receipt numbers?** We assumed not, so a payment that's listed twice counts
+  twice, up to the parcel's bill. A reversal in a later year corrects it.
 
 ## Rules that must always hold
 1. Splitting or merging parcels preserves their total starting value exactly.
@@ -20,3 +23,26 @@
 5. An appeal creates an adjustment in the current year and leaves earlier statements untouched.
 6. A year is closed once, and wholly or not at all.
 7. Every cent that comes into the fund is on a statement as paid out or still held.
+
+## Other rules
+- A bill is the value times the total mills, rounded half up to a cent. Revenue and the fee are
+  rounded down.
+- What's paid above a bill is shown as overpaid, and counts only if an appeal raises that bill.
+- When a base or a payment is divided, odd cents go to the shares that lost most by rounding, and
+  then to whichever was listed first.
+- A tax year's revenue is never below zero. A loss that's offset counts in full, paid or not.
+- A year's run applies parcel changes, then assessments, collections, appeals, agreements and
+  claims, and pays last. Changes and appeals go in their file's order.
+- A new lot may reuse any id that isn't in the district at that moment. No land enters or leaves.
+- An appeal that lowers a bill refunds the tax that was paid above the new one. An appeal that
+  raises it brings in nothing until the extra tax is collected.
+- An appeal can't name the year that's being closed. Put its value in the assessments.
+- The fee is a share of revenue to date, so an appeal takes back the fee on what it removes.
+- Agreements of equal priority share in proportion to what each could take that year.
+- Unpaid claims earn no interest and never expire. Claims above a lifetime cap are shown and never
+  paid. A surplus is released even if an annual cap leaves claims unpaid.
+- An agreement may be listed again with the same terms, and is refused with any others.
+- Years after `last_year` close as usual, so that late tax, appeals and unpaid claims are settled.
+- Every levy that the rules name has to be listed each year, even at 0 mills.
+- Names are compared exactly, after spaces around them are trimmed. Extra columns and blank rows
+  are ignored, but a CSV file with an unknown name in a year's folder is refused.
