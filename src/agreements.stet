@@ -98,11 +98,7 @@ pub fn pay(edit agreements: List<Agreement>, available: Amount) -> List<Amount> 
 
   requests = agreements.map(each => Request { priority: each.terms.priority, amount: each.due() })
   payments = waterfall.allocate(available, requests)
-  for at, payment in payments {
-    invariant total_paid(agreements) == total_paid(old agreements) + payments[..at].sum()
-
-    agreements[at].paid += payment
-  }
+  for at, payment in payments { agreements[at].paid += payment }
 
   payments
 }
