@@ -58,8 +58,8 @@ A tax year's revenue is the sum of those, times the captured mills over all the 
 - In any year when an agreement is paid, all that has ever been paid or released is covered by the
   collections that were read, less refunds. No parcel contributes more than it has paid, or more
   than the tax on its growth.
-- Given what each agreement is due, the available money is paid as far as it goes, and nobody gets
-  any while an earlier priority is short. Working out what's due and available is only tested.
+- Given each agreement's priority and what it's due, the available money is paid as far as it goes,
+  and nobody gets any while an earlier priority is short. Supplying those figures is only tested.
 - Only the next year can be closed. That adds one statement and changes no earlier one. Each appeal
   yields one adjustment, and together they equal the appeals' whole effect on revenue.
 - A preview writes no file.

@@ -11,6 +11,10 @@ pub type Cause = collection(SignedAmount) | appeal(from: Amount, to: Amount, ref
 // `revenue` is how much the district's revenue from that tax year went up or down.
 pub data Adjustment { tax_year: Year, parcel: Name, cause: Cause, revenue: SignedAmount }
 
+spec fn Adjustment.refund(self) -> Amount {
+  if @cause is :appeal(_, _, refund) { refund } else { 0 }
+}
+
 pub fn post_collections(
   edit rolls: List<Roll>,
   first_year: Int,
@@ -49,7 +53,9 @@ pub fn post_appeals(
   rows: [Row<Appeal>],
 ) -> List<Adjustment> {
   claim rolls.size == old rolls.size
-  claim if succeeds { receipts(rolls) <= receipts(old rolls) }
+  claim if succeeds {
+    receipts(rolls) == receipts(old rolls) - result.sum(each => each.refund())
+  }
 
   // Each appeal gets an adjustment, and together they're the whole change in revenue.
   claim if succeeds { result.size == rows.size }
