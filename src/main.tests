@@ -230,6 +230,15 @@ test "an appeal reaches a parcel that has since been split" with scenarios {
   })
 }
 
+// Gives the example a third year, which levies no tax of its own.
+fn write_2026(collections: Str = "", appeals: Str = "") {
+  write_file("2026/levies.csv", "levy,mills\nCity,0\nCounty,0\n")
+  write_file("2026/collections.csv", "parcel,tax_year,amount\n{collections}")
+  write_file("2026/appeals.csv", "parcel,tax_year,new_value\n{appeals}")
+  assessments = read_file("2025/assessments.csv") else panic("the example has that file")
+  write_file("2026/assessments.csv", assessments.replace(",2025,", ",2026,"))
+}
+
 test "an appeal that outweighs the year's tax stops payments until it's made up" with scenarios {
   with_example(() => {
     close_until(2025)
@@ -239,12 +248,24 @@ test "an appeal that outweighs the year's tax stops payments until it's made up"
     expect line_of(short, "Paid to agreements") == "0.00 -43,610.00"
     expect line_of(short, "Carried forward") == "-13,720.00 -13,720.00"
 
-    write_file("2026/levies.csv", "levy,mills\nCity,0\nCounty,0\n")
-    write_file("2026/collections.csv", "parcel,tax_year,amount\n10-100,2025,84000\n")
-    assessments = read_file("2025/assessments.csv") else panic("the example has that file")
-    write_file("2026/assessments.csv", assessments.replace(",2025,", ",2026,"))
+    write_2026(collections: "10-100,2025,84000\n")
     expect line_of(output_of("close ledger 2026 2026"), "Paid to agreements")
       == "-19,208.00 -62,818.00"
+  })
+}
+
+test "raised assessments pay nobody while no money has come in" with scenarios {
+  with_example(() => {
+    close_until(2026)
+
+    // The first overturns a reduction that was refunded, and the second a loss that's offset.
+    write_2026(appeals: "10-100,2024,2400000\n10-400,2024,300000\n")
+    raised = output_of("preview ledger 2026 2026")
+    expect line_of(raised, "2024      10-100")
+      == "appeal from 1,900,000.00 to 2,400,000.00, 0.00 refunded 0.00"
+    expect line_of(raised, "2024      10-400")
+      == "appeal from 175,000.00 to 300,000.00, 0.00 refunded 0.00"
+    expect line_of(raised, "Paid to agreements") == "0.00 -92,218.00"
   })
 }
 
