@@ -26,7 +26,19 @@ pub type Roll {
   claim @captured_mills <= @formula.mills
   claim @growth_tax == @accounts.values().sum(account => @formula.growth_tax(account))
 
+  // Nothing raises a parcel's tax on growth by more than it raises the tax collected from it.
+  claim every pub method {
+    @formula == old @formula and every id, before in old @accounts {
+      @accounts.get(id) is some(after) and gain_is_collected(@formula, before, after)
+    }
+  }
+
 pub Roll is Json
+
+spec fn gain_is_collected(formula: Formula, before: Account, after: Account) -> Bool {
+  formula.growth_tax(after) - formula.growth_tax(before)
+    <= max(formula.collected(after) - formula.collected(before), 0)
+}
 
 pub fn Roll.new(formula: Formula, captured_mills: Mills) -> Roll {
   require captured_mills <= formula.mills
@@ -68,6 +80,12 @@ pub fn Roll.collect(edit self, id: Name, amount: SignedAmount) {
 // Sets the value that an appeal decided, and returns the tax that's refunded to the owner.
 pub fn Roll.reassess(edit self, id: Name, assessed: Amount) -> Amount {
   claim if succeeds { @receipts() == (old self).receipts() - result }
+
+  // A raise changes nothing, unless the owner had already paid more than the old bill.
+  claim if (old @accounts).get(id) is some(was)
+      and was.paid <= @formula.tax_on(was.assessed) <= @formula.tax_on(assessed) {
+    @revenue() == (old self).revenue()
+  }
 
   before = @account(id)
   after = Account { ..before, assessed }
