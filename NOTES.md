@@ -23,6 +23,9 @@
 5. An appeal creates an adjustment in the current year and leaves earlier statements untouched.
 6. A year is closed once, and wholly or not at all.
 7. Every cent that comes into the fund is on a statement as paid out or still held.
+8. An appeal that raises a bill brings in nothing until the extra tax is collected.
+9. No appeal or payment raises a parcel's tax on growth by more than it raises the tax collected
+   from that parcel.
 
 ## Other rules
 - A bill is the value times the total mills, rounded half up to a cent. Revenue and the fee are
@@ -34,8 +37,11 @@
 - A year's run applies parcel changes, then assessments, collections, appeals, agreements and
   claims, and pays last. Changes and appeals go in their file's order.
 - A new lot may reuse any id that isn't in the district at that moment. No land enters or leaves.
-- An appeal that lowers a bill refunds the tax that was paid above the new one. An appeal that
-  raises it brings in nothing until the extra tax is collected.
+- An appeal that lowers a bill refunds the tax that was paid above the new one.
+- The extra tax on a raised bill counts as it arrives, as a late payment. What was already paid
+  above the old bill, even in the same run, counts on the appeal's own line.
+- In a ledger that was saved before lowest bills were kept, each bill counts as that parcel's
+  lowest so far.
 - An appeal can't name the year that's being closed. Put its value in the assessments.
 - The fee is a share of revenue to date, so an appeal takes back the fee on what it removes.
 - Agreements of equal priority share in proportion to what each could take that year.

@@ -48,7 +48,10 @@ Each year's folder needs the first three of these, and may have the rest:
 | `claims.csv` | `agreement,reference,amount` | Newly approved costs, each with its own reference. A negative amount withdraws unpaid claims. |
 
 A parcel's tax on growth is its bill less the tax on its base, as far as that has been collected.
-A tax year's revenue is the sum of those, times the captured mills over all the mills.
+A raise counts only as far as it has been collected too: the bill that's used here is the lowest
+that the parcel has ever had for that tax year, or the tax collected on its present bill if that's
+more. A tax year's revenue is the sum of its parcels' tax on growth, times the captured mills over
+all the mills.
 
 ## What's proved
 

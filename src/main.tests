@@ -8,6 +8,10 @@ const example = embed "../example/"
 const statement_2024: Str = embed "../test/statements/2024.txt"
 const statement_2025: Str = embed "../test/statements/2025.txt"
 
+// An earlier version saved this. It's the example, and a 2026 that counted two unpaid raises for
+// 2024 as revenue: 10-100 to 2,400,000 and 10-400 to 300,000.
+const older_ledger: Str = embed "../test/ledgers/without-lowest-bills.json"
+
 fn with_example(scene: fn()) { scenarios.run(main, autostart: false, files: example, scene) }
 
 fn output_of(command: Str) -> Text {
@@ -230,13 +234,13 @@ test "an appeal reaches a parcel that has since been split" with scenarios {
   })
 }
 
-// Gives the example a third year, which levies no tax of its own.
-fn write_2026(collections: Str = "", appeals: Str = "") {
-  write_file("2026/levies.csv", "levy,mills\nCity,0\nCounty,0\n")
-  write_file("2026/collections.csv", "parcel,tax_year,amount\n{collections}")
-  write_file("2026/appeals.csv", "parcel,tax_year,new_value\n{appeals}")
+// Gives the example a later year, which levies no tax of its own.
+fn write_year(year: Year, collections: Str = "", appeals: Str = "") {
+  write_file("{year}/levies.csv", "levy,mills\nCity,0\nCounty,0\n")
+  write_file("{year}/collections.csv", "parcel,tax_year,amount\n{collections}")
+  write_file("{year}/appeals.csv", "parcel,tax_year,new_value\n{appeals}")
   assessments = read_file("2025/assessments.csv") else panic("the example has that file")
-  write_file("2026/assessments.csv", assessments.replace(",2025,", ",2026,"))
+  write_file("{year}/assessments.csv", assessments.replace(",2025,", ",{year},"))
 }
 
 test "an appeal that outweighs the year's tax stops payments until it's made up" with scenarios {
@@ -248,7 +252,7 @@ test "an appeal that outweighs the year's tax stops payments until it's made up"
     expect line_of(short, "Paid to agreements") == "0.00 -43,610.00"
     expect line_of(short, "Carried forward") == "-13,720.00 -13,720.00"
 
-    write_2026(collections: "10-100,2025,84000\n")
+    write_year(2026, collections: "10-100,2025,84000\n")
     expect line_of(output_of("close ledger 2026 2026"), "Paid to agreements")
       == "-19,208.00 -62,818.00"
   })
@@ -259,13 +263,35 @@ test "raised assessments pay nobody while no money has come in" with scenarios {
     close_until(2026)
 
     // The first overturns a reduction that was refunded, and the second a loss that's offset.
-    write_2026(appeals: "10-100,2024,2400000\n10-400,2024,300000\n")
+    write_year(2026, appeals: "10-100,2024,2400000\n10-400,2024,300000\n")
     raised = output_of("preview ledger 2026 2026")
     expect line_of(raised, "2024      10-100")
       == "appeal from 1,900,000.00 to 2,400,000.00, 0.00 refunded 0.00"
     expect line_of(raised, "2024      10-400")
       == "appeal from 175,000.00 to 300,000.00, 0.00 refunded 0.00"
     expect line_of(raised, "Paid to agreements") == "0.00 -92,218.00"
+  })
+}
+
+test "an older ledger keeps its balances and statements, and each bill is its lowest"
+    with scenarios {
+  with_example(() => {
+    write_file("ledger", older_ledger)
+    statement_2026 = output_of("statement ledger 2026")
+    expect line_of(statement_2026, "Revenue") == "3,333.33 97,433.33"
+
+    write_year(2027, appeals: "10-100,2024,3000000\n")
+    raised = output_of("close ledger 2027 2027")
+    expect line_of(raised, "Revenue") == "0.00 97,433.33"
+    expect line_of(raised, "Paid to agreements") == "0.00 -95,484.67"
+    expect line_of(raised, "Carried forward") == "0.00 0.00"
+
+    // This is divided by the saved bill of 96,000, of which five sixths is on growth.
+    write_year(2028, collections: "10-100,2024,6000\n")
+    expect line_of(output_of("close ledger 2028 2028"), "Revenue") == "2,500.00 99,933.33"
+    expect output_of("statement ledger 2024") == statement_2024
+    expect output_of("statement ledger 2025") == statement_2025
+    expect output_of("statement ledger 2026") == statement_2026
   })
 }
 

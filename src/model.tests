@@ -10,7 +10,13 @@ pub data Rules {
 
 pub type Percent = Int where 0 <= it <= 100
 
-pub data Lot { id: Text, base: Int, assessed: Int = 0, paid: Int = 0 }
+pub data Lot {
+  id: Text,
+  base: Int,
+  assessed: Int = 0,
+  paid: Int = 0,
+  earlier_bills: List<Int> = [],
+}
 
 // The city's levy is captured in part, and the schools' isn't at all.
 pub data TaxYear { city_mills: Int, school_mills: Int, lots: List<Lot> }
@@ -33,13 +39,17 @@ pub fn TaxYear.tax(self, value: Int) -> Int { (value * (@city_mills + @school_mi
 pub fn TaxYear.appeal(edit self, at: Int, value: Int) {
   tax_paid = min(@lots[at].paid, @tax(@lots[at].assessed))
   if tax_paid > @tax(value) { @lots[at].paid -= tax_paid - @tax(value) }
+  @lots[at].earlier_bills.push(@tax(@lots[at].assessed))
   @lots[at].assessed = value
 }
 
 pub fn Model.revenue_of(self, year: TaxYear) -> Int {
   var growth = 0
   for lot in year.lots {
-    bill = year.tax(lot.assessed)
+    present_bill = year.tax(lot.assessed)
+    var lowest_bill = present_bill
+    for earlier in lot.earlier_bills { lowest_bill = min(lowest_bill, earlier) }
+    bill = max(lowest_bill, min(lot.paid, present_bill))
     on_base = year.tax(lot.base)
     unpaid = max(bill - lot.paid, 0)
     if bill <= on_base {

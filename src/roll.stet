@@ -3,7 +3,7 @@
 import json { Json }
 import ./money { Amount, SignedAmount, TooLarge }
 import ./names { Name }
-import ./tax { Account, Formula, Mills }
+import ./tax { Account, Formula, Mills, gain_is_collected }
 
 pub type Refusal = not_on_roll(Name) | assessed_twice(Name) | reverses_too_much(Name)
 
@@ -34,11 +34,6 @@ pub type Roll {
   }
 
 pub Roll is Json
-
-spec fn gain_is_collected(formula: Formula, before: Account, after: Account) -> Bool {
-  formula.growth_tax(after) - formula.growth_tax(before)
-    <= max(formula.collected(after) - formula.collected(before), 0)
-}
 
 pub fn Roll.new(formula: Formula, captured_mills: Mills) -> Roll {
   require captured_mills <= formula.mills
@@ -74,6 +69,7 @@ pub fn Roll.collect(edit self, id: Name, amount: SignedAmount) {
   account = @account(id)
   if account.paid + amount < 0 { fail Refusal.reverses_too_much(id) }
   paid = Amount.of(account.paid + amount) else fail TooLarge {}
+  proof tax.gain_is_limited(@formula, account, Account { ..account, paid })
   @put(id, Account { ..account, paid })
 }
 
@@ -88,8 +84,9 @@ pub fn Roll.reassess(edit self, id: Name, assessed: Amount) -> Amount {
   }
 
   before = @account(id)
-  after = Account { ..before, assessed }
+  after = before.reassessed(assessed)
   refund = max(@formula.collected(before) - @formula.collected(after), 0)
+  proof tax.gain_is_limited(@formula, before, Account { ..after, paid: before.paid - refund })
   @put(id, Account { ..after, paid: before.paid - refund })
   refund
 }

@@ -24,7 +24,9 @@ test "tax that an appeal refunded has to be paid again if the appeal is overturn
   expect roll.reassess("A", 25_000) == 500
   expect roll.revenue() == 180
   expect roll.reassess("A", 50_000) == 0
-  expect roll.revenue() == 255
+  expect roll.revenue() == 180
+  roll.collect("A", 500)
+  expect roll.revenue() == 555
 }
 
 test "an appeal refunds nothing to an owner who hasn't paid the lower bill" {

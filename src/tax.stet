@@ -10,8 +10,21 @@ pub type Mills = Decimal(12) where 0 <= it <= 1000
 pub data Formula { mills: Mills, losses: Losses, partial_payments: PartialPayments }
 pub Formula is Json
 
-pub data Account { base: Amount, assessed: Amount, paid: Amount }
+pub data Account {
+  base: Amount,
+  assessed: Amount,
+  paid: Amount,
+  raised_from: Amount? = none,  // The lowest value that it has had, if it's now assessed higher.
+} where if raised_from is some(lowest) { lowest < assessed }
+
 pub Account is Json
+
+// The lowest value that the parcel has had for this tax year, which gives its lowest bill.
+pub fn Account.lowest(self) -> Amount { @raised_from else @assessed }
+
+pub fn Account.reassessed(self, assessed: Amount) -> Account {
+  Account { ..self, assessed, raised_from: if @lowest() < assessed { @lowest() } else { none } }
+}
 
 pub fn Formula.tax_on(self, value: Amount) -> Amount {
   Amount(value.mul_div_decimal(@mills, 1000, :half_up) else panic("a tax is at most the value"))
@@ -27,7 +40,15 @@ pub fn Formula.growth_tax(self, account: Account) -> SignedAmount {
   claim result <= account.paid
   claim result <= max(@tax_on(account.assessed) - @tax_on(account.base), 0)
 
-  bill = @tax_on(account.assessed)
+  // A bill that's paid in full counts in full, whatever it was before.
+  claim if account.paid >= @tax_on(account.assessed) {
+    growth = @tax_on(account.assessed) - @tax_on(account.base)
+    result == if @losses is :offset { growth } else { max(growth, 0) }
+  }
+
+  // A raise counts only as far as it has been collected.
+  collected = @collected(account)
+  bill = max(@tax_on(account.lowest()), collected)
   base_tax = @tax_on(account.base)
   if bill <= base_tax {
     return match @losses {
@@ -36,10 +57,48 @@ pub fn Formula.growth_tax(self, account: Account) -> SignedAmount {
     }
   }
 
-  collected = @collected(account)
   match @partial_payments {
     :base_first => max(collected - base_tax, 0)
     :pro_rata => collected.mul_div_decimal(bill - base_tax, bill, :down)
       else panic("a share is at most the whole")
   }
+}
+
+// The tax on growth has gone up by no more than the tax that's collected has.
+pub spec fn gain_is_collected(formula: Formula, before: Account, after: Account) -> Bool {
+  formula.growth_tax(after) - formula.growth_tax(before)
+    <= max(formula.collected(after) - formula.collected(before), 0)
+}
+
+// That holds for any change to an account that keeps its base and doesn't raise its lowest value.
+pub proof fn gain_is_limited(formula: Formula, before: Account, after: Account) {
+  require after.base == before.base, after.lowest() <= before.lowest()
+  claim gain_is_collected(formula, before, after)
+
+  base_tax = formula.tax_on(before.base).units
+  (had, has) = (formula.collected(before).units, formula.collected(after).units)
+  (was, now) = (formula.tax_on(before.lowest()).units, formula.tax_on(after.lowest()).units)
+  prove now <= was
+  if base_tax < was {
+    share_follows_payment(min(had, was), min(has, was), was, base_tax)
+  }
+
+  if base_tax < max(now, has) {
+    share_follows_bill(has, max(now, has), max(was, has), base_tax)
+  }
+}
+
+// The pro rata share of a payment that's tax on growth, in cents.
+spec fn share(collected: Int, bill: Int, base_tax: Int) -> Int {
+  if bill > 0 { collected * (bill - base_tax) / bill } else { 0 }
+}
+
+proof fn share_follows_payment(had: Int, has: Int, bill: Int, base_tax: Int) {
+  require had >= 0, has >= 0, 0 <= base_tax < bill
+  claim share(has, bill, base_tax) - share(had, bill, base_tax) <= max(has - had, 0)
+}
+
+proof fn share_follows_bill(collected: Int, low: Int, high: Int, base_tax: Int) {
+  require collected >= 0, 0 <= base_tax < low <= high
+  claim share(collected, low, base_tax) <= share(collected, high, base_tax)
 }
