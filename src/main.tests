@@ -8,6 +8,9 @@ const example = embed "../example/"
 const statement_2024: Str = embed "../test/statements/2024.txt"
 const statement_2025: Str = embed "../test/statements/2025.txt"
 
+// Each folder of these districts has a command's input files, and what it prints in printed.txt.
+const districts = embed "../test/districts/"
+
 // An earlier version saved this. It's the example, and a 2026 that counted two unpaid raises for
 // 2024 as revenue: 10-100 to 2,400,000 and 10-400 to 300,000.
 const older_ledger: Str = embed "../test/ledgers/without-lowest-bills.json"
@@ -270,6 +273,19 @@ test "raised assessments pay nobody while no money has come in" with scenarios {
     expect line_of(raised, "2024      10-400")
       == "appeal from 175,000.00 to 300,000.00, 0.00 refunded 0.00"
     expect line_of(raised, "Paid to agreements") == "0.00 -92,218.00"
+  })
+}
+
+// Depot offsets its losses, and Canal ignores them. Between them, they raise bills that were partly
+// paid, exactly paid, overpaid and refunded, and then collect or reverse the extra tax.
+test "a raise counts as far as it has been collected" with scenarios {
+  scenarios.run(main, autostart: false, files: districts, () => {
+    (name, last_year) = each(("depot", 2027), ("canal", 2025))
+    expect output_of("open ledger {name}/start") == read_file("{name}/start/printed.txt")
+    for year in 2024..=last_year {
+      folder = "{name}/{year}"
+      expect output_of("close ledger {year} {folder}") == read_file("{folder}/printed.txt")
+    }
   })
 }
 

@@ -29,6 +29,22 @@ test "tax that an appeal refunded has to be paid again if the appeal is overturn
   expect roll.revenue() == 555
 }
 
+test "a partial payment is divided by the lowest bill, however many appeals follow" {
+  var roll = sample()
+  roll.collect("A", 400)
+  for (value, growth_tax) in [
+    (90_000, 320),
+    (60_000, 320),
+    (25_000, 240),
+    (50_000, 240),
+    (90_000, 240),
+    (25_000, 240),
+  ] {
+    expect roll.reassess("A", Amount(value)) == 0
+    expect roll.formula.growth_tax(roll.account("A")) == Amount(growth_tax)
+  }
+}
+
 test "an appeal refunds nothing to an owner who hasn't paid the lower bill" {
   var roll = sample()
   roll.collect("A", 400)

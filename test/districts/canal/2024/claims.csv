@@ -1,0 +1,2 @@
+agreement,reference,amount
+lofts,L-1,100000.00

@@ -1,0 +1,38 @@
+Canal District
+Statement for 2025
+
+FUND
+                                This year    To date
+Brought forward                      0.00
+  Tax growth in 2025                 0.00
+  Collections for closed years       0.00
+  Appeals of closed years        1,000.00
+Revenue                          1,000.00   2,000.00
+Administration fee                   0.00       0.00
+Paid to agreements              -1,000.00  -2,000.00
+Released to taxing bodies            0.00       0.00
+Carried forward                      0.00       0.00
+
+AGREEMENTS
+Agreement  Developer        Priority         Cap  Paid now  Paid to date     Unpaid  Over cap
+lofts      Mill Street LLC         1  100,000.00  1,000.00      2,000.00  98,000.00      0.00
+
+ADJUSTMENTS FOR CLOSED YEARS
+Tax year  Parcel  Cause                                                 Revenue
+2024      G       late payment of 6,000.00                                 0.00
+2024      E       appeal from 100,000.00 to 400,000.00, 0.00 refunded      0.00
+2024      F       appeal from 200,000.00 to 400,000.00, 0.00 refunded      0.00
+2024      G       appeal from 100,000.00 to 400,000.00, 0.00 refunded  1,000.00
+
+LEVIES
+Levy     Mills  Captured
+City        20        20
+Schools     20         0
+Total       40        20
+
+TAX BY PARCEL
+Parcel        Base    Assessed     Billed  Collected  Overpaid  On growth
+E       200,000.00  100,000.00   4,000.00       0.00      0.00       0.00
+F       100,000.00  200,000.00   8,000.00       0.00      0.00       0.00
+G       200,000.00  100,000.00   4,000.00       0.00      0.00       0.00
+Total   500,000.00  400,000.00  16,000.00       0.00      0.00       0.00

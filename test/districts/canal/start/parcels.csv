@@ -1,0 +1,4 @@
+parcel,base
+E,200000.00
+F,100000.00
+G,200000.00

@@ -1,0 +1,1 @@
+parcel,tax_year,amount

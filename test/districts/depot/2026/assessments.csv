@@ -1,0 +1,5 @@
+parcel,tax_year,value
+A,2026,200000.00
+B,2026,100000.00
+C,2026,500000.00
+D,2026,300000.00

@@ -1,0 +1,5 @@
+parcel,tax_year,value
+A,2027,200000.00
+B,2027,100000.00
+C,2027,500000.00
+D,2027,300000.00
