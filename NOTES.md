@@ -1,18 +1,7 @@
 # Notes
 
 ## Open questions about the spec
-- **Which rules are "the district's own"?** We took them to be: the share of each levy that is
-  captured, whether one parcel's loss offsets another's growth, how a partial payment is divided,
-  an administration fee, what becomes of a surplus, and the last year of capture. They're fixed
-  when the ledger is opened.
-- **Must a developer give money back after an appeal?** We assumed not. The fund carries a deficit,
-  and nobody is paid until later tax has made it up.
-- **Is an agreement paid only from its own project's parcels?** We assumed not. The district has
-  one fund.
-- **Can an appeal change a frozen starting value?** We assumed not, since the spec calls it frozen.
-- **Can an agreement be amended?** We assumed not. More funding takes a second agreement.
-- **Do collections have receipt numbers?** We assumed not, so a payment that's listed twice counts
-  twice, up to the parcel's bill. A reversal in a later year corrects it.
+None.
 
 ## Rules that must always hold
 1. Splitting or merging parcels preserves their total starting value exactly.
@@ -28,6 +17,16 @@
    from that parcel.
 
 ## Other rules
+- The district's own rules are the share of each levy that is captured, whether one parcel's loss
+  offsets another's growth, how a partial payment is divided, an administration fee, what becomes
+  of a surplus, and the last year of capture. They're fixed when the ledger is opened.
+- A developer gives no money back after an appeal. The fund carries a deficit, and nobody is paid
+  until later tax has made it up.
+- The district has one fund, so an agreement isn't paid only from its own project's parcels.
+- An appeal can't change a frozen starting value.
+- An agreement can't be amended. More funding takes a second agreement.
+- Collections have no receipt numbers, so a payment that's listed twice counts twice, up to the
+  parcel's bill. A reversal in a later year corrects it.
 - A bill is the value times the total mills, rounded half up to a cent. Revenue and the fee are
   rounded down.
 - What's paid above a bill is shown as overpaid, and counts only if an appeal raises that bill.
