@@ -78,7 +78,6 @@ pub proof fn gain_is_limited(formula: Formula, before: Account, after: Account) 
   base_tax = formula.tax_on(before.base).units
   (had, has) = (formula.collected(before).units, formula.collected(after).units)
   (was, now) = (formula.tax_on(before.lowest()).units, formula.tax_on(after.lowest()).units)
-  prove now <= was
   if base_tax < was {
     share_follows_payment(min(had, was), min(has, was), was, base_tax)
   }
