@@ -61,6 +61,9 @@ all the mills.
 - In any year when an agreement is paid, all that has ever been paid or released is covered by the
   collections that were read, less refunds. No parcel contributes more than it has paid, or more
   than the tax on its growth.
+- No appeal or payment raises a parcel's tax on growth by more than it raises the tax collected from
+  that parcel. An appeal that raises a bill leaves revenue as it was, unless the owner had already
+  paid more than the old bill. A bill that's paid in full counts in full, whatever it was before.
 - Given each agreement's priority and what it's due, the available money is paid as far as it goes,
   and nobody gets any while an earlier priority is short. Supplying those figures is only tested.
 - Only the next year can be closed. That adds one statement and changes no earlier one. Each appeal
@@ -75,4 +78,4 @@ the input, printing and saving are tested too, the last under crashes, power cut
 once. Each time a ledger is loaded, its caps and running totals are checked.
 
 With 20,000 parcels that are all renumbered and appealed every year, closing 30 years took under
-20 seconds in all and 800 MB of memory, and left a ledger of 260 MB.
+20 seconds in all and 830 MB of memory, and left a ledger of 260 MB.
