@@ -1,7 +1,7 @@
 // The district's fund: what has come in and gone out since the ledger was opened.
 import ./agreements { Agreement, continues, total_paid }
 import ./district { District }
-import ./money { Amount, Money }
+import ./money { Amount, Money, Percent }
 import ./roll { Roll }
 
 pub data Totals { revenue: Amount, fees: Amount, paid: Amount, released: Amount }
@@ -11,9 +11,19 @@ pub fn Totals.balance(self) -> Money { @revenue - @fees - @paid - @released }
 
 pub spec fn receipts(rolls: [Roll]) -> Money { rolls.sum(roll => roll.receipts()) }
 
+pub spec fn total_revenue(rolls: [Roll]) -> Money { rolls.sum(roll => roll.revenue()) }
+
+pub spec fn total_fees(district: District, rolls: [Roll]) -> Money {
+  Money.units(total_revenue(rolls).units * district.admin_fee.units / Percent(100).units)
+}
+
 // The fee is a share of all the revenue to date, so an appeal takes some of it back too.
 pub fn totals(district: District, rolls: [Roll], payees: [Agreement], released: Amount) -> Totals {
   claim if succeeds { result.revenue <= receipts(rolls) }
+  claim if succeeds {
+    result.revenue == total_revenue(rolls) and result.fees == total_fees(district, rolls)
+  }
+
   claim if succeeds {
     result.paid == total_paid(payees) and result.released == released
   }

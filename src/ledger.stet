@@ -2,10 +2,10 @@
 import json { Json }
 import ./agreements { Agreement, continues, total_paid }
 import ./district { District }
-import ./fund { receipts }
+import ./fund { receipts, total_fees, total_revenue }
 import ./inputs { Assessment, Mistake, Opening, Records, Row }
 import ./levies { Rate }
-import ./money { Amount }
+import ./money { Amount, Money }
 import ./names { Year }
 import ./parcels { Change, Parcels, Transfer }
 import ./posting
@@ -63,6 +63,14 @@ pub fn Ledger.statement(self, year: Year) -> Text {
   @statements.get(year - @district.first_year()) else fail Refusal.no_statement(year)
 }
 
+// All that has ever been paid to agreements or released.
+spec fn Ledger.spent(self) -> Money { total_paid(@agreements) + @released }
+
+// What's left of the district's share of the tax collected on growth.
+spec fn Ledger.balance(self) -> Money {
+  total_revenue(@rolls) - total_fees(@district, @rolls) - @spent()
+}
+
 // Closes the next year. This takes the ledger, so a failure leaves none that's half changed.
 pub fn Ledger.after_year(take self, year: Year, records: Records) -> Ledger {
   claim if succeeds { year == old @district.base_year + old @statements.size + 1 }
@@ -80,6 +88,13 @@ pub fn Ledger.after_year(take self, year: Year, records: Records) -> Ledger {
   claim if succeeds and total_paid(result.agreements) > total_paid(old @agreements) {
     total_paid(result.agreements) + result.released <= receipts(result.rolls)
   }
+
+  // Money goes out only if collected tax on growth covers it, the fee, and all that went before.
+  claim if succeeds {
+    result.spent() == (old self).spent() or result.balance() >= 0
+  }
+
+  claim if succeeds { result.released >= old @released }
 
   // The books count no payment that wasn't in the collections.
   claim if succeeds {

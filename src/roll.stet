@@ -48,6 +48,15 @@ pub spec fn Roll.receipts(self) -> money.Money { @accounts.values().sum(account 
 pub fn Roll.revenue(self) -> Amount {
   claim result <= @receipts()
 
+  // It's the captured levies' part of the parcels' tax on growth, rounded down.
+  spec growth = max(@accounts.values().sum(account => @formula.growth_tax(account)), 0)
+  claim result.units
+    == if @formula.mills > 0 {
+      growth.units * @captured_mills.units / @formula.mills.units
+    } else {
+      0
+    }
+
   if @growth_tax <= 0 or @captured_mills == 0 { return 0 }
   share = @growth_tax.mul_div_decimal(@captured_mills, @formula.mills, :down)
   Amount(share else panic("a share is at most the whole"))

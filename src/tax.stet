@@ -27,22 +27,36 @@ pub fn Account.reassessed(self, assessed: Amount) -> Account {
 }
 
 pub fn Formula.tax_on(self, value: Amount) -> Amount {
+  // It's the value times the mills, to the nearest cent, and half a cent goes up.
+  spec whole = Mills(1000).units
+  claim -whole < 2 * (result.units * whole - value.units * @mills.units) <= whole
+
   Amount(value.mul_div_decimal(@mills, 1000, :half_up) else panic("a tax is at most the value"))
 }
 
 // Anything that's paid above the bill is owed back to the owner, so it isn't tax.
 pub fn Formula.collected(self, account: Account) -> Amount {
+  claim result <= account.paid and result <= @tax_on(account.assessed)
+  claim result == account.paid or result == @tax_on(account.assessed)
+
   min(account.paid, @tax_on(account.assessed))
 }
 
 // The tax that has been collected on growth. It's negative for a loss that offsets other parcels.
 pub fn Formula.growth_tax(self, account: Account) -> SignedAmount {
+  spec billed = @tax_on(account.assessed)
+  spec growth = billed - @tax_on(account.base)
   claim result <= account.paid
-  claim result <= max(@tax_on(account.assessed) - @tax_on(account.base), 0)
+  claim result <= if @losses is :offset { growth } else { max(growth, 0) }
+
+  // The base keeps its part of a partial payment.
+  claim match @partial_payments {
+    :base_first => result <= max(@collected(account) - @tax_on(account.base), 0)
+    :pro_rata => result.units * billed.units <= @collected(account).units * max(growth.units, 0)
+  }
 
   // A bill that's paid in full counts in full, whatever it was before.
-  claim if account.paid >= @tax_on(account.assessed) {
-    growth = @tax_on(account.assessed) - @tax_on(account.base)
+  claim if account.paid >= billed {
     result == if @losses is :offset { growth } else { max(growth, 0) }
   }
 
