@@ -6,7 +6,7 @@ import ./fund { receipts, total_fees, total_revenue }
 import ./inputs { Assessment, Mistake, Opening, Records, Row }
 import ./levies { Rate }
 import ./money { Amount, Money }
-import ./names { Year }
+import ./names { Name, Year }
 import ./parcels { Change, Parcels, Transfer }
 import ./posting
 import ./report
@@ -81,6 +81,23 @@ pub fn Ledger.after_year(take self, year: Year, records: Records) -> Ledger {
   }
 
   claim if succeeds { result.parcels.total == old @parcels.total }
+
+  // The new roll taxes just the district's parcels, each from its base, at the value that was read.
+  claim if succeeds { has_bases_of(result.rolls[old @rolls.size], result.parcels) }
+  claim if succeeds {
+    has_values(result.rolls[old @rolls.size], records.assessments)
+  }
+
+  // It follows the district's rules and the levies that were read.
+  claim if succeeds {
+    roll = result.rolls[old @rolls.size]
+    roll.formula.losses == result.district.losses
+      and roll.formula.partial_payments == result.district.partial_payments
+      and roll.formula.mills == records.levies.sum(row => row.value.mills)
+      and roll.captured_mills
+        == records.levies.sum(row => levies.captured_mills(result.district, year, row.value))
+  }
+
   claim if succeeds { continues(old @agreements, result.agreements) }
   claim agreements.pay.calls.size <= 1  // So an annual cap holds for the whole year.
 
@@ -158,6 +175,18 @@ fn after_changes(take parcels: Parcels, rows: [Row<Change>]) -> (Parcels, List<T
   (parcels, transfers)
 }
 
+spec fn has_bases_of(roll: Roll, parcels: Parcels) -> Bool {
+  every id: Name { roll.accounts.get(id)?.base == parcels.bases.get(id) }
+}
+
+spec fn has_values(roll: Roll, rows: [Row<Assessment>]) -> Bool {
+  roll.accounts.size == rows.size and every row in rows {
+    roll.accounts.get(row.value.parcel) is some(account)
+      and account.assessed == row.value.value
+      and account.raised_from is none
+  }
+}
+
 // Makes the year's roll, on which every parcel of the district has to be assessed once.
 fn assess(
   district: District,
@@ -167,6 +196,13 @@ fn assess(
   rows: [Row<Assessment>],
 ) -> Roll {
   claim if succeeds { result.receipts() == 0 }
+  claim if succeeds { has_bases_of(result, parcels) and has_values(result, rows) }
+  claim if succeeds {
+    result.captured_mills == rate.captured
+      and result.formula.mills == rate.mills
+      and result.formula.losses == district.losses
+      and result.formula.partial_payments == district.partial_payments
+  }
 
   formula = Formula {
     mills: rate.mills,
@@ -175,7 +211,10 @@ fn assess(
   }
 
   var roll = Roll.new(formula, rate.captured)
-  for row in rows {
+  for done, row in rows {
+    invariant every id, account in roll.accounts { parcels.bases.get(id) == account.base }
+    invariant has_values(roll, rows[..done])
+
     Assessment { parcel, tax_year, value } = row.value
     if tax_year != year { fail row.mistake("the tax year has to be {year}") }
     base = parcels.bases.get(parcel) else fail row.mistake("parcel {parcel} isn't in the district")

@@ -1,6 +1,7 @@
 // The taxing bodies' rates for one year, and how much of each the district captures.
 import csv
 import ./district { District }
+import ./money { Percent }
 import ./names { Name, Year }
 import ./tax { Mills }
 
@@ -23,6 +24,11 @@ pub Refusal is Shown {
 }
 
 pub fn rates(district: District, year: Year, levies: [Levy]) -> Rates {
+  claim if succeeds { result.total.mills == levies.sum(levy => levy.mills) }
+  claim if succeeds {
+    result.total.captured == levies.sum(levy => captured_mills(district, year, levy))
+  }
+
   var by_levy = Map<Name, Rate>(), total = Rate { mills: 0, captured: 0 }
   for levy in levies {
     if by_levy.has(levy.name) { fail Refusal.repeated(levy.name) }
@@ -40,7 +46,15 @@ pub fn rates(district: District, year: Year, levies: [Levy]) -> Rates {
   Rates { by_levy, total }
 }
 
-fn captured_mills(district: District, year: Year, levy: Levy) -> Mills {
+pub fn captured_mills(district: District, year: Year, levy: Levy) -> Mills {
+  // Only a levy that the rules name is captured, by its percentage, and not after the last year.
+  claim if district.capture.get(levy.name) is some(share)
+      and year <= (district.last_year else year) {
+    result.units == levy.mills.units * share.units / Percent(100).units
+  } else {
+    result == 0
+  }
+
   if not district.captures_in(year) { return 0 }
   percent = district.capture.get(levy.name) else return 0
   levy.mills.mul_div_decimal(percent, 100, :down) else panic("a share is at most the whole")

@@ -4,7 +4,7 @@ import ./fund { receipts }
 import ./inputs { Appeal, Collection, Row }
 import ./money { Amount, SignedAmount }
 import ./names { Name, Year }
-import ./roll { Roll }
+import ./roll { Roll, same_but_for_payments }
 
 pub type Cause = collection(SignedAmount) | appeal(from: Amount, to: Amount, refund: Amount)
 
@@ -24,6 +24,8 @@ pub fn post_collections(
   claim if succeeds {
     receipts(rolls) == receipts(old rolls) + rows.sum(row => row.value.amount)
   }
+
+  claim every at, before in old rolls { same_but_for_payments(before, rolls[at]) }
 
   var adjustments = List<Adjustment>()
 
@@ -56,6 +58,8 @@ pub fn post_appeals(
   claim if succeeds {
     receipts(rolls) == receipts(old rolls) - result.sum(each => each.refund())
   }
+
+  claim identical(rolls.last(), (old rolls).last())
 
   // Each appeal gets an adjustment, and together they're the whole change in revenue.
   claim if succeeds { result.size == rows.size }

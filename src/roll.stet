@@ -62,11 +62,32 @@ pub fn Roll.revenue(self) -> Amount {
   Amount(share else panic("a share is at most the whole"))
 }
 
+// Both have the same rates and parcels, and each parcel has the same base and values.
+pub spec fn same_but_for_payments(before: Roll, after: Roll) -> Bool {
+  after.formula == before.formula
+    and after.captured_mills == before.captured_mills
+    and after.accounts.size == before.accounts.size
+    and every id: Name {
+      after.accounts.get(id).map(account => Account { ..account, paid: 0 })
+        == before.accounts.get(id).map(account => Account { ..account, paid: 0 })
+    }
+}
+
 pub fn Roll.account(self, id: Name) -> Account {
   @accounts.get(id) else fail Refusal.not_on_roll(id)
 }
 
 pub fn Roll.assess(edit self, id: Name, base: Amount, assessed: Amount) {
+  claim @captured_mills == old @captured_mills and @receipts() == (old self).receipts()
+  claim if succeeds {
+    not (old @accounts).has(id) and @accounts.size == old @accounts.size + 1
+  }
+
+  claim if succeeds { @accounts.get(id) == Account { base, assessed, paid: 0 } }
+  claim every other: Name {
+    other == id or @accounts.get(other) == (old @accounts).get(other)
+  }
+
   if @accounts.has(id) { fail Refusal.assessed_twice(id) }
   @put(id, Account { base, assessed, paid: 0 })
 }
@@ -74,6 +95,7 @@ pub fn Roll.assess(edit self, id: Name, base: Amount, assessed: Amount) {
 // A negative amount reverses a payment, such as a check that bounced.
 pub fn Roll.collect(edit self, id: Name, amount: SignedAmount) {
   claim if succeeds { @receipts() == (old self).receipts() + amount }
+  claim same_but_for_payments(old self, self)
 
   account = @account(id)
   if account.paid + amount < 0 { fail Refusal.reverses_too_much(id) }
