@@ -10,7 +10,7 @@ import ./names { Name, Year }
 import ./parcels { Change, Parcels, Transfer }
 import ./posting
 import ./report
-import ./roll { Roll }
+import ./roll { Roll, gains_are_collected }
 import ./tax { Formula }
 
 pub type Refusal = already_closed(Year) | not_next(Int) | no_statement(Year)
@@ -113,6 +113,13 @@ pub fn Ledger.after_year(take self, year: Year, records: Records) -> Ledger {
 
   claim if succeeds { result.released >= old @released }
 
+  // Over the whole run, a closed year keeps its rates and bases, and gains only what's collected.
+  claim if succeeds {
+    every at, before in old @rolls {
+      roll.continues(before, result.rolls[at]) and gains_are_collected(before, result.rolls[at])
+    }
+  }
+
   // The books count no payment that wasn't in the collections.
   claim if succeeds {
     receipts(result.rolls)
@@ -132,6 +139,9 @@ pub fn Ledger.after_year(take self, year: Year, records: Records) -> Ledger {
   // Collections go first, so that an appeal refunds a payment that came in the same year.
   late = posting.post_collections(edit @rolls, @district.first_year(), records.collections)
   appeals = posting.post_appeals(edit @rolls, @district.first_year(), records.appeals)
+  prove every at, before in old @rolls { gains_are_collected(before, @rolls[at]) } by {
+    roll.gains_are_limited(before, @rolls[at])
+  }
 
   update_agreements(edit @agreements, records)
   before_payout = fund.totals(@district, @rolls, @agreements, @released)

@@ -4,7 +4,7 @@ import ./fund { receipts }
 import ./inputs { Appeal, Collection, Row }
 import ./money { Amount, SignedAmount }
 import ./names { Name, Year }
-import ./roll { Roll, same_but_for_payments }
+import ./roll { Roll, continues, same_but_for_payments }
 
 pub type Cause = collection(SignedAmount) | appeal(from: Amount, to: Amount, refund: Amount)
 
@@ -26,6 +26,7 @@ pub fn post_collections(
   }
 
   claim every at, before in old rolls { same_but_for_payments(before, rolls[at]) }
+  claim every at, before in old rolls { continues(before, rolls[at]) }
 
   var adjustments = List<Adjustment>()
 
@@ -60,6 +61,7 @@ pub fn post_appeals(
   }
 
   claim identical(rolls.last(), (old rolls).last())
+  claim every at, before in old rolls { continues(before, rolls[at]) }
 
   // Each appeal gets an adjustment, and together they're the whole change in revenue.
   claim if succeeds { result.size == rows.size }

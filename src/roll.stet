@@ -3,7 +3,7 @@
 import json { Json }
 import ./money { Amount, SignedAmount, TooLarge }
 import ./names { Name }
-import ./tax { Account, Formula, Mills, gain_is_collected }
+import ./tax { Account, Formula, Mills, gain_is_collected, raise_waits_for_tax }
 
 pub type Refusal = not_on_roll(Name) | assessed_twice(Name) | reverses_too_much(Name)
 
@@ -73,6 +73,40 @@ pub spec fn same_but_for_payments(before: Roll, after: Roll) -> Bool {
     }
 }
 
+// A closed year has kept its rates and its parcels, with their bases and lowest values.
+pub spec fn continues(before: Roll, after: Roll) -> Bool {
+  after.formula == before.formula
+    and after.captured_mills == before.captured_mills
+    and after.accounts.size == before.accounts.size
+    and every id, was in before.accounts {
+      after.accounts.get(id) is some(now) and tax.continues(was, now)
+    }
+}
+
+// No parcel's tax on growth has run ahead of what was collected from it.
+pub spec fn gains_are_collected(before: Roll, after: Roll) -> Bool {
+  every id, was in before.accounts {
+    after.accounts.get(id) is some(now)
+      and gain_is_collected(before.formula, was, now)
+      and raise_waits_for_tax(before.formula, was, now)
+  }
+}
+
+// Limits on single steps don't add up to this, since a payment may follow a reversal or a refund.
+pub proof fn gains_are_limited(before: Roll, after: Roll) {
+  require continues(before, after)
+  claim gains_are_collected(before, after)
+
+  prove every id, was in before.accounts {
+    gain_is_collected(before.formula, was, after.accounts[id])
+      and raise_waits_for_tax(before.formula, was, after.accounts[id])
+  } by {
+    now = after.accounts[id]
+    tax.gain_is_limited(before.formula, was, now)
+    tax.gain_is_limited(before.formula, Account { ..was, paid: now.paid }, now)
+  }
+}
+
 pub fn Roll.account(self, id: Name) -> Account {
   @accounts.get(id) else fail Refusal.not_on_roll(id)
 }
@@ -95,7 +129,7 @@ pub fn Roll.assess(edit self, id: Name, base: Amount, assessed: Amount) {
 // A negative amount reverses a payment, such as a check that bounced.
 pub fn Roll.collect(edit self, id: Name, amount: SignedAmount) {
   claim if succeeds { @receipts() == (old self).receipts() + amount }
-  claim same_but_for_payments(old self, self)
+  claim same_but_for_payments(old self, self) and continues(old self, self)
 
   account = @account(id)
   if account.paid + amount < 0 { fail Refusal.reverses_too_much(id) }
@@ -107,6 +141,7 @@ pub fn Roll.collect(edit self, id: Name, amount: SignedAmount) {
 // Sets the value that an appeal decided, and returns the tax that's refunded to the owner.
 pub fn Roll.reassess(edit self, id: Name, assessed: Amount) -> Amount {
   claim if succeeds { @receipts() == (old self).receipts() - result }
+  claim continues(old self, self)
 
   // A raise changes nothing, unless the owner had already paid more than the old bill.
   claim if (old @accounts).get(id) is some(was)

@@ -84,9 +84,21 @@ pub spec fn gain_is_collected(formula: Formula, before: Account, after: Account)
     <= max(formula.collected(after) - formula.collected(before), 0)
 }
 
-// That holds for any change to an account that keeps its base and doesn't raise its lowest value.
+// Until more than the old bill has been paid, the tax on growth is no more than the same payments
+// would have given without any appeal.
+pub spec fn raise_waits_for_tax(formula: Formula, before: Account, after: Account) -> Bool {
+  if after.paid <= formula.tax_on(before.assessed) {
+    formula.growth_tax(after) <= formula.growth_tax(Account { ..before, paid: after.paid })
+  }
+}
+
+// The account has kept its base, and hasn't forgotten its lowest value.
+pub spec fn continues(before: Account, after: Account) -> Bool {
+  after.base == before.base and after.lowest() <= before.lowest()
+}
+
 pub proof fn gain_is_limited(formula: Formula, before: Account, after: Account) {
-  require after.base == before.base, after.lowest() <= before.lowest()
+  require continues(before, after)
   claim gain_is_collected(formula, before, after)
 
   base_tax = formula.tax_on(before.base).units
