@@ -3,12 +3,12 @@ import json { Json }
 import ./agreements { Agreement, continues, total_paid }
 import ./district { District }
 import ./fund { receipts, total_fees, total_revenue }
-import ./inputs { Assessment, Mistake, Opening, Records, Row }
+import ./inputs { Assessment, Collection, Mistake, Opening, Records, Row }
 import ./levies { Rate }
 import ./money { Amount, Money }
 import ./names { Name, Year }
 import ./parcels { Change, Parcels, Transfer }
-import ./posting
+import ./posting { is_posted, received }
 import ./report
 import ./roll { Roll, gains_are_collected }
 import ./tax { Formula }
@@ -126,6 +126,17 @@ pub fn Ledger.after_year(take self, year: Year, records: Records) -> Ledger {
       <= receipts(old @rolls) + records.collections.sum(row => row.value.amount)
   }
 
+  // Each payment and appeal goes to the parcel and the tax year that it names, and to no other.
+  claim if succeeds {
+    has_payments(result.rolls[old @rolls.size], records.collections, year)
+  }
+
+  claim if succeeds {
+    every at, before in old @rolls {
+      is_posted(before, result.rolls[at], records, result.district.first_year() + at)
+    }
+  }
+
   @check_is_next(year)
   opening = fund.totals(@district, @rolls, @agreements, @released)
   rates = levies.rates(@district, year, records.levies.map(row => row.value)) catch e {
@@ -135,13 +146,7 @@ pub fn Ledger.after_year(take self, year: Year, records: Records) -> Ledger {
   (changed, transfers) = after_changes(@parcels, records.changes)
   @parcels = changed
   @rolls.push(assess(@district, @parcels, year, rates.total, records.assessments))
-
-  // Collections go first, so that an appeal refunds a payment that came in the same year.
-  late = posting.post_collections(edit @rolls, @district.first_year(), records.collections)
-  appeals = posting.post_appeals(edit @rolls, @district.first_year(), records.appeals)
-  prove every at, before in old @rolls { gains_are_collected(before, @rolls[at]) } by {
-    roll.gains_are_limited(before, @rolls[at])
-  }
+  (late, appeals) = posting.post(edit @rolls, @district.first_year(), records)
 
   update_agreements(edit @agreements, records)
   before_payout = fund.totals(@district, @rolls, @agreements, @released)
@@ -197,6 +202,10 @@ spec fn has_values(roll: Roll, rows: [Row<Assessment>]) -> Bool {
   }
 }
 
+spec fn has_payments(roll: Roll, rows: [Row<Collection>], year: Year) -> Bool {
+  every id: Name { roll.paid_by(id) == received(rows, year, id) }
+}
+
 // Makes the year's roll, on which every parcel of the district has to be assessed once.
 fn assess(
   district: District,
@@ -205,7 +214,10 @@ fn assess(
   rate: Rate,
   rows: [Row<Assessment>],
 ) -> Roll {
-  claim if succeeds { result.receipts() == 0 }
+  claim if succeeds {
+    result.receipts() == 0 and every id: Name { result.paid_by(id) == 0 }
+  }
+
   claim if succeeds { has_bases_of(result, parcels) and has_values(result, rows) }
   claim if succeeds {
     result.captured_mills == rate.captured

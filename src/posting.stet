@@ -1,10 +1,10 @@
 // Posts a year's collections and appeals to the rolls. The last roll is the year that's being
 // closed, and whatever changes an earlier one is reported as an adjustment in this year.
 import ./fund { receipts }
-import ./inputs { Appeal, Collection, Row }
-import ./money { Amount, SignedAmount }
+import ./inputs { Appeal, Collection, Records, Row }
+import ./money { Amount, Money, SignedAmount }
 import ./names { Name, Year }
-import ./roll { Roll, continues, same_but_for_payments }
+import ./roll { Roll, continues, gains_are_collected, same_but_for_payments }
 
 pub type Cause = collection(SignedAmount) | appeal(from: Amount, to: Amount, refund: Amount)
 
@@ -15,7 +15,77 @@ spec fn Adjustment.refund(self) -> Amount {
   if @cause is :appeal(_, _, refund) { refund } else { 0 }
 }
 
-pub fn post_collections(
+// What the rows say that a parcel has paid for a tax year.
+pub spec fn received(rows: [Row<Collection>], tax_year: Int, id: Name) -> Money {
+  rows.sum(row => if row.value.tax_year == tax_year and row.value.parcel == id {
+    row.value.amount
+  } else {
+    0
+  })
+}
+
+// The value that the last of a parcel's appeals for a tax year decided, if it has any.
+spec fn decided(rows: [Row<Appeal>], tax_year: Int, id: Name) -> Amount? {
+  last = try rows.last()
+  if last.value.tax_year == tax_year and last.value.parcel == id { return last.value.new_value }
+  decided(rows[..rows.size - 1], tax_year, id)
+}
+
+// Each parcel has the value of its last appeal, or else the one that it had. It's credited with its
+// own payments, and only an appeal refunds any.
+pub spec fn is_posted(before: Roll, after: Roll, records: Records, tax_year: Int) -> Bool {
+  every id: Name {
+    paid = before.paid_by(id) + received(records.collections, tax_year, id)
+    assessed = after.accounts.get(id)?.assessed
+    if decided(records.appeals, tax_year, id) is some(value) {
+      assessed == value and after.paid_by(id) <= paid
+    } else {
+      assessed == before.accounts.get(id)?.assessed and after.paid_by(id) == paid
+    }
+  }
+}
+
+// Returns the adjustments for late payments, and those for appeals.
+pub fn post(
+  edit rolls: List<Roll>,
+  first_year: Int,
+  records: Records,
+) -> (List<Adjustment>, List<Adjustment>) {
+  claim rolls.size == old rolls.size
+  claim if succeeds {
+    receipts(rolls) <= receipts(old rolls) + records.collections.sum(row => row.value.amount)
+  }
+
+  claim if succeeds {
+    every at, before in old rolls { is_posted(before, rolls[at], records, first_year + at) }
+  }
+
+  claim if succeeds {
+    every at, before in old rolls {
+      continues(before, rolls[at]) and gains_are_collected(before, rolls[at])
+    }
+  }
+
+  // The year that's being closed only gets payments.
+  claim if succeeds and (old rolls).last() is some(before) {
+    at = rolls.size - 1
+    same_but_for_payments(before, rolls[at]) and every id: Name {
+      rolls[at].paid_by(id)
+        == before.paid_by(id) + received(records.collections, first_year + at, id)
+    }
+  }
+
+  // Collections go first, so that an appeal refunds a payment that came in the same year.
+  late = post_collections(edit rolls, first_year, records.collections)
+  appeals = post_appeals(edit rolls, first_year, records.appeals)
+  prove every at, before in old rolls { gains_are_collected(before, rolls[at]) } by {
+    roll.gains_are_limited(before, rolls[at])
+  }
+
+  (late, appeals)
+}
+
+fn post_collections(
   edit rolls: List<Roll>,
   first_year: Int,
   rows: [Row<Collection>],
@@ -23,6 +93,15 @@ pub fn post_collections(
   claim rolls.size == old rolls.size
   claim if succeeds {
     receipts(rolls) == receipts(old rolls) + rows.sum(row => row.value.amount)
+  }
+
+  // Each payment goes to the parcel and the tax year that it names.
+  claim if succeeds {
+    every at, before in old rolls {
+      every id: Name {
+        rolls[at].paid_by(id) == before.paid_by(id) + received(rows, first_year + at, id)
+      }
+    }
   }
 
   claim every at, before in old rolls { same_but_for_payments(before, rolls[at]) }
@@ -35,6 +114,12 @@ pub fn post_collections(
   for done, row in ordered {
     invariant receipts(rolls)
       == receipts(old rolls) + ordered[..done].sum(each => each.value.amount)
+    invariant every index, was in old rolls {
+      every id: Name {
+        rolls[index].paid_by(id)
+          == was.paid_by(id) + received(ordered[..done], first_year + index, id)
+      }
+    }
 
     Collection { parcel, tax_year, amount } = row.value
     at = tax_year - first_year
@@ -50,11 +135,17 @@ pub fn post_collections(
   adjustments
 }
 
-pub fn post_appeals(
-  edit rolls: List<Roll>,
-  first_year: Int,
-  rows: [Row<Appeal>],
-) -> List<Adjustment> {
+spec fn follows_appeals(before: Roll, after: Roll, rows: [Row<Appeal>], tax_year: Int) -> Bool {
+  every id: Name {
+    if decided(rows, tax_year, id) is some(value) {
+      after.accounts.get(id)?.assessed == value and after.paid_by(id) <= before.paid_by(id)
+    } else {
+      after.accounts.get(id) == before.accounts.get(id)
+    }
+  }
+}
+
+fn post_appeals(edit rolls: List<Roll>, first_year: Int, rows: [Row<Appeal>]) -> List<Adjustment> {
   claim rolls.size == old rolls.size
   claim if succeeds {
     receipts(rolls) == receipts(old rolls) - result.sum(each => each.refund())
@@ -62,6 +153,11 @@ pub fn post_appeals(
 
   claim identical(rolls.last(), (old rolls).last())
   claim every at, before in old rolls { continues(before, rolls[at]) }
+
+  // A parcel takes the value of its last appeal, and one that has no appeal is left alone.
+  claim if succeeds {
+    every at, before in old rolls { follows_appeals(before, rolls[at], rows, first_year + at) }
+  }
 
   // Each appeal gets an adjustment, and together they're the whole change in revenue.
   claim if succeeds { result.size == rows.size }
@@ -71,7 +167,11 @@ pub fn post_appeals(
   }
 
   var adjustments = List<Adjustment>()
-  for row in rows {
+  for done, row in rows {
+    invariant every index, was in old rolls {
+      follows_appeals(was, rolls[index], rows[..done], first_year + index)
+    }
+
     Appeal { parcel, tax_year, new_value } = row.value
     at = tax_year - first_year
     if not (0 <= at < rolls.size - 1) { fail row.mistake("{tax_year} isn't a closed year") }

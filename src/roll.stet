@@ -44,6 +44,8 @@ pub fn Roll.new(formula: Formula, captured_mills: Mills) -> Roll {
 // All that owners have paid for this tax year, less their refunds.
 pub spec fn Roll.receipts(self) -> money.Money { @accounts.values().sum(account => account.paid) }
 
+pub spec fn Roll.paid_by(self, id: Name) -> Amount { @accounts.get(id)?.paid else 0 }
+
 // The district's share of the tax that has been collected on growth.
 pub fn Roll.revenue(self) -> Amount {
   claim result <= @receipts()
@@ -60,6 +62,12 @@ pub fn Roll.revenue(self) -> Amount {
   if @growth_tax <= 0 or @captured_mills == 0 { return 0 }
   share = @growth_tax.mul_div_decimal(@captured_mills, @formula.mills, :down)
   Amount(share else panic("a share is at most the whole"))
+}
+
+spec fn changes_only(id: Name, before: Roll, after: Roll) -> Bool {
+  every other: Name {
+    other == id or after.accounts.get(other) == before.accounts.get(other)
+  }
 }
 
 // Both have the same rates and parcels, and each parcel has the same base and values.
@@ -118,9 +126,7 @@ pub fn Roll.assess(edit self, id: Name, base: Amount, assessed: Amount) {
   }
 
   claim if succeeds { @accounts.get(id) == Account { base, assessed, paid: 0 } }
-  claim every other: Name {
-    other == id or @accounts.get(other) == (old @accounts).get(other)
-  }
+  claim changes_only(id, old self, self)
 
   if @accounts.has(id) { fail Refusal.assessed_twice(id) }
   @put(id, Account { base, assessed, paid: 0 })
@@ -130,6 +136,8 @@ pub fn Roll.assess(edit self, id: Name, base: Amount, assessed: Amount) {
 pub fn Roll.collect(edit self, id: Name, amount: SignedAmount) {
   claim if succeeds { @receipts() == (old self).receipts() + amount }
   claim same_but_for_payments(old self, self) and continues(old self, self)
+  claim if succeeds { @paid_by(id) == (old self).paid_by(id) + amount }
+  claim changes_only(id, old self, self)
 
   account = @account(id)
   if account.paid + amount < 0 { fail Refusal.reverses_too_much(id) }
@@ -141,7 +149,15 @@ pub fn Roll.collect(edit self, id: Name, amount: SignedAmount) {
 // Sets the value that an appeal decided, and returns the tax that's refunded to the owner.
 pub fn Roll.reassess(edit self, id: Name, assessed: Amount) -> Amount {
   claim if succeeds { @receipts() == (old self).receipts() - result }
-  claim continues(old self, self)
+  claim continues(old self, self) and changes_only(id, old self, self)
+
+  // The refund is the tax that was paid above the new bill.
+  claim if succeeds {
+    (old @accounts).get(id) is some(was)
+      and result == max(@formula.collected(was) - @formula.tax_on(assessed), 0)
+      and @paid_by(id) == was.paid - result
+      and @accounts.get(id)?.assessed == assessed
+  }
 
   // A raise changes nothing, unless the owner had already paid more than the old bill.
   claim if (old @accounts).get(id) is some(was)
