@@ -57,7 +57,16 @@ pub fn Agreement.due(self) -> Amount {
 // Listing an agreement again with the same terms does nothing, so one file can serve every year.
 pub fn register(edit agreements: List<Agreement>, terms: Terms) {
   claim continues(old agreements, agreements)
+  claim if has_distinct_ids(old agreements) { has_distinct_ids(agreements) }
   claim total_paid(agreements) == total_paid(old agreements)
+  claim if succeeds {
+    any each in agreements { each.terms == terms }
+  }
+
+  claim every at in 0..agreements.size {
+    paid_since(old agreements, agreements, at) == 0
+      and claimed_since(old agreements, agreements, at) == 0
+  }
 
   if agreements.first_where(agreement => agreement.terms.id == terms.id) is some(known) {
     if known.terms != terms { fail Refusal.terms_differ(terms.id) }
@@ -68,8 +77,20 @@ pub fn register(edit agreements: List<Agreement>, terms: Terms) {
 }
 
 pub fn add_claim(edit agreements: List<Agreement>, approved: Claim) {
-  claim continues(old agreements, agreements)
+  claim continues(old agreements, agreements) and agreements.size == old agreements.size
   claim total_paid(agreements) == total_paid(old agreements)
+  claim if succeeds {
+    any each in agreements { each.terms.id == approved.agreement }
+  }
+
+  // It adds to what that agreement has claimed, and changes no other figure.
+  claim every at, before in old agreements { agreements[at].paid == before.paid }
+  claim if succeeds and has_distinct_ids(old agreements) {
+    every at, before in old agreements {
+      added = if before.terms.id == approved.agreement { approved.amount } else { 0 }
+      agreements[at].claimed == before.claimed + added
+    }
+  }
 
   edit agreement = agreements.first_where(each => each.terms.id == approved.agreement)
     else fail Refusal.unknown(approved.agreement)
@@ -110,4 +131,19 @@ pub spec fn continues(before: [Agreement], after: [Agreement]) -> Bool {
   before.size <= after.size and every at in 0..before.size {
     after[at].terms == before[at].terms and after[at].paid >= before[at].paid
   }
+}
+
+pub spec fn has_distinct_ids(agreements: [Agreement]) -> Bool {
+  every at in 0..agreements.size {
+    every earlier in 0..at { agreements[earlier].terms.id != agreements[at].terms.id }
+  }
+}
+
+// In these two, an agreement that wasn't there before starts from nothing.
+pub spec fn paid_since(before: [Agreement], after: [Agreement], at: Int) -> Money {
+  (after.get(at)?.paid else 0) - (before.get(at)?.paid else 0)
+}
+
+pub spec fn claimed_since(before: [Agreement], after: [Agreement], at: Int) -> Money {
+  (after.get(at)?.claimed else 0) - (before.get(at)?.claimed else 0)
 }

@@ -39,7 +39,11 @@ pub data Payout { payments: List<Amount>, after: Totals }
 // Pays the agreements from the balance, and then deals with any surplus.
 pub fn pay_out(district: District, before: Totals, edit payees: List<Agreement>) -> Payout {
   proved require before.paid == total_paid(payees)
-  claim continues(old payees, payees)
+  claim continues(old payees, payees) and payees.size == old payees.size
+  claim if succeeds {
+    every at, was in old payees { payees[at].claimed == was.claimed }
+  }
+
   claim if succeeds { result.after.paid == total_paid(payees) }
 
   // Money goes out only if the revenue to date covers it and all that went out before.

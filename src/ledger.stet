@@ -1,6 +1,8 @@
 // All that's remembered from one yearly run to the next, and the run itself.
 import json { Json }
-import ./agreements { Agreement, continues, total_paid }
+import ./agreements {
+  Agreement, Claim, claimed_since, continues, has_distinct_ids, paid_since, total_paid,
+}
 import ./district { District }
 import ./fund { receipts, total_fees, total_revenue }
 import ./inputs { Assessment, Collection, Mistake, Opening, Records, Row }
@@ -40,6 +42,10 @@ pub type Ledger {
 pub Ledger is Json { is_saved = true }
 
 pub fn Ledger.new(opening: Opening) -> Ledger {
+  claim if succeeds {
+    result.agreements.is_empty() and result.rolls.is_empty() and result.released == 0
+  }
+
   if opening.parcels.is_empty() {
     fail Mistake { input: :parcels, message: "there are no parcels" }
   }
@@ -99,6 +105,14 @@ pub fn Ledger.after_year(take self, year: Year, records: Records) -> Ledger {
   }
 
   claim if succeeds { continues(old @agreements, result.agreements) }
+
+  // No claim is forgotten. A ledger starts with no agreements, and so never has one twice.
+  claim if succeeds and has_distinct_ids(old @agreements) {
+    has_distinct_ids(result.agreements)
+      and keeps_claims(old @agreements, result.agreements, records.claims)
+  }
+
+  claim if succeeds { has_listed_terms(result.agreements, records) }
   claim agreements.pay.calls.size <= 1  // So an annual cap holds for the whole year.
 
   // In a year when anyone is paid, owners' payments less refunds cover all that has ever gone out.
@@ -252,8 +266,31 @@ fn assess(
   roll
 }
 
+// Each agreement has its earlier claims and the new ones that name it, and no new one is left over.
+spec fn keeps_claims(before: [Agreement], after: [Agreement], rows: [Row<Claim>]) -> Bool {
+  (every at, payee in after {
+    claimed_since(before, after, at)
+      == rows.sum(row => if row.value.agreement == payee.terms.id { row.value.amount } else { 0 })
+  })
+    and every row in rows {
+      any payee in after { payee.terms.id == row.value.agreement }
+    }
+}
+
+spec fn has_listed_terms(payees: [Agreement], records: Records) -> Bool {
+  every row in records.agreements {
+    any payee in payees { payee.terms == row.value }
+  }
+}
+
 fn update_agreements(edit payees: List<Agreement>, records: Records) {
   claim continues(old payees, payees) and total_paid(payees) == total_paid(old payees)
+  claim every at in 0..payees.size { paid_since(old payees, payees, at) == 0 }
+  claim if succeeds and has_distinct_ids(old payees) {
+    has_distinct_ids(payees) and keeps_claims(old payees, payees, records.claims)
+  }
+
+  claim if succeeds { has_listed_terms(payees, records) }
 
   for row in records.agreements {
     agreements.register(edit payees, row.value) catch e { fail row.mistake("{e}") }
