@@ -117,6 +117,11 @@ pub fn pay(edit agreements: List<Agreement>, available: Amount) -> List<Amount> 
     }
   }
 
+  claim if succeeds { keeps_priority(old agreements, agreements) }
+  claim if succeeds and leaves_anyone_short(old agreements, agreements) {
+    result.sum() == available
+  }
+
   requests = agreements.map(each => Request { priority: each.terms.priority, amount: each.due() })
   payments = waterfall.allocate(available, requests)
   for at, payment in payments { agreements[at].paid += payment }
@@ -146,4 +151,33 @@ pub spec fn paid_since(before: [Agreement], after: [Agreement], at: Int) -> Mone
 
 pub spec fn claimed_since(before: [Agreement], after: [Agreement], at: Int) -> Money {
   (after.get(at)?.claimed else 0) - (before.get(at)?.claimed else 0)
+}
+
+// After a year's payments, the agreement has unpaid claims and has reached neither of its caps.
+spec fn could_take_more(before: [Agreement], after: [Agreement], at: Int) -> Bool {
+  after.get(at) is some(payee)
+    and payee.paid < payee.claimed
+    and payee.paid < payee.terms.lifetime_cap
+    and if payee.terms.annual_cap is some(cap) { paid_since(before, after, at) < cap } else { true }
+}
+
+pub spec fn leaves_anyone_short(before: [Agreement], after: [Agreement]) -> Bool {
+  any at in 0..after.size { could_take_more(before, after, at) }
+}
+
+// Nobody has been paid while an agreement ahead of them could still take the money.
+pub spec fn keeps_priority(before: [Agreement], after: [Agreement]) -> Bool {
+  every first, ahead in after {
+    every second, behind in after {
+      if ahead.terms.priority < behind.terms.priority and could_take_more(before, after, first) {
+        paid_since(before, after, second) == 0
+      }
+    }
+  }
+}
+
+pub spec fn keeps_annual_caps(before: [Agreement], after: [Agreement]) -> Bool {
+  every at, payee in after {
+    if payee.terms.annual_cap is some(cap) { paid_since(before, after, at) <= cap }
+  }
 }

@@ -1,5 +1,7 @@
 // The district's fund: what has come in and gone out since the ledger was opened.
-import ./agreements { Agreement, continues, total_paid }
+import ./agreements {
+  Agreement, continues, keeps_annual_caps, keeps_priority, leaves_anyone_short, total_paid,
+}
 import ./district { District }
 import ./money { Amount, Money, Percent }
 import ./roll { Roll }
@@ -51,6 +53,26 @@ pub fn pay_out(district: District, before: Totals, edit payees: List<Agreement>)
     result.after.paid + result.after.released
         <= max(before.revenue - before.fees, before.paid + before.released)
       and result.after.released >= before.released
+  }
+
+  claim if succeeds {
+    result.after.revenue == before.revenue and result.after.fees == before.fees
+  }
+
+  claim if succeeds {
+    keeps_priority(old payees, payees) and keeps_annual_caps(old payees, payees)
+  }
+
+  // Only what no agreement can take is a surplus.
+  claim if succeeds and leaves_anyone_short(old payees, payees) {
+    result.after.balance() <= 0 and result.after.released == before.released
+  }
+
+  claim if succeeds {
+    match district.surplus {
+      :kept => result.after.released == before.released
+      :released => result.after.balance() <= 0
+    }
   }
 
   available = Amount(max(before.balance(), 0))

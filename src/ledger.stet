@@ -1,7 +1,8 @@
 // All that's remembered from one yearly run to the next, and the run itself.
 import json { Json }
 import ./agreements {
-  Agreement, Claim, claimed_since, continues, has_distinct_ids, paid_since, total_paid,
+  Agreement, Claim, claimed_since, continues, has_distinct_ids, keeps_annual_caps, keeps_priority,
+  leaves_anyone_short, paid_since, total_paid,
 }
 import ./district { District }
 import ./fund { receipts, total_fees, total_revenue }
@@ -114,6 +115,20 @@ pub fn Ledger.after_year(take self, year: Year, records: Records) -> Ledger {
 
   claim if succeeds { has_listed_terms(result.agreements, records) }
   claim agreements.pay.calls.size <= 1  // So an annual cap holds for the whole year.
+  claim if succeeds { keeps_annual_caps(old @agreements, result.agreements) }
+  claim if succeeds { keeps_priority(old @agreements, result.agreements) }
+
+  // No money is held back or released while an agreement could take it.
+  claim if succeeds and leaves_anyone_short(old @agreements, result.agreements) {
+    result.balance() <= 0 and result.released == old @released
+  }
+
+  claim if succeeds {
+    match result.district.surplus {
+      :kept => result.released == old @released
+      :released => result.balance() <= 0
+    }
+  }
 
   // In a year when anyone is paid, owners' payments less refunds cover all that has ever gone out.
   claim if succeeds and total_paid(result.agreements) > total_paid(old @agreements) {
