@@ -43,9 +43,12 @@ pub fn pay_out(district: District, before: Totals, edit payees: List<Agreement>)
   proved require before.paid == total_paid(payees)
   claim continues(old payees, payees) and payees.size == old payees.size
   claim if succeeds {
-    every at, was in old payees { payees[at].claimed == was.claimed }
+    result.payments.size == payees.size and every at, was in old payees {
+      payees[at].claimed == was.claimed and payees[at].paid == was.paid + result.payments[at]
+    }
   }
 
+  claim if succeeds { result.after.paid == before.paid + result.payments.sum() }
   claim if succeeds { result.after.paid == total_paid(payees) }
 
   // Money goes out only if the revenue to date covers it and all that went out before.

@@ -5,14 +5,14 @@ import ./agreements {
   leaves_anyone_short, paid_since, total_paid,
 }
 import ./district { District }
-import ./fund { receipts, total_fees, total_revenue }
+import ./fund { Totals, receipts, total_fees, total_revenue }
 import ./inputs { Assessment, Collection, Mistake, Opening, Records, Row }
 import ./levies { Rate }
 import ./money { Amount, Money }
 import ./names { Name, Year }
 import ./parcels { Change, Parcels, Transfer }
 import ./posting { is_posted, received }
-import ./report
+import ./report { Figures }
 import ./roll { Roll, gains_are_collected }
 import ./tax { Formula }
 
@@ -78,6 +78,32 @@ spec fn Ledger.balance(self) -> Money {
   total_revenue(@rolls) - total_fees(@district, @rolls) - @spent()
 }
 
+spec fn Ledger.has_totals(self, totals: Totals) -> Bool {
+  totals.revenue == total_revenue(@rolls)
+    and totals.fees == total_fees(@district, @rolls)
+    and totals.paid == total_paid(@agreements)
+    and totals.released == @released
+}
+
+// A statement's figures start from the books as they were, and end with them as they are.
+spec fn matches_books(figures: Figures, before: Ledger, after: Ledger) -> Bool {
+  before.has_totals(figures.opening)
+    and after.has_totals(figures.payout.after)
+    and after.rolls.last() is some(roll)
+    and identical(figures.roll, roll)
+    and identical(figures.agreements, after.agreements[..])
+    and every at, payment in figures.payout.payments {
+      payment == paid_since(before.agreements, after.agreements, at)
+    }
+}
+
+spec fn matches_records(figures: Figures, year: Year, records: Records) -> Bool {
+  figures.year == year
+    and posting.lists_late_payments(figures.late, records.collections, year)
+    and posting.lists_appeals(figures.appeals, records.appeals)
+    and figures.claims == records.claims.map(row => row.value)
+}
+
 // Closes the next year. This takes the ledger, so a failure leaves none that's half changed.
 pub fn Ledger.after_year(take self, year: Year, records: Records) -> Ledger {
   claim if succeeds { year == old @district.base_year + old @statements.size + 1 }
@@ -85,6 +111,15 @@ pub fn Ledger.after_year(take self, year: Year, records: Records) -> Ledger {
   claim if succeeds { result.statements.size == old @statements.size + 1 }
   claim if succeeds {
     every at, issued in old @statements { result.statements[at] == issued }
+  }
+
+  // The new statement is made from the books, and from every appeal, late payment and claim.
+  claim if succeeds {
+    any report.statement(figures) returned text {
+      result.statements.last() == text
+        and matches_books(figures, old self, result)
+        and matches_records(figures, year, records)
+    }
   }
 
   claim if succeeds { result.parcels.total == old @parcels.total }
@@ -182,7 +217,7 @@ pub fn Ledger.after_year(take self, year: Year, records: Records) -> Ledger {
   payout = fund.pay_out(@district, before_payout, edit @agreements)
   @released = payout.after.released
 
-  statement = report.statement(report.Figures {
+  statement = report.statement(Figures {
     district: @district.name,
     year,
     opening,

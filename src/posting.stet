@@ -1,6 +1,6 @@
 // Posts a year's collections and appeals to the rolls. The last roll is the year that's being
 // closed, and whatever changes an earlier one is reported as an adjustment in this year.
-import ./fund { receipts }
+import ./fund { receipts, total_revenue }
 import ./inputs { Appeal, Collection, Records, Row }
 import ./money { Amount, Money, SignedAmount }
 import ./names { Name, Year }
@@ -45,6 +45,48 @@ pub spec fn is_posted(before: Roll, after: Roll, records: Records, tax_year: Int
   }
 }
 
+// Each appeal has its own adjustment, in order, even if it changes nothing.
+pub spec fn lists_appeals(adjustments: [Adjustment], rows: [Row<Appeal>]) -> Bool {
+  adjustments.size == rows.size and every at, each in adjustments {
+    each.cause is :appeal(_, new_value, _)
+      and rows[at].value == Appeal { parcel: each.parcel, tax_year: each.tax_year, new_value }
+  }
+}
+
+// So has each payment or reversal for an earlier year, in any order.
+pub spec fn lists_late_payments(
+  adjustments: [Adjustment],
+  rows: [Row<Collection>],
+  year: Int,
+) -> Bool {
+  is_permutation(
+    adjustments.map(each => (each.tax_year, each.parcel, each.cause)),
+    late_payments(rows, year),
+  )
+}
+
+spec fn late_payments(rows: [Row<Collection>], year: Int) -> [(Year, Name, Cause)] {
+  rows
+    .filter(row => row.value.tax_year < year)
+    .map(row => (row.value.tax_year, row.value.parcel, Cause.collection(row.value.amount)))
+}
+
+proof fn late_payments_reordered(ordered: [Row<Collection>], rows: [Row<Collection>], year: Int) {
+  require is_permutation(ordered, rows)
+  claim is_permutation(late_payments(ordered, year), late_payments(rows, year))
+
+  permutation_filter(ordered, rows, row => row.value.tax_year < year)
+  permutation_map(
+    ordered.filter(row => row.value.tax_year < year),
+    rows.filter(row => row.value.tax_year < year),
+    row => (row.value.tax_year, row.value.parcel, Cause.collection(row.value.amount)),
+  )
+}
+
+spec fn closed_revenue(rolls: [Roll]) -> Money {
+  total_revenue(rolls) - (rolls.last()?.revenue() else 0)
+}
+
 // Returns the adjustments for late payments, and those for appeals.
 pub fn post(
   edit rolls: List<Roll>,
@@ -64,6 +106,17 @@ pub fn post(
     every at, before in old rolls {
       continues(before, rolls[at]) and gains_are_collected(before, rolls[at])
     }
+  }
+
+  // The adjustments leave nothing out, and are the whole change in the closed years' revenue.
+  claim if succeeds {
+    lists_late_payments(result.0, records.collections, first_year + rolls.size - 1)
+  }
+
+  claim if succeeds { lists_appeals(result.1, records.appeals) }
+  claim if succeeds {
+    result.0.sum(each => each.revenue) + result.1.sum(each => each.revenue)
+      == closed_revenue(rolls) - closed_revenue(old rolls)
   }
 
   // The year that's being closed only gets payments.
@@ -95,6 +148,14 @@ fn post_collections(
     receipts(rolls) == receipts(old rolls) + rows.sum(row => row.value.amount)
   }
 
+  claim if succeeds {
+    lists_late_payments(result, rows, first_year + rolls.size - 1)
+  }
+
+  claim if succeeds {
+    result.sum(each => each.revenue) == closed_revenue(rolls) - closed_revenue(old rolls)
+  }
+
   // Each payment goes to the parcel and the tax year that it names.
   claim if succeeds {
     every at, before in old rolls {
@@ -111,9 +172,14 @@ fn post_collections(
 
   // Reversals go last, since one may be listed above the payment that it takes back.
   ordered = rows.sorted_by(row => row.value.amount < 0)
+  proof late_payments_reordered(ordered, rows, first_year + rolls.size - 1)
   for done, row in ordered {
     invariant receipts(rolls)
       == receipts(old rolls) + ordered[..done].sum(each => each.value.amount)
+    invariant adjustments.map(each => (each.tax_year, each.parcel, each.cause))
+      == late_payments(ordered[..done], first_year + rolls.size - 1)
+    invariant adjustments.sum(each => each.revenue)
+      == closed_revenue(rolls) - closed_revenue(old rolls)
     invariant every index, was in old rolls {
       every id: Name {
         rolls[index].paid_by(id)
@@ -160,10 +226,9 @@ fn post_appeals(edit rolls: List<Roll>, first_year: Int, rows: [Row<Appeal>]) ->
   }
 
   // Each appeal gets an adjustment, and together they're the whole change in revenue.
-  claim if succeeds { result.size == rows.size }
+  claim if succeeds { lists_appeals(result, rows) }
   claim if succeeds {
-    result.sum(each => each.revenue)
-      == rolls.sum(roll => roll.revenue()) - (old rolls).sum(roll => roll.revenue())
+    result.sum(each => each.revenue) == total_revenue(rolls) - total_revenue(old rolls)
   }
 
   var adjustments = List<Adjustment>()

@@ -1,6 +1,6 @@
 // Lays out what the program prints.
 import unicode
-import ./agreements { Agreement, Claim }
+import ./agreements { Agreement, Claim, total_paid }
 import ./fund { Payout, Totals }
 import ./levies { Rate, Rates }
 import ./money { Amount, Money, show }
@@ -25,7 +25,18 @@ pub data Figures {
   roll: read Roll,
 }
 
+// The year's tax and the adjustments are all that came in, and the payments all that was paid.
+spec fn Figures.add_up(self) -> Bool {
+  came_in = @roll.revenue() + @late.sum(each => each.revenue) + @appeals.sum(each => each.revenue)
+  @payout.after.revenue == @opening.revenue + came_in
+    and @payout.after.paid == @opening.paid + @payout.payments.sum()
+    and @payout.after.paid == total_paid(@agreements)
+    and @payout.payments.size == @agreements.size
+}
+
 pub fn statement(figures: Figures) -> Text {
+  proved require figures.add_up()
+
   "{figures.district}\nStatement for {figures.year}\n"
     + fund_section(figures)
     + agreements_section(figures.agreements, figures.payout.payments)
