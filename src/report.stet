@@ -25,17 +25,71 @@ pub data Figures {
   roll: read Roll,
 }
 
+spec fn Figures.came_in(self) -> Money {
+  @roll.revenue() + @late.sum(each => each.revenue) + @appeals.sum(each => each.revenue)
+}
+
 // The year's tax and the adjustments are all that came in, and the payments all that was paid.
 spec fn Figures.add_up(self) -> Bool {
-  came_in = @roll.revenue() + @late.sum(each => each.revenue) + @appeals.sum(each => each.revenue)
-  @payout.after.revenue == @opening.revenue + came_in
+  @payout.after.revenue == @opening.revenue + @came_in()
     and @payout.after.paid == @opening.paid + @payout.payments.sum()
     and @payout.after.paid == total_paid(@agreements)
     and @payout.payments.size == @agreements.size
 }
 
+// The row has this label, and this amount in its first column.
+spec fn shows(row: [Text], label: Str, amount: Money) -> Bool {
+  row.size >= 2
+    and row[0] == label
+    and Int.min_value() <= amount.units <= Int.max_value()
+    and row[1] == show(amount)
+}
+
+// The lines add up from what's brought forward to what's carried forward.
+spec fn shows_fund(rows: [List<Text>], figures: Figures) -> Bool {
+  brought = figures.opening.balance()
+  fee = figures.payout.after.fees - figures.opening.fees
+  paid = figures.payout.payments.sum()
+  released = figures.payout.after.released - figures.opening.released
+  rows.size == 10
+    and shows(rows[1], "Brought forward", brought)
+    and shows(rows[2], "  Tax growth in {figures.year}", figures.roll.revenue())
+    and shows(rows[3], "  Collections for closed years", figures.late.sum(each => each.revenue))
+    and shows(rows[4], "  Appeals of closed years", figures.appeals.sum(each => each.revenue))
+    and shows(rows[5], "Revenue", figures.came_in())
+    and shows(rows[6], "Administration fee", -fee)
+    and shows(rows[7], "Paid to agreements", -paid)
+    and shows(rows[8], "Released to taxing bodies", -released)
+    and shows(rows[9], "Carried forward", brought + figures.came_in() - fee - paid - released)
+}
+
+// Below the header, each adjustment has a row with its tax year, its parcel and its amount.
+spec fn shows_adjustments(rows: [List<Text>], adjustments: [Adjustment]) -> Bool {
+  rows.size == adjustments.size + 1 and every at, each in adjustments {
+    row = rows[at + 1]
+    row.size == 4
+      and row[0] == "{each.tax_year}"
+      and row[1] == each.parcel
+      and row[3] == show(each.revenue)
+  }
+}
+
+spec fn has_fund(text: Str, figures: Figures) -> Bool {
+  any unicode.format_table(rows, _) returned laid_out {
+    text.contains(laid_out) and shows_fund(rows, figures)
+  }
+}
+
+spec fn has_adjustments(text: Str, adjustments: [Adjustment]) -> Bool {
+  adjustments.is_empty() or any unicode.format_table(rows, _) returned laid_out {
+    text.contains(laid_out) and shows_adjustments(rows, adjustments)
+  }
+}
+
 pub fn statement(figures: Figures) -> Text {
   proved require figures.add_up()
+  claim if succeeds { has_fund(result, figures) }
+  claim if succeeds { has_adjustments(result, figures.late + figures.appeals) }
 
   "{figures.district}\nStatement for {figures.year}\n"
     + fund_section(figures)
@@ -55,6 +109,9 @@ pub fn parcel_list(parcels: Parcels) -> Text {
 }
 
 fn fund_section(figures: Figures) -> Text {
+  proved require figures.add_up()
+  claim has_fund(result, figures)
+
   before = figures.opening
   after = figures.payout.after
   rows: List<List<Text>> = [
@@ -110,8 +167,12 @@ fn claims_section(claims: [Claim]) -> Text {
 }
 
 fn adjustments_section(adjustments: [Adjustment]) -> Text {
+  claim has_adjustments(result, adjustments)
+
   var rows: List<List<Text>> = [["Tax year", "Parcel", "Cause", "Revenue"]]
-  for adjustment in adjustments {
+  for done, adjustment in adjustments {
+    invariant shows_adjustments(rows, adjustments[..done])
+
     cause = match adjustment.cause {
       :collection(amount) if amount < 0 => "payment of {show(-amount)} reversed"
       :collection(amount) => "late payment of {show(amount)}"
