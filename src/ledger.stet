@@ -47,6 +47,14 @@ pub fn Ledger.new(opening: Opening) -> Ledger {
     result.agreements.is_empty() and result.rolls.is_empty() and result.released == 0
   }
 
+  // The frozen bases are the ones that were read.
+  claim if succeeds {
+    result.parcels.bases.size == opening.parcels.size
+      and every row in opening.parcels { result.parcels.bases.get(row.value.id) == row.value.base }
+  }
+
+  claim if succeeds { identical(result.district, opening.district) }
+
   if opening.parcels.is_empty() {
     fail Mistake { input: :parcels, message: "there are no parcels" }
   }
@@ -101,6 +109,7 @@ spec fn matches_records(figures: Figures, year: Year, records: Records) -> Bool 
   figures.year == year
     and posting.lists_late_payments(figures.late, records.collections, year)
     and posting.lists_appeals(figures.appeals, records.appeals)
+    and lists_changes(figures.transfers, records.changes)
     and figures.claims == records.claims.map(row => row.value)
 }
 
@@ -113,7 +122,7 @@ pub fn Ledger.after_year(take self, year: Year, records: Records) -> Ledger {
     every at, issued in old @statements { result.statements[at] == issued }
   }
 
-  // The new statement is made from the books, and from every appeal, late payment and claim.
+  // The new statement is made from the books, and every appeal, late payment, change and claim.
   claim if succeeds {
     any report.statement(figures) returned text {
       result.statements.last() == text
@@ -123,6 +132,9 @@ pub fn Ledger.after_year(take self, year: Year, records: Records) -> Ledger {
   }
 
   claim if succeeds { result.parcels.total == old @parcels.total }
+  claim if succeeds {
+    keeps_other_bases(old @parcels, result.parcels, records.changes)
+  }
 
   // The new roll taxes just the district's parcels, each from its base, at the value that was read.
   claim if succeeds { has_bases_of(result.rolls[old @rolls.size], result.parcels) }
@@ -241,8 +253,22 @@ fn Ledger.check_is_next(self, year: Year) {
   if year != next { fail Refusal.not_next(next) }
 }
 
+spec fn lists_changes(transfers: [Transfer], rows: [Row<Change>]) -> Bool {
+  transfers.size == rows.size and every at, row in rows { transfers[at].carries_out(row.value) }
+}
+
+spec fn keeps_other_bases(before: Parcels, after: Parcels, rows: [Row<Change>]) -> Bool {
+  every id: Name {
+    rows.any(row => row.value.names(id)) or after.bases.get(id) == before.bases.get(id)
+  }
+}
+
 fn after_changes(take parcels: Parcels, rows: [Row<Change>]) -> (Parcels, List<Transfer>) {
-  claim if succeeds { result.0.total == old parcels.total }
+  claim if succeeds {
+    result.0.total == old parcels.total and lists_changes(result.1, rows)
+  }
+
+  claim if succeeds { keeps_other_bases(old parcels, result.0, rows) }
 
   var transfers = List<Transfer>()
   for row in rows {

@@ -18,6 +18,18 @@ pub data Change { name: Name, retired: List<Name>, created: List<NewLot> }
 // Where a change took base value from, and where it went.
 pub data Transfer { change: Name, from: List<Parcel>, to: List<Parcel> }
 
+pub spec fn Change.names(self, id: Name) -> Bool {
+  @retired.has(id) or @created.any(lot => lot.id == id)
+}
+
+// It lists the change's parcels, and the new lots have just what the retired ones had.
+pub spec fn Transfer.carries_out(self, change: Change) -> Bool {
+  @change == change.name
+    and @from.map(parcel => parcel.id) == change.retired
+    and @to.map(parcel => parcel.id) == change.created.map(lot => lot.id)
+    and @to.sum(parcel => parcel.base) == @from.sum(parcel => parcel.base)
+}
+
 pub type Refusal = unknown(Name) | exists(Name) | retires_nothing | creates_nothing
 
 pub Refusal is Shown {
@@ -49,9 +61,12 @@ pub fn Parcels.freeze(edit self, parcel: Parcel) {
 pub fn Parcels.after(take self, change: Change) -> (Parcels, Transfer) {
   claim if succeeds { result.0.total == old @total }
   claim every id: Name {
-    if succeeds and not change.retired.has(id) and change.created.all(lot => lot.id != id) {
-      result.0.bases.get(id) == (old @bases).get(id)
-    }
+    if succeeds and not change.names(id) { result.0.bases.get(id) == (old @bases).get(id) }
+  }
+
+  claim if succeeds { result.1.carries_out(change) }
+  claim if succeeds {
+    has_all(old @bases, result.1.from) and has_all(result.0.bases, result.1.to)
   }
 
   total = @total
@@ -61,7 +76,15 @@ pub fn Parcels.after(take self, change: Change) -> (Parcels, Transfer) {
   (Parcels { bases, total }, Transfer { change: change.name, from, to })
 }
 
+spec fn has_all(bases: Map<Name, Amount>, parcels: [Parcel]) -> Bool {
+  every parcel in parcels { bases.get(parcel.id) == parcel.base }
+}
+
 fn retire(edit bases: Map<Name, Amount>, ids: [Name]) -> List<Parcel> {
+  claim if succeeds {
+    result.map(parcel => parcel.id) == ids and has_all(old bases, result)
+  }
+
   claim if succeeds {
     bases.values().sum() + result.sum(parcel => parcel.base) == (old bases).values().sum()
   }
@@ -80,6 +103,11 @@ fn retire(edit bases: Map<Name, Amount>, ids: [Name]) -> List<Parcel> {
 
 fn create(edit bases: Map<Name, Amount>, lots: [NewLot], pool: Amount) -> List<Parcel> {
   claim if succeeds { bases.values().sum() == (old bases).values().sum() + pool }
+  claim if succeeds {
+    result.sum(parcel => parcel.base) == pool and has_all(bases, result)
+  }
+
+  claim if succeeds { result.map(parcel => parcel.id) == lots.map(lot => lot.id) }
   claim every id: Name {
     lots.any(lot => lot.id == id) or bases.get(id) == (old bases).get(id)
   }
