@@ -44,7 +44,13 @@ pub type Agreement {
 pub Agreement is Json
 
 // The unpaid claims that fit under the lifetime cap.
-pub fn Agreement.owed(self) -> Amount { min(@claimed, @terms.lifetime_cap) - @paid }
+pub fn Agreement.owed(self) -> Amount {
+  claim @paid + result + @over_cap() == @claimed
+  claim @paid + result <= @terms.lifetime_cap
+  claim @over_cap() == 0 or @paid + result == @terms.lifetime_cap
+
+  min(@claimed, @terms.lifetime_cap) - @paid
+}
 
 // The claims that can never be paid.
 pub fn Agreement.over_cap(self) -> Amount { max(@claimed - @terms.lifetime_cap, 0) }

@@ -75,6 +75,9 @@ pub fn Ledger.new(opening: Opening) -> Ledger {
 }
 
 pub fn Ledger.statement(self, year: Year) -> Text {
+  claim succeeds == (@district.base_year < year <= @district.base_year + @statements.size)
+  claim if succeeds { result == @statements[year - @district.base_year - 1] }
+
   @statements.get(year - @district.first_year()) else fail Refusal.no_statement(year)
 }
 

@@ -20,6 +20,10 @@ type Command =
 
 Command is cli.Cli
 
+// A file is only ever created whole under a free name, or replaced whole by closing a year.
+claim never uses files except [files.read, io.save_new, io.update]
+claim never uses io.update except [close]
+
 data Damaged { reason: Text }
 
 Damaged is Shown {
@@ -46,9 +50,21 @@ fn preview(path: Path, year: Year, folder: Path) -> Text {
 }
 
 fn close(path: Path, year: Year, folder: Path) -> Text {
+  claim io.update.calls.size <= 1
+  claim if succeeds { io.update returned _ }
+
   records = inputs.read_records(folder)
   var statement = ""
   io.update(path, saved => {
+    // The year is closed on the ledger that was read under the lock, so two runs can't both do it.
+    claim before Ledger.after_year(books, _, _) {
+      any decode(text) returned loaded { saved == text and identical(books, loaded) }
+    }
+
+    claim if succeeds {
+      any Ledger.after_year(_, _, _) returned books { result == json.encode(books).bytes }
+    }
+
     closed = decode(saved else fail io.error(path, :missing)).after_year(year, records)
     statement = closed.statement(year)
     json.encode(closed).into_bytes()

@@ -86,9 +86,31 @@ spec fn has_adjustments(text: Str, adjustments: [Adjustment]) -> Bool {
   }
 }
 
+// Each agreement has a row with what it's paid now and to date, and all its unpaid claims.
+spec fn has_agreements(text: Str, agreements: [Agreement], payments: [Amount]) -> Bool {
+  agreements.is_empty() or any unicode.format_table(rows, _) returned laid_out {
+    text.contains(laid_out) and rows.size == agreements.size + 1 and every at, each in agreements {
+      any row in rows { shows_agreement(row, each, payments.get(at) else 0) }
+    }
+  }
+}
+
+spec fn shows_agreement(row: [Text], agreement: Agreement, payment: Amount) -> Bool {
+  row.size == 8
+    and row[0] == agreement.terms.id
+    and row[4] == show(payment)
+    and row[5] == show(agreement.paid)
+    and row[6] == show(agreement.owed())
+    and row[7] == show(agreement.over_cap())
+}
+
 pub fn statement(figures: Figures) -> Text {
   proved require figures.add_up()
   claim if succeeds { has_fund(result, figures) }
+  claim if succeeds {
+    has_agreements(result, figures.agreements, figures.payout.payments)
+  }
+
   claim if succeeds { has_adjustments(result, figures.late + figures.appeals) }
 
   "{figures.district}\nStatement for {figures.year}\n"
@@ -135,11 +157,18 @@ fn fund_row(label: Str, this_year: Money, to_date: Money) -> List<Text> {
 }
 
 fn agreements_section(agreements: [Agreement], payments: [Amount]) -> Text {
+  claim has_agreements(result, agreements, payments)
+
   var rows: List<List<Text>> = [
     ["Agreement", "Developer", "Priority", "Cap", "Paid now", "Paid to date", "Unpaid", "Over cap"],
   ]
 
-  for at in List.filled_by(agreements.size, i => i).sorted_by(i => agreements[i].terms.priority) {
+  order = positions_by_priority(agreements)
+  for done, at in order {
+    invariant rows.size == done + 1 and every line in 0..done {
+      shows_agreement(rows[line + 1], agreements[order[line]], payments.get(order[line]) else 0)
+    }
+
     agreement = agreements[at]
     terms = agreement.terms
     rows.push([
@@ -155,6 +184,15 @@ fn agreements_section(agreements: [Agreement], payments: [Amount]) -> Text {
   }
 
   section("Agreements", rows, words: 2)
+}
+
+fn positions_by_priority(agreements: [Agreement]) -> List<Int> {
+  claim result.size == agreements.size and every at in result { 0 <= at < agreements.size }
+  claim every at in 0..agreements.size { result.has(at) }
+
+  positions: List<Int> = List.filled_by(agreements.size, at => at)
+  prove every at in 0..agreements.size { positions[at] == at and positions.has(at) }
+  positions.sorted_by(at => agreements[at].terms.priority)
 }
 
 fn claims_section(claims: [Claim]) -> Text {
