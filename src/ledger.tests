@@ -13,7 +13,15 @@ fn row<T>(take value: T) -> Row<T> { Row { input: :parcels, line: 1, value } }
 fn dollars(cents: Int) -> Money { Money.units(cents) }
 
 // Makes up a district's history. Each event is applied to the model and returned as input rows.
-type History { model: Model, rng: random.Rng, names_used: Int = 0 }
+type History {
+  model: Model,
+  rng: random.Rng,
+  names_used: Int = 0,
+  adjustments: List<Line> = [],  // What this year's statement should list.
+}
+
+// A statement's line: its words that aren't amounts, and its amounts in cents.
+data Line { words: Text, amounts: List<Int> }
 
 fn History.new(rules: Rules, seed: u64) -> History {
   var history = History { model: Model { rules, lots: [], deals: [] }, rng: random.new(seed) }
@@ -76,6 +84,7 @@ fn History.replat(edit self) -> Change {
 // Returns all of the next year's records but its collections and appeals.
 fn History.begin_year(edit self) -> Records {
   tax_year = 2000 + @model.years.size
+  @adjustments.clear()
   changes = List.filled_by(@below(3), _ => row(@replat()))
   var year = TaxYear { city_mills: @below(30), school_mills: @below(30), lots: @model.lots }
   for edit lot in year.lots { lot.assessed = @below(3_000_000) }
@@ -118,7 +127,7 @@ fn History.new_claim(edit self) -> Claim {
 
 // Each owner in each year may pay up, pay any amount at all, have a check bounce or do nothing.
 fn History.collections(edit self) -> List<Row<Collection>> {
-  var rows = List<Row<Collection>>()
+  var rows = List<Row<Collection>>(), reversals = List<(Int, Int, Int)>()
   for index, year in copy @model.years {
     for at, lot in year.lots {
       cents = match @below(6) {
@@ -128,12 +137,25 @@ fn History.collections(edit self) -> List<Row<Collection>> {
         else => continue
       }
 
-      @model.years[index].lots[at].paid += cents
+      if cents < 0 { reversals.push((index, at, cents)) } else { @collect(index, at, cents) }
       rows.push(row(Collection { parcel: lot.id, tax_year: 2000 + index, amount: dollars(cents) }))
     }
   }
 
+  for (index, at, cents) in reversals { @collect(index, at, cents) }
+
   rows
+}
+
+fn History.collect(edit self, index: Int, at: Int, cents: Int) {
+  before = @model.closed_revenue()
+  @model.years[index].lots[at].paid += cents
+  if index == @model.years.size - 1 { return }
+  cause = if cents < 0 { "payment of reversed" } else { "late payment of" }
+  @adjustments.push(Line {
+    words: "{2000 + index} {@model.years[index].lots[at].id} {cause}",
+    amounts: [cents.abs(), @model.closed_revenue() - before],
+  })
 }
 
 fn History.appeals(edit self) -> List<Row<Appeal>> {
@@ -141,9 +163,15 @@ fn History.appeals(edit self) -> List<Row<Appeal>> {
   List.filled_by(if closed_years == 0 { 0 } else { @below(4) }, _ => {
     index = @below(closed_years)
     (at, value) = (@below(@model.years[index].lots.size), @below(2_000_000))
+    (lot, before) = (@model.years[index].lots[at], @model.closed_revenue())
     @model.years[index].appeal(at, value)
-    parcel = @model.years[index].lots[at].id
-    row(Appeal { parcel, tax_year: 2000 + index, new_value: dollars(value) })
+    refund = lot.paid - @model.years[index].lots[at].paid
+    @adjustments.push(Line {
+      words: "{2000 + index} {lot.id} appeal from to refunded",
+      amounts: [lot.assessed, value, refund, @model.closed_revenue() - before],
+    })
+
+    row(Appeal { parcel: lot.id, tax_year: 2000 + index, new_value: dollars(value) })
   })
 }
 
@@ -151,9 +179,39 @@ fn History.appeals(edit self) -> List<Row<Appeal>> {
 fn amounts(statement: Str, label: Str) -> List<Int> {
   line = statement.lines().first_where(each => each.trim().starts_with(label))
     else panic("there's no such line")
-  line.words().filter(word => word.contains(".")).map(word => {
-    word.replace(",", "").replace(".", "").to_int() else panic("that isn't an amount")
+  Line.parse(line).amounts
+}
+
+fn Line.parse(line: Str) -> Line {
+  Line {
+    words: line.words().filter(word => not word.contains(".")).join(" "),
+    amounts: line.words().filter(word => word.contains(".")).map(word => {
+      word.replace(",", "").replace(".", "").to_int() else panic("that isn't an amount")
+    }),
+  }
+}
+
+// The lines below a section's header, or none if the statement doesn't have that section.
+fn section_lines(statement: Str, title: Str) -> List<Line> {
+  rest = statement.cut_text("\n{title}\n").1 else return []
+  rest.cut_text("\n\n").0.lines()[1..].map(line => Line.parse(line))
+}
+
+fn expect_roll(statement: Str, model: Model) {
+  year = model.years[model.years.size - 1]
+  var lines = year.lots.sorted_by(lot => lot.id[..]).map(lot => {
+    bill = year.tax(lot.assessed)
+    overpaid = max(lot.paid - bill, 0)
+    growth = model.growth_of(year, lot)
+    Line {
+      words: lot.id,
+      amounts: [lot.base, lot.assessed, bill, lot.paid - overpaid, overpaid, growth],
+    }
   })
+
+  totals = List.filled_by(6, column => lines.sum(line => line.amounts[column]))
+  lines.push(Line { words: "Total", amounts: totals })
+  expect section_lines(statement, "TAX BY PARCEL") == lines
 }
 
 fn expect_payout(statement: Str, before: Model, after: Model) {
@@ -192,7 +250,9 @@ test "six years of statements match a simple model" (rules: Rules, seed: u64) {
     expect amounts(statement, "Tax growth") == [after.revenue_booked - after.closed_revenue()]
     expect amounts(statement, "Collections for") == [before_appeals - before.revenue_booked]
     expect amounts(statement, "Appeals of") == [after.closed_revenue() - before_appeals]
+    expect section_lines(statement, "ADJUSTMENTS FOR CLOSED YEARS") == history.adjustments
     expect_payout(statement, before, after)
+    expect_roll(statement, after)
     expect closed.parcels.bases.size == after.lots.size
     for lot in after.lots { expect closed.parcels.bases[lot.id] == dollars(lot.base) }
     issued.push(statement)

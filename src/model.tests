@@ -43,24 +43,24 @@ pub fn TaxYear.appeal(edit self, at: Int, value: Int) {
   @lots[at].assessed = value
 }
 
-pub fn Model.revenue_of(self, year: TaxYear) -> Int {
-  var growth = 0
-  for lot in year.lots {
-    present_bill = year.tax(lot.assessed)
-    var lowest_bill = present_bill
-    for earlier in lot.earlier_bills { lowest_bill = min(lowest_bill, earlier) }
-    bill = max(lowest_bill, min(lot.paid, present_bill))
-    on_base = year.tax(lot.base)
-    unpaid = max(bill - lot.paid, 0)
-    if bill <= on_base {
-      if @rules.offsets_losses { growth -= on_base - bill }
-    } else if @rules.base_first {
-      growth += max(bill - on_base - unpaid, 0)
-    } else {
-      growth += (bill - on_base) * (bill - unpaid) / bill
-    }
+pub fn Model.growth_of(self, year: TaxYear, lot: Lot) -> Int {
+  present_bill = year.tax(lot.assessed)
+  var lowest_bill = present_bill
+  for earlier in lot.earlier_bills { lowest_bill = min(lowest_bill, earlier) }
+  bill = max(lowest_bill, min(lot.paid, present_bill))
+  on_base = year.tax(lot.base)
+  unpaid = max(bill - lot.paid, 0)
+  if bill <= on_base {
+    if @rules.offsets_losses { bill - on_base } else { 0 }
+  } else if @rules.base_first {
+    max(bill - on_base - unpaid, 0)
+  } else {
+    (bill - on_base) * (bill - unpaid) / bill
   }
+}
 
+pub fn Model.revenue_of(self, year: TaxYear) -> Int {
+  growth = year.lots.sum(lot => @growth_of(year, lot))
   if growth <= 0 { return 0 }
   growth * year.city_mills * @rules.city_percent / (100 * (year.city_mills + year.school_mills))
 }
