@@ -259,3 +259,46 @@ test "six years of statements match a simple model" (rules: Rules, seed: u64) {
     expect closed.statements == issued
   }
 }
+
+// The appeals undo the payments, so only the statement's subtotals are large. Those of 94 years
+// wouldn't even fit in 64 bits.
+test "late payments may come to the largest total, and no more" {
+  closed_years = each(1, 2, 94)
+  rules = Rules {
+    offsets_losses: true,
+    base_first: true,
+    releases: false,
+    fee_percent: 0,
+    city_percent: 100,
+  }
+
+  model = Model { rules, lots: [Lot { id: "A", base: 0 }], deals: [] }
+  var ledger = Ledger.new(History { model, rng: random.new(0) }.opening())
+  year = 2000 + closed_years
+  var records = largest_bill(year)
+  for tax_year in 2000..year {
+    ledger = ledger.after_year(tax_year, largest_bill(tax_year))
+    records.collections.push(row(Collection { parcel: "A", tax_year, amount: money.largest }))
+    records.appeals.push(row(Appeal { parcel: "A", tax_year, new_value: 0 }))
+  }
+
+  if closed_years == 1 {
+    statement = ledger.after_year(year, records).statement(year)
+    expect amounts(statement, "Collections for") == [money.largest.units]
+    expect amounts(statement, "Appeals of") == [-money.largest.units]
+  } else {
+    expect ledger.after_year(year, records) fails money.TooLarge {}
+  }
+}
+
+fn largest_bill(tax_year: Year) -> Records {
+  Records {
+    levies: [row(Levy { name: "City", mills: 1000 })],
+    assessments: [row(Assessment { parcel: "A", tax_year, value: money.largest })],
+    collections: [],
+    changes: [],
+    appeals: [],
+    agreements: [],
+    claims: [],
+  }
+}

@@ -25,6 +25,17 @@ pub fn total(amounts: [Amount]) -> Amount {
   so_far
 }
 
+// Adds up gains and losses. Only their sum has to be in range, so their order doesn't matter.
+pub fn net(amounts: [SignedAmount]) -> SignedAmount {
+  claim succeeds == (-largest <= amounts.sum() <= largest)
+  claim if succeeds { result == amounts.sum() }
+
+  var cents: i128 = 0
+  for amount in amounts { cents += amount.units }
+  if cents.abs() > largest.units { fail TooLarge {} }
+  Money.units(Int(cents))
+}
+
 // Divides `whole` in proportion to the weights, or returns none if they're all zero. Odd cents go
 // to the shares that lost most by rounding, and then to the earliest.
 pub fn divide(whole: Amount, weights: [Int]) -> List<Amount>? {
@@ -46,5 +57,7 @@ pub fn show(amount: Money) -> Text { amount.text().with_commas() }
 
 expect total([1.50, 2.25]) == 3.75
 expect total([largest, 0.01]) fails TooLarge {}
+expect net([largest, largest, -largest]) == largest
+expect net([-largest, -0.01]) fails TooLarge {}
 expect divide(1, [1, 1, 1]) == [0.34, 0.33, 0.33]
 expect show(-1234.5) == "-1,234.50"

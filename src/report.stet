@@ -132,7 +132,7 @@ pub fn parcel_list(parcels: Parcels) -> Text {
 
 fn fund_section(figures: Figures) -> Text {
   proved require figures.add_up()
-  claim has_fund(result, figures)
+  claim if succeeds { has_fund(result, figures) }
 
   before = figures.opening
   after = figures.payout.after
@@ -140,8 +140,8 @@ fn fund_section(figures: Figures) -> Text {
     ["", "This year", "To date"],
     ["Brought forward", show(before.balance())],
     ["  Tax growth in {figures.year}", show(figures.roll.revenue())],
-    ["  Collections for closed years", show(figures.late.sum(each => each.revenue))],
-    ["  Appeals of closed years", show(figures.appeals.sum(each => each.revenue))],
+    ["  Collections for closed years", show(net_revenue(figures.late))],
+    ["  Appeals of closed years", show(net_revenue(figures.appeals))],
     fund_row("Revenue", after.revenue - before.revenue, after.revenue),
     fund_row("Administration fee", before.fees - after.fees, -after.fees),
     fund_row("Paid to agreements", before.paid - after.paid, -after.paid),
@@ -150,6 +150,12 @@ fn fund_section(figures: Figures) -> Text {
   ]
 
   section("Fund", rows, words: 1)
+}
+
+fn net_revenue(adjustments: [Adjustment]) -> Money {
+  claim if succeeds { result == adjustments.sum(each => each.revenue) }
+
+  money.net(adjustments.map(each => each.revenue))
 }
 
 fn fund_row(label: Str, this_year: Money, to_date: Money) -> List<Text> {
