@@ -28,6 +28,16 @@ pub spec fn Transfer.carries_out(self, change: Change) -> Bool {
     and @from.map(parcel => parcel.id) == change.retired
     and @to.map(parcel => parcel.id) == change.created.map(lot => lot.id)
     and @to.sum(parcel => parcel.base) == @from.sum(parcel => parcel.base)
+    and follows_weights(@to, change.created)
+}
+
+// Each lot's base is within a cent of its exact proportion.
+spec fn follows_weights(created: [Parcel], lots: [NewLot]) -> Bool {
+  pool = created.sum(parcel => parcel.base).units
+  whole = lots.sum(lot => lot.weight.units)
+  created.size == lots.size and every at, lot in lots {
+    (created[at].base.units * whole - pool * lot.weight.units).abs() < whole
+  }
 }
 
 pub type Refusal = unknown(Name) | exists(Name) | retires_nothing | creates_nothing
@@ -103,6 +113,7 @@ fn retire(edit bases: Map<Name, Amount>, ids: [Name]) -> List<Parcel> {
 
 fn create(edit bases: Map<Name, Amount>, lots: [NewLot], pool: Amount) -> List<Parcel> {
   claim if succeeds { bases.values().sum() == (old bases).values().sum() + pool }
+  claim if succeeds { follows_weights(result, lots) }
   claim if succeeds {
     result.sum(parcel => parcel.base) == pool and has_all(bases, result)
   }
