@@ -118,6 +118,7 @@ spec fn matches_records(figures: Figures, year: Year, records: Records) -> Bool 
 
 // Closes the next year. This takes the ledger, so a failure leaves none that's half changed.
 pub fn Ledger.after_year(take self, year: Year, records: Records) -> Ledger {
+  // Years close in turn, and earlier statements are untouched (rules 5 and 6 in NOTES.md).
   claim if succeeds { year == old @district.base_year + old @statements.size + 1 }
   claim if succeeds { identical(result.district, old @district) }
   claim if succeeds { result.statements.size == old @statements.size + 1 }
@@ -125,7 +126,7 @@ pub fn Ledger.after_year(take self, year: Year, records: Records) -> Ledger {
     every at, issued in old @statements { result.statements[at] == issued }
   }
 
-  // The new statement is made from the books, and every appeal, late payment, change and claim.
+  // The new statement matches the books, and has every adjustment (rules 5 and 7).
   claim if succeeds {
     any report.statement(figures) returned text {
       result.statements.last() == text
@@ -134,6 +135,7 @@ pub fn Ledger.after_year(take self, year: Year, records: Records) -> Ledger {
     }
   }
 
+  // Changes keep the total base, and the bases that they don't name (rule 1).
   claim if succeeds { result.parcels.total == old @parcels.total }
   claim if succeeds {
     keeps_other_bases(old @parcels, result.parcels, records.changes)
@@ -155,17 +157,19 @@ pub fn Ledger.after_year(take self, year: Year, records: Records) -> Ledger {
         == records.levies.sum(row => levies.captured_mills(result.district, year, row.value))
   }
 
+  // Agreements keep their terms and payments, and so their caps (rule 2).
   claim if succeeds { continues(old @agreements, result.agreements) }
+  claim if succeeds { has_listed_terms(result.agreements, records) }
+  claim if succeeds { keeps_annual_caps(old @agreements, result.agreements) }
+  claim agreements.pay.calls.size <= 1  // So an annual cap holds for the whole year.
 
-  // No claim is forgotten. A ledger starts with no agreements, and so never has one twice.
+  // No claim is forgotten (rule 4). A ledger starts with no agreements, and so never has one twice.
   claim if succeeds and has_distinct_ids(old @agreements) {
     has_distinct_ids(result.agreements)
       and keeps_claims(old @agreements, result.agreements, records.claims)
   }
 
-  claim if succeeds { has_listed_terms(result.agreements, records) }
-  claim agreements.pay.calls.size <= 1  // So an annual cap holds for the whole year.
-  claim if succeeds { keeps_annual_caps(old @agreements, result.agreements) }
+  // Nobody is paid while an agreement ahead of them is short (rule 4).
   claim if succeeds { keeps_priority(old @agreements, result.agreements) }
 
   // No money is held back or released while an agreement could take it.
@@ -185,14 +189,15 @@ pub fn Ledger.after_year(take self, year: Year, records: Records) -> Ledger {
     total_paid(result.agreements) + result.released <= receipts(result.rolls)
   }
 
-  // Money goes out only if collected tax on growth covers it, the fee, and all that went before.
+  // Money goes out only if the tax collected on growth covers it, the fee, and all that went out
+  // before (rule 3).
   claim if succeeds {
     result.spent() == (old self).spent() or result.balance() >= 0
   }
 
   claim if succeeds { result.released >= old @released }
 
-  // Over the whole run, a closed year keeps its rates and bases, and gains only what's collected.
+  // A closed year keeps its rates and bases, and gains only what's collected (rules 8 and 9).
   claim if succeeds {
     every at, before in old @rolls {
       roll.continues(before, result.rolls[at]) and gains_are_collected(before, result.rolls[at])
