@@ -74,13 +74,6 @@ spec fn late_payments(rows: [Row<Collection>], year: Int) -> [(Year, Name, Cause
 proof fn late_payments_reordered(ordered: [Row<Collection>], rows: [Row<Collection>], year: Int) {
   require is_permutation(ordered, rows)
   claim is_permutation(late_payments(ordered, year), late_payments(rows, year))
-
-  permutation_filter(ordered, rows, row => row.value.tax_year < year)
-  permutation_map(
-    ordered.filter(row => row.value.tax_year < year),
-    rows.filter(row => row.value.tax_year < year),
-    row => (row.value.tax_year, row.value.parcel, Cause.collection(row.value.amount)),
-  )
 }
 
 spec fn closed_revenue(rolls: [Roll]) -> Money {

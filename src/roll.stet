@@ -110,6 +110,8 @@ pub proof fn gains_are_limited(before: Roll, after: Roll) {
       and raise_waits_for_tax(before.formula, was, after.accounts[id])
   } by {
     now = after.accounts[id]
+
+    // Compare with the account as it was, and then as it would be with today's payments.
     tax.gain_is_limited(before.formula, was, now)
     tax.gain_is_limited(before.formula, Account { ..was, paid: now.paid }, now)
   }
@@ -170,6 +172,12 @@ pub fn Roll.reassess(edit self, id: Name, assessed: Amount) -> Amount {
   refund = max(@formula.collected(before) - @formula.collected(after), 0)
   proof tax.gain_is_limited(@formula, before, Account { ..after, paid: before.paid - refund })
   @put(id, Account { ..after, paid: before.paid - refund })
+
+  // Revenue stays as it was because the total does. Saying so spares the prover a long search.
+  prove if before.paid <= @formula.tax_on(before.assessed) <= @formula.tax_on(assessed) {
+    @growth_tax == old @growth_tax
+  }
+
   refund
 }
 
