@@ -55,27 +55,50 @@ all the mills.
 
 ## What's proved
 
-- Splits and mergers keep the total base exactly, and leave other parcels' bases alone.
-- No agreement is paid more than its lifetime cap, its annual cap or its claims. Closing a year
-  never drops an agreement, changes its terms or forgets a payment to it.
-- In any year when an agreement is paid, all that has ever been paid or released is covered by the
-  collections that were read, less refunds. No parcel contributes more than it has paid, or more
-  than the tax on its growth.
-- No appeal or payment raises a parcel's tax on growth by more than it raises the tax collected from
-  that parcel. An appeal that raises a bill leaves revenue as it was, unless the owner had already
-  paid more than the old bill. A bill that's paid in full counts in full, whatever it was before.
-- Given each agreement's priority and what it's due, the available money is paid as far as it goes,
-  and nobody gets any while an earlier priority is short. Supplying those figures is only tested.
-- Only the next year can be closed. That adds one statement and changes no earlier one. Each appeal
-  yields one adjustment, and together they equal the appeals' whole effect on revenue.
-- A preview writes no file.
+These hold for every year that closes. The numbers are those of the rules in NOTES.md, and most of
+the claims are on `Ledger.after_year`.
 
-## What's only tested or checked
+- **Bases (1).** Splits and mergers keep the total base exactly, give each new lot its share by
+  weight to within a cent, and leave other parcels' bases alone. A year's roll has just the
+  district's parcels, each with its base and the value that was read. Once closed, it keeps its
+  parcels, bases and rates.
+- **Caps (2).** No agreement is paid more than its lifetime cap, its annual cap or its claims.
+  Closing a year never drops an agreement, changes its terms or forgets a payment to it.
+- **Collected tax (3).** In any year when money is paid or released, revenue to date covers the fee
+  and all that has ever gone out. Revenue is the captured levies' share of the parcels' tax on
+  growth, and nothing is captured after `last_year`. No parcel contributes more than it has paid,
+  more than the tax on its growth, or the base's part of a partial payment. A payment is credited
+  only to the parcel and tax year that it names.
+- **Priority and claims (4).** Nobody is paid while an agreement ahead of them has unpaid claims and
+  room under both its caps, and no money is held or released while any agreement has. Each keeps its
+  earlier claims, and gets just the new claims and withdrawals that name it.
+- **Appeals (5).** Closing a year adds one statement and changes no earlier one. It has a row for
+  each appeal and late payment, even one of 0.00, and together they equal the whole change in the
+  closed years' revenue. A parcel takes the value of its last appeal.
+- **Closing once (6).** Only the next year can be closed. That's done in one locked update of the
+  ledger's file, from what the file held under the lock. A preview writes no file.
+- **Statements (7).** The fund's column for this year starts from the ledger's old balance, and adds
+  up to its new one. Every agreement has a row, and what they're paid now adds up to the fund's
+  "Paid to agreements".
+- **Raised bills (8 and 9).** No appeal or payment, and no whole run, raises a closed year's tax on
+  a parcel's growth by more than it raises the tax collected from that parcel. While the owner has
+  paid no more than the bill that the run began with, its appeals add nothing to that tax. A bill
+  that's paid in full counts in full, whatever it was before.
 
-The exact bills, revenue, refunds, fees, shares and unpaid claims are only tested, as is the fact
-that a statement adds up. Generated six-year histories are compared with a simple model. Reading
-the input, printing and saving are tested too, the last under crashes, power cuts and two runs at
-once. Each time a ledger is loaded, its caps and running totals are checked.
+## Where the proofs stop
+
+They start from the rows that were read, and end at the cells of a statement's tables. They don't
+say that valid input is accepted. The proof that claims are kept is for a ledger that has no
+agreement twice. The program is proved never to add one twice, but doesn't check a file that was
+edited by hand for that. Each time a ledger is loaded, its caps and running totals are checked.
+
+These are only tested, by examples and by comparing generated six-year histories with a simple model:
+
+- The exact tax on growth from a partly paid bill, which is only proved to be within the limits above.
+- How agreements of equal priority share, and who gets an odd cent.
+- How the change in revenue is divided among the adjustments' rows, and how their causes are worded.
+- The fund's "To date" column, a statement's other tables, and how amounts and columns are printed.
+- Reading the input, printing and saving, the last under crashes, power cuts and two runs at once.
 
 With 20,000 parcels that are all renumbered and appealed every year, closing 30 years took under
 20 seconds in all and 830 MB of memory, and left a ledger of 260 MB.
