@@ -162,6 +162,15 @@ test "a ledger that's missing, or that breaks a rule, isn't used" with scenarios
   })
 }
 
+test "a ledger that has an agreement twice isn't used" with scenarios {
+  with_example(() => {
+    close_until(2025)
+    edit_file("ledger", `"id":"facades"`, `"id":"mill-lofts"`)
+    ran = run_command("close ledger 2025 2025")
+    expect ran.exit_code == 2 and ran.stderr.starts_with("tif: the ledger can't be read:")
+  })
+}
+
 test "bases follow their land into divided and combined lots" with scenarios {
   with_example(() => {
     close_until(2026)
