@@ -159,14 +159,14 @@ pub fn Ledger.after_year(take self, year: Year, records: Records) -> Ledger {
 
   // Agreements keep their terms and payments, and so their caps (rule 2).
   claim if succeeds { continues(old @agreements, result.agreements) }
+  claim if succeeds { has_distinct_ids(result.agreements) }
   claim if succeeds { has_listed_terms(result.agreements, records) }
   claim if succeeds { keeps_annual_caps(old @agreements, result.agreements) }
   claim agreements.pay.calls.size <= 1  // So an annual cap holds for the whole year.
 
-  // No claim is forgotten (rule 4). A ledger starts with no agreements, and so never has one twice.
-  claim if succeeds and has_distinct_ids(old @agreements) {
-    has_distinct_ids(result.agreements)
-      and keeps_claims(old @agreements, result.agreements, records.claims)
+  // No claim is forgotten (rule 4).
+  claim if succeeds {
+    keeps_claims(old @agreements, result.agreements, records.claims)
   }
 
   // Nobody is paid while an agreement ahead of them is short (rule 4).
