@@ -88,9 +88,9 @@ the claims are on `Ledger.after_year`.
 ## Where the proofs stop
 
 They start from the rows that were read, and end at the cells of a statement's tables. They don't
-say that valid input is accepted. The proof that claims are kept is for a ledger that has no
-agreement twice. The program is proved never to add one twice, but doesn't check a file that was
-edited by hand for that. Each time a ledger is loaded, its caps and running totals are checked.
+say that valid input is accepted. Each time a ledger is loaded, its lifetime caps and running totals
+are checked, and it's refused if it has an agreement twice. A hand edit that passes those checks,
+such as lowering what an agreement has been paid, goes unnoticed.
 
 These are only tested, by examples and by comparing generated six-year histories with a simple model:
 

@@ -40,6 +40,10 @@ pub type Ledger {
 }
   claim @rolls.size == @statements.size
 
+  // No agreement is here twice, since each copy would be paid up to the caps.
+  // allow(slow-guard): a district has hundreds of agreements at most.
+  claim has_distinct_ids(@agreements)
+
 pub Ledger is Json { is_saved = true }
 
 pub fn Ledger.new(opening: Opening) -> Ledger {
@@ -226,6 +230,10 @@ pub fn Ledger.after_year(take self, year: Year, records: Records) -> Ledger {
   rates = levies.rates(@district, year, records.levies.map(row => row.value)) catch e {
     fail Mistake { input: :levies, message: "{e}" }
   }
+
+  // Saying this here spares the prover a long search at the end.
+  prove rates.total.captured
+    == records.levies.sum(row => levies.captured_mills(@district, year, row.value))
 
   (changed, transfers) = after_changes(@parcels, records.changes)
   @parcels = changed
