@@ -63,7 +63,8 @@ the claims are on `Ledger.after_year`.
   district's parcels, each with its base and the value that was read. Once closed, it keeps its
   parcels, bases and rates.
 - **Caps (2).** No agreement is paid more than its lifetime cap, its annual cap or its claims.
-  Closing a year never drops an agreement, changes its terms or forgets a payment to it.
+  Closing a year never drops an agreement, changes its terms or forgets a payment to it. No
+  agreement counts the same reference twice, in one year or in several.
 - **Collected tax (3).** In any year when money is paid or released, revenue to date covers the fee
   and all that has ever gone out. Revenue is the captured levies' share of the parcels' tax on
   growth, and nothing is captured after `last_year`. No parcel contributes more than it has paid,

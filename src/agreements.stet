@@ -36,7 +36,7 @@ pub type Agreement {
   pub readonly terms: Terms,
   pub readonly claimed: Amount,
   pub readonly paid: Amount,
-  references: Set<Name>,
+  pub readonly references: Set<Name>,
 }
   claim @paid <= @terms.lifetime_cap
   claim @paid <= @claimed
@@ -98,6 +98,10 @@ pub fn add_claim(edit agreements: List<Agreement>, approved: Claim) {
     }
   }
 
+  claim if succeeds and has_distinct_ids(old agreements) {
+    not has_counted(old agreements, approved) and has_counted(agreements, approved)
+  }
+
   edit agreement = agreements.first_where(each => each.terms.id == approved.agreement)
     else fail Refusal.unknown(approved.agreement)
   if agreement.references.has(approved.reference) { fail Refusal.repeated(approved.reference) }
@@ -137,10 +141,20 @@ pub fn pay(edit agreements: List<Agreement>, available: Amount) -> List<Amount> 
 
 pub spec fn total_paid(agreements: [Agreement]) -> Money { agreements.sum(each => each.paid) }
 
-// No agreement has been dropped, had its terms changed, or had a payment forgotten.
+// No agreement has been dropped, had its terms changed, or had a payment or a reference forgotten.
 pub spec fn continues(before: [Agreement], after: [Agreement]) -> Bool {
   before.size <= after.size and every at in 0..before.size {
-    after[at].terms == before[at].terms and after[at].paid >= before[at].paid
+    after[at].terms == before[at].terms
+      and after[at].paid >= before[at].paid
+      and every reference: Name {
+        if before[at].references.has(reference) { after[at].references.has(reference) }
+      }
+  }
+}
+
+pub spec fn has_counted(agreements: [Agreement], approved: Claim) -> Bool {
+  any each in agreements {
+    each.terms.id == approved.agreement and each.references.has(approved.reference)
   }
 }
 

@@ -1,8 +1,8 @@
 // All that's remembered from one yearly run to the next, and the run itself.
 import json { Json }
 import ./agreements {
-  Agreement, Claim, claimed_since, continues, has_distinct_ids, keeps_annual_caps, keeps_priority,
-  leaves_anyone_short, paid_since, total_paid,
+  Agreement, Claim, claimed_since, continues, has_counted, has_distinct_ids, keeps_annual_caps,
+  keeps_priority, leaves_anyone_short, paid_since, total_paid,
 }
 import ./district { District }
 import ./fund { Totals, receipts, total_fees, total_revenue }
@@ -167,6 +167,11 @@ pub fn Ledger.after_year(take self, year: Year, records: Records) -> Ledger {
   claim if succeeds { has_listed_terms(result.agreements, records) }
   claim if succeeds { keeps_annual_caps(old @agreements, result.agreements) }
   claim agreements.pay.calls.size <= 1  // So an annual cap holds for the whole year.
+
+  // No claim counts twice, in this year or a later one (rule 2).
+  claim if succeeds {
+    counts_once(old @agreements, result.agreements, records.claims)
+  }
 
   // No claim is forgotten (rule 4).
   claim if succeeds {
@@ -369,6 +374,17 @@ spec fn keeps_claims(before: [Agreement], after: [Agreement], rows: [Row<Claim>]
     }
 }
 
+spec fn counts_once(before: [Agreement], after: [Agreement], rows: [Row<Claim>]) -> Bool {
+  every at, row in rows {
+    not has_counted(before, row.value)
+      and has_counted(after, row.value)
+      and every earlier in 0..at {
+        rows[earlier].value.agreement != row.value.agreement
+          or rows[earlier].value.reference != row.value.reference
+      }
+  }
+}
+
 spec fn has_listed_terms(payees: [Agreement], records: Records) -> Bool {
   every row in records.agreements {
     any payee in payees { payee.terms == row.value }
@@ -379,7 +395,9 @@ fn update_agreements(edit payees: List<Agreement>, records: Records) {
   claim continues(old payees, payees) and total_paid(payees) == total_paid(old payees)
   claim every at in 0..payees.size { paid_since(old payees, payees, at) == 0 }
   claim if succeeds and has_distinct_ids(old payees) {
-    has_distinct_ids(payees) and keeps_claims(old payees, payees, records.claims)
+    has_distinct_ids(payees)
+      and keeps_claims(old payees, payees, records.claims)
+      and counts_once(old payees, payees, records.claims)
   }
 
   claim if succeeds { has_listed_terms(payees, records) }
