@@ -133,6 +133,24 @@ test "a mistake in a year's files is refused with its place" with scenarios {
   })
 }
 
+test "an unseen space doesn't make a second name of one that's taken" with scenarios {
+  with_example(() => {
+    space = each("\u{a0}", "\u{200b}")
+    (left, right) = each((space, ""), ("", space))
+    mistake = "has an unseen space around it"
+    expect bad_start("parcels.csv", "10-200", "{left}10-100{right}").contains(mistake)
+
+    close_until(2024)
+    expect bad_year(2024, "levies.csv", "Schools", "{left}City{right}").contains(mistake)
+    expect bad_year(2024, "agreements.csv", "facades", "{left}garage{right},Park Co,2,1,\nfacades")
+      .contains(mistake)
+
+    _ = output_of("close ledger 2024 2024")
+    expect bad_year(2025, "claims.csv", "G-2", "{left}G-1{right}").contains(mistake)
+    expect bad_year(2025, "changes.csv", "10-500", "{left}10-100{right}").contains(mistake)
+  })
+}
+
 test "the largest total is accepted, and a cent more is refused" with scenarios {
   with_example(() => {
     close_until(2024)
