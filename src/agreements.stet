@@ -2,7 +2,7 @@
 import csv
 import json { Json }
 import ./money { Amount, Money, SignedAmount, TooLarge }
-import ./names { Name }
+import ./names { Name, is_padded }
 import ./waterfall { Priority, Request }
 
 pub data Terms {
@@ -149,6 +149,17 @@ pub spec fn continues(before: [Agreement], after: [Agreement]) -> Bool {
       and every reference: Name {
         if before[at].references.has(reference) { after[at].references.has(reference) }
       }
+  }
+}
+
+// Spaces around an id or a reference can't make a second one of it.
+pub spec fn adds_no_padded_name(before: [Agreement], after: [Agreement]) -> Bool {
+  every at, payee in after {
+    (at < before.size or not is_padded(payee.terms.id)) and every reference: Name {
+      if payee.references.has(reference) and is_padded(reference) {
+        at < before.size and before[at].references.has(reference)
+      }
+    }
   }
 }
 

@@ -1,8 +1,8 @@
 // All that's remembered from one yearly run to the next, and the run itself.
 import json { Json }
 import ./agreements {
-  Agreement, Claim, claimed_since, continues, has_counted, has_distinct_ids, keeps_annual_caps,
-  keeps_priority, leaves_anyone_short, paid_since, total_paid,
+  Agreement, Claim, adds_no_padded_name, claimed_since, continues, has_counted, has_distinct_ids,
+  keeps_annual_caps, keeps_priority, leaves_anyone_short, paid_since, total_paid,
 }
 import ./district { District }
 import ./fund { Totals, receipts, total_fees, total_revenue }
@@ -172,6 +172,8 @@ pub fn Ledger.after_year(take self, year: Year, records: Records) -> Ledger {
   claim if succeeds {
     counts_once(old @agreements, result.agreements, records.claims)
   }
+
+  claim if succeeds { adds_no_padded_name(old @agreements, result.agreements) }
 
   // No claim is forgotten (rule 4).
   claim if succeeds {

@@ -9,5 +9,12 @@ fn is_printable(name: Str) -> Bool {
   not name.is_blank() and name.chars.all(char => not char.is_unsafe_to_print())
 }
 
+// Reading trims plain spaces, but leaves others, such as a no-break space.
+pub fn is_padded(name: Name) -> Bool {
+  chars = name.char_list()
+  [chars.first(), chars.last()].any(end => end is some(char) and "{char}".is_blank())
+}
+
 expect is_printable("12-034 Café")
 expect not is_printable(" ") and not is_printable("two\nlines")
+expect is_padded("G-1\u{a0}") and is_padded("\u{feff}G-1") and not is_padded("G\u{a0}1")
