@@ -49,5 +49,7 @@ None.
 - An agreement may be listed again with the same terms, and is refused with any others.
 - Years after `last_year` close as usual, so that late tax, appeals and unpaid claims are settled.
 - Every levy that the rules name has to be listed each year, even at 0 mills.
-- Names are compared exactly, after spaces around them are trimmed. Extra columns and blank rows
-  are ignored, but a CSV file with an unknown name in a year's folder is refused.
+- Names are compared exactly, after spaces around them are trimmed. A new parcel, levy, agreement or
+  reference is refused if it starts or ends with an unseen one, such as a no-break space.
+- Extra columns and blank rows are ignored.
+- A CSV file with an unknown name in a year's folder is refused.

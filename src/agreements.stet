@@ -63,6 +63,7 @@ pub fn Agreement.due(self) -> Amount {
 // Listing an agreement again with the same terms does nothing, so one file can serve every year.
 pub fn register(edit agreements: List<Agreement>, terms: Terms) {
   claim continues(old agreements, agreements)
+  claim adds_no_padded_name(old agreements, agreements)
   claim if has_distinct_ids(old agreements) { has_distinct_ids(agreements) }
   claim total_paid(agreements) == total_paid(old agreements)
   claim if succeeds {
@@ -79,6 +80,7 @@ pub fn register(edit agreements: List<Agreement>, terms: Terms) {
     return
   }
 
+  names.check_new(terms.id)
   agreements.push(Agreement { terms, claimed: 0, paid: 0, references: Set() })
 }
 
@@ -88,6 +90,8 @@ pub fn add_claim(edit agreements: List<Agreement>, approved: Claim) {
   claim if succeeds {
     any each in agreements { each.terms.id == approved.agreement }
   }
+
+  claim adds_no_padded_name(old agreements, agreements)
 
   // It adds to what that agreement has claimed, and changes no other figure.
   claim every at, before in old agreements { agreements[at].paid == before.paid }
@@ -105,6 +109,7 @@ pub fn add_claim(edit agreements: List<Agreement>, approved: Claim) {
   edit agreement = agreements.first_where(each => each.terms.id == approved.agreement)
     else fail Refusal.unknown(approved.agreement)
   if agreement.references.has(approved.reference) { fail Refusal.repeated(approved.reference) }
+  names.check_new(approved.reference)
   claimed = agreement.claimed + approved.amount
   if claimed < agreement.paid { fail Refusal.withdraws_paid(approved.agreement) }
   agreement.claimed = Amount.of(claimed) else fail TooLarge {}
@@ -114,6 +119,7 @@ pub fn add_claim(edit agreements: List<Agreement>, approved: Claim) {
 // Makes one year's payments, and returns what each agreement got.
 pub fn pay(edit agreements: List<Agreement>, available: Amount) -> List<Amount> {
   claim continues(old agreements, agreements) and agreements.size == old agreements.size
+  claim every at, before in old agreements { agreements[at].references == before.references }
   claim if succeeds { result.size == agreements.size and result.sum() <= available }
   claim if succeeds {
     total_paid(agreements) == total_paid(old agreements) + result.sum()

@@ -402,6 +402,7 @@ fn update_agreements(edit payees: List<Agreement>, records: Records) {
       and counts_once(old payees, payees, records.claims)
   }
 
+  claim adds_no_padded_name(old payees, payees)
   claim if succeeds { has_listed_terms(payees, records) }
 
   for row in records.agreements {

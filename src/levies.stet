@@ -32,6 +32,7 @@ pub fn rates(district: District, year: Year, levies: [Levy]) -> Rates {
   var by_levy = Map<Name, Rate>(), total = Rate { mills: 0, captured: 0 }
   for levy in levies {
     if by_levy.has(levy.name) { fail Refusal.repeated(levy.name) }
+    if not district.capture.has(levy.name) { names.check_new(levy.name) }
     captured = captured_mills(district, year, levy)
     by_levy[levy.name] = Rate { mills: levy.mills, captured }
     mills = Mills.of(total.mills + levy.mills) else fail Refusal.too_high

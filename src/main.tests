@@ -151,6 +151,24 @@ test "an unseen space doesn't make a second name of one that's taken" with scena
   })
 }
 
+test "a name that an older ledger saved with an unseen space still matches" with scenarios {
+  with_example(() => {
+    close_until(2025)
+    for path in ["ledger", "2025/assessments.csv", "2025/collections.csv", "2025/appeals.csv"] {
+      edit_file(path, "10-100", "10-100\u{a0}")
+    }
+
+    write_file("2025/agreements.csv", read_file("2024/agreements.csv") else panic("it's there"))
+    for path in ["ledger", "2025/agreements.csv", "2025/claims.csv"] {
+      edit_file(path, "garage", "garage\u{a0}")
+    }
+
+    for path in ["ledger", "2025/levies.csv"] { edit_file(path, "City", "City\u{a0}") }
+    expect output_of("close ledger 2025 2025").replace("\u{a0}", "").words().list()
+      == statement_2025.words().list()
+  })
+}
+
 test "the largest total is accepted, and a cent more is refused" with scenarios {
   with_example(() => {
     close_until(2024)

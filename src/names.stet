@@ -15,6 +15,20 @@ pub fn is_padded(name: Name) -> Bool {
   [chars.first(), chars.last()].any(end => end is some(char) and "{char}".is_blank())
 }
 
+pub data Padded { name: Name }
+
+pub Padded is Shown {
+  fn text(self) -> Text { "{@name} has an unseen space around it, so type it again" }
+}
+
+// Such a name would pass for one that's taken. Name doesn't rule it out, and it isn't trimmed,
+// because a saved ledger may have one, and its rows have to go on matching.
+pub fn check_new(name: Name) {
+  claim fails == is_padded(name)
+
+  if is_padded(name) { fail Padded { name } }
+}
+
 expect is_printable("12-034 Café")
 expect not is_printable(" ") and not is_printable("two\nlines")
 expect is_padded("G-1\u{a0}") and is_padded("\u{feff}G-1") and not is_padded("G\u{a0}1")

@@ -63,6 +63,7 @@ pub fn Parcels.new() -> Parcels { Parcels { bases: Map(), total: 0 } }
 // Adds one of the parcels that the district starts with.
 pub fn Parcels.freeze(edit self, parcel: Parcel) {
   if @bases.has(parcel.id) { fail Refusal.exists(parcel.id) }
+  names.check_new(parcel.id)
   @total = money.total([@total, parcel.base])
   @bases[parcel.id] = parcel.base
 }
@@ -77,6 +78,10 @@ pub fn Parcels.after(take self, change: Change) -> (Parcels, Transfer) {
   claim if succeeds { result.1.carries_out(change) }
   claim if succeeds {
     has_all(old @bases, result.1.from) and has_all(result.0.bases, result.1.to)
+  }
+
+  for lot in change.created {
+    if not @bases.has(lot.id) { names.check_new(lot.id) }
   }
 
   total = @total
