@@ -133,6 +133,14 @@ test "a mistake in a year's files is refused with its place" with scenarios {
   })
 }
 
+test "a space around a levy's name in the rules is ignored" with scenarios {
+  with_example(() => {
+    edit_file("start/district.json", "City", "City ")
+    close_until(2024)
+    expect output_of("close ledger 2024 2024") == statement_2024
+  })
+}
+
 test "an unseen space doesn't make a second name of one that's taken" with scenarios {
   with_example(() => {
     space = each("\u{a0}", "\u{200b}")
