@@ -133,11 +133,36 @@ test "a mistake in a year's files is refused with its place" with scenarios {
   })
 }
 
+fn edit_every_row(change: fn(Str) -> Text) {
+  for (path, bytes) in example {
+    if not path.ends_with(".csv") { continue }
+    write_file(path, bytes.utf8_lossy().lines().map(row => change(row) + "\n").join(""))
+  }
+}
+
+fn expect_example_statements() {
+  close_until(2024)
+  expect output_of("close ledger 2024 2024") == statement_2024
+  expect output_of("close ledger 2025 2025") == statement_2025
+}
+
 test "a space around a levy's name in the rules is ignored" with scenarios {
   with_example(() => {
     edit_file("start/district.json", "City", "City ")
     close_until(2024)
     expect output_of("close ledger 2024 2024") == statement_2024
+  })
+}
+
+test "spaces around any name, in any file, change nothing" with scenarios {
+  with_example(() => {
+    (left, right) = each((" ", ""), ("", "  "))
+    for name in ["Riverside Downtown District", "City", "County"] {
+      edit_file("start/district.json", name, "{left}{name}{right}")
+    }
+
+    edit_every_row(row => row.split(',').map(cell => "{left}{cell}{right}").join(","))
+    expect_example_statements()
   })
 }
 
