@@ -5,7 +5,7 @@ import json
 import ./agreements { Claim, Terms }
 import ./district { District }
 import ./levies { Levy }
-import ./money { Amount, SignedAmount }
+import ./money { Amount, Percent, SignedAmount }
 import ./names { Name, Year }
 import ./parcels { Change, NewLot, Parcel, Weight }
 
@@ -78,7 +78,22 @@ pub fn read_opening(folder: Path) -> Opening {
     fail Mistake { input: :district, message: "{e}" }
   }
 
-  Opening { district, parcels: required<Parcel>(folder, :parcels) }
+  Opening { district: with_trimmed_names(district), parcels: required<Parcel>(folder, :parcels) }
+}
+
+// The CSV files' cells are trimmed, so no row could match a levy that wasn't.
+fn with_trimmed_names(district: District) -> District {
+  var capture = Map<Name, Percent>()
+  for written, share in district.capture {
+    levy = written.trim()
+    if capture.has(levy) {
+      fail Mistake { input: :district, message: "levy {levy} is listed twice" }
+    }
+
+    capture[levy] = share
+  }
+
+  District { ..district, name: district.name.trim(), capture }
 }
 
 pub fn read_records(folder: Path) -> Records {

@@ -78,6 +78,8 @@ test "a mistake in the opening files makes no ledger" with scenarios {
     expect bad_start("district.json", "last_year", "lastyear").contains("lastyear")
     expect bad_start("district.json", "2043", "2023")
       .contains("last_year has to be after base_year")
+    expect bad_start("district.json", "County", " City")
+      == "district.json: levy City is listed twice"
     expect bad_start("district.json", "100", "101").contains("must be 0 to 100")
   })
 }
