@@ -214,12 +214,28 @@ test "the largest total is accepted, and a cent more is refused" with scenarios 
   })
 }
 
+fn stray(name: Str) -> CommandResult {
+  refused("{name} isn't one of the input files, so rename it or move it away")
+}
+
+fn rename_file(from: Str, to: Str) {
+  write_file(to, read_file(from) else panic("there's no such file"))
+  scenarios.remove_file(from)
+}
+
 test "a misnamed file is refused" with scenarios {
   with_example(() => {
     close_until(2024)
     write_file("2024/claim.CSV", "")
-    expect run_command("close ledger 2024 2024")
-      == refused("claim.CSV isn't one of the input files, so rename it or move it away")
+    expect run_command("close ledger 2024 2024") == stray("claim.CSV")
+  })
+}
+
+test "appeals that an editor saved as a text file aren't passed over" with scenarios {
+  with_example(() => {
+    close_until(2025)
+    rename_file("2025/appeals.csv", "2025/appeals.csv.txt")
+    expect run_command("close ledger 2025 2025") == stray("appeals.csv.txt")
   })
 }
 
