@@ -239,6 +239,27 @@ test "appeals that an editor saved as a text file aren't passed over" with scena
   })
 }
 
+test "no optional file is passed over for its ending" with scenarios {
+  with_example(() => {
+    (year, stem) =
+      each((2024, "agreements"), (2024, "claims"), (2025, "changes"), (2025, "appeals"))
+    name = each(stem, stem.upper_ascii()) + each("", ".csv ", ".cvs", ".xlsx", ".csv.txt")
+    close_until(year)
+    rename_file("{year}/{stem}.csv", "{year}/{name}")
+    expect run_command("close ledger {year} {year}") == stray(name)
+  })
+}
+
+test "notes and workbooks may be kept beside the input files" with scenarios {
+  with_example(() => {
+    for name in ["notes.txt", "appeals.xlsx", "claims.csv.bak", ".agreements.csv"] {
+      write_file("2025/{name}", "")
+    }
+
+    expect_example_statements()
+  })
+}
+
 test "a ledger that's missing, or that breaks a rule, isn't used" with scenarios {
   with_example(() => {
     expect run_command("close ledger 2024 2024") == refused(`"ledger": no such file or folder`, 2)
