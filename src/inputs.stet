@@ -148,8 +148,18 @@ fn change_of(rows: [Row<ChangePart>]) -> Row<Change> {
 
 // This asks the listing, so that a broken link is an error and not a file that was left out.
 fn optional<T: csv.Csv + Owned>(folder: Path, input: Input) -> List<Row<T>> {
-  if io.list_names(folder).has(input.file_name) { required<T>(folder, input) } else { [] }
+  listed = io.list_names(folder)
+  if listed.has(input.file_name) { return required<T>(folder, input) }
+
+  // Nor was it left out if it's there with another ending, such as .xlsx or .csv.txt.
+  for name in listed {
+    if stem(name) == stem(input.file_name) { fail StrayFile { name } }
+  }
+
+  []
 }
+
+fn stem(file_name: Str) -> Text { file_name.cut('.').0.trim().lower_ascii() }
 
 fn required<T: csv.Csv + Owned>(folder: Path, input: Input) -> List<Row<T>> {
   parse<T>(input, read_file(folder, input))
