@@ -168,6 +168,13 @@ test "spaces around any name, in any file, change nothing" with scenarios {
   })
 }
 
+test "a last line that holds a space is ignored" with scenarios {
+  with_example(() => {
+    edit_file("2024/claims.csv", "20000\n", "20000\n \n")
+    expect_example_statements()
+  })
+}
+
 test "an unseen space doesn't make a second name of one that's taken" with scenarios {
   with_example(() => {
     space = each("\u{a0}", "\u{200b}")
