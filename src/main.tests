@@ -175,6 +175,17 @@ test "a last line that holds a space is ignored" with scenarios {
   })
 }
 
+test "a blank row is ignored anywhere, but counts as a line" with scenarios {
+  with_example(() => {
+    blank = each("", " ", "\t\r", ",", " , , ", ",,,,,,,")
+    edit_every_row(row => "{blank}\n{row}\n{blank}")
+    expect bad_start("parcels.csv", "10-200", "10-100")
+      == "parcels.csv line 8: parcel 10-100 is already in the district"
+    edit_file("start/parcels.csv", "{blank}\nparcel,", "\u{feff}{blank}\nparcel,")
+    expect_example_statements()
+  })
+}
+
 test "an unseen space doesn't make a second name of one that's taken" with scenarios {
   with_example(() => {
     space = each("\u{a0}", "\u{200b}")
