@@ -168,7 +168,7 @@ fn required<T: csv.Csv + Owned>(folder: Path, input: Input) -> List<Row<T>> {
 fn read_file(folder: Path, input: Input) -> Text { io.read_text("{folder}/{input.file_name}") }
 
 fn parse<T: csv.Csv + Owned>(input: Input, text: Str) -> List<Row<T>> {
-  rows_of<T>(input, text) catch e {
+  rows_of<T>(input, with_blank_rows_emptied(text)) catch e {
     fail match e {
       csv.ParseError(bad) => Mistake { input, line: bad.line, message: "{bad.kind.message()}" }
       csv.RecordError(bad) => {
@@ -178,6 +178,14 @@ fn parse<T: csv.Csv + Owned>(input: Input, text: Str) -> List<Row<T>> {
       Mistake(mistake) => mistake
     }
   }
+}
+
+// Spreadsheets often save rows that hold only commas. The reader skips a line only if it's empty.
+fn with_blank_rows_emptied(text: Str) -> Text {
+  text.trim_prefix("\u{feff}")
+    .lines()
+    .map(line => if line.bytes.all(byte => byte is ',' | ' ' | '\t') { "" } else { line })
+    .join("\n")
 }
 
 fn rows_of<T: csv.Csv + Owned>(input: Input, text: Str) -> List<Row<T>> {
@@ -192,7 +200,7 @@ fn rows_of<T: csv.Csv + Owned>(input: Input, text: Str) -> List<Row<T>> {
 
   var rows = List<Row<T>>()
   while reader.next() {
-    // Spreadsheets often save rows that hold only commas.
+    // A blank row's cells may be in quotes.
     if reader.row.all(cell => cell.is_blank()) { continue }
     value = reader.decode<T>(csv.RecordOptions { trim_cells: true })
     rows.push(Row { input, line: reader.line, value })
