@@ -77,7 +77,8 @@ the claims are on `Ledger.after_year`.
   each appeal and late payment, even one of 0.00, and together they equal the whole change in the
   closed years' revenue. A parcel takes the value of its last appeal.
 - **Closing once (6).** Only the next year can be closed. That's done in one locked update of the
-  ledger's file, from what the file held under the lock. A preview writes no file.
+  ledger's file, from what the file held under the lock and all the records that were read. No
+  command but `open` and `close` writes a file.
 - **Statements (7).** The fund's column for this year starts from the ledger's old balance, and adds
   up to its new one. Every agreement has a row, and what they're paid now adds up to the fund's
   "Paid to agreements".

@@ -53,6 +53,11 @@ fn close(path: Path, year: Year, folder: Path) -> Text {
   claim io.update.calls.size <= 1
   claim if succeeds { io.update returned _ }
 
+  // It closes the year that was asked for, with all the records that were read.
+  claim before Ledger.after_year(_, closing, given) {
+    closing == year and any inputs.read_records(_) returned found { identical(given, found) }
+  }
+
   records = inputs.read_records(folder)
   var statement = ""
   io.update(path, saved => {
@@ -75,6 +80,10 @@ fn close(path: Path, year: Year, folder: Path) -> Text {
 
 // Returns what to print.
 fn run(command: Command) -> Text {
+  // Each way of writing belongs to one command, so the others write nothing.
+  claim if command is not :open(_, _) { io.save_new never called }
+  claim if command is not :close(_, _, _) { io.update never called }
+
   match command {
     :open(file, folder) => open(file.path(), folder.path())
     :preview(file, year, folder) => preview(file.path(), year, folder.path())
