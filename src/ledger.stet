@@ -10,7 +10,7 @@ import ./inputs { Assessment, Collection, Mistake, Opening, Records, Row }
 import ./levies { Rate }
 import ./money { Amount, Money }
 import ./names { Name, Year }
-import ./parcels { Change, Parcels, Transfer }
+import ./parcels { Change, Parcels, Transfer, base_after }
 import ./posting { is_posted, received }
 import ./report { Figures }
 import ./roll { Roll, gains_are_collected }
@@ -104,6 +104,7 @@ spec fn Ledger.has_totals(self, totals: Totals) -> Bool {
 spec fn matches_books(figures: Figures, before: Ledger, after: Ledger) -> Bool {
   before.has_totals(figures.opening)
     and after.has_totals(figures.payout.after)
+    and follows_transfers(before.parcels, after.parcels, figures.transfers)
     and after.rolls.last() is some(roll)
     and identical(figures.roll, roll)
     and identical(figures.agreements, after.agreements[..])
@@ -280,6 +281,16 @@ spec fn lists_changes(transfers: [Transfer], rows: [Row<Change>]) -> Bool {
   transfers.size == rows.size and every at, row in rows { transfers[at].carries_out(row.value) }
 }
 
+// Each transfer takes the bases that its parcels had by then, and the district has what they leave.
+spec fn follows_transfers(before: Parcels, after: Parcels, transfers: [Transfer]) -> Bool {
+  (every id: Name { after.bases.get(id) == base_after(before, transfers, id) })
+    and every at, transfer in transfers {
+      every parcel in transfer.from {
+        base_after(before, transfers[..at], parcel.id) == parcel.base
+      }
+    }
+}
+
 spec fn keeps_other_bases(before: Parcels, after: Parcels, rows: [Row<Change>]) -> Bool {
   every id: Name {
     rows.any(row => row.value.names(id)) or after.bases.get(id) == before.bases.get(id)
@@ -291,6 +302,7 @@ fn after_changes(take parcels: Parcels, rows: [Row<Change>]) -> (Parcels, List<T
     result.0.total == old parcels.total and lists_changes(result.1, rows)
   }
 
+  claim if succeeds { follows_transfers(old parcels, result.0, result.1) }
   claim if succeeds { keeps_other_bases(old parcels, result.0, rows) }
 
   var transfers = List<Transfer>()

@@ -31,6 +31,17 @@ pub spec fn Transfer.carries_out(self, change: Change) -> Bool {
     and follows_weights(@to, change.created)
 }
 
+// A parcel's base after these transfers in turn, or none if it isn't in the district then.
+pub spec fn base_after(start: Parcels, transfers: [Transfer], id: Name) -> Amount? {
+  last = transfers.last() else return start.bases.get(id)
+  last.leaves(id, base_after(start, transfers[..transfers.size - 1], id))
+}
+
+spec fn Transfer.leaves(self, id: Name, base: Amount?) -> Amount? {
+  if @to.find_where(lot => lot.id == id) is some(at) { return @to[at].base }
+  if @from.any(parcel => parcel.id == id) { none } else { base }
+}
+
 // Each lot's base is within a cent of its exact proportion.
 spec fn follows_weights(created: [Parcel], lots: [NewLot]) -> Bool {
   pool = created.sum(parcel => parcel.base).units
@@ -80,6 +91,12 @@ pub fn Parcels.after(take self, change: Change) -> (Parcels, Transfer) {
     has_all(old @bases, result.1.from) and has_all(result.0.bases, result.1.to)
   }
 
+  claim if succeeds {
+    every id: Name {
+      result.0.bases.get(id) == result.1.leaves(id, (old @bases).get(id))
+    }
+  }
+
   for lot in change.created {
     if not @bases.has(lot.id) { names.check_new(lot.id) }
   }
@@ -102,6 +119,10 @@ fn retire(edit bases: Map<Name, Amount>, ids: [Name]) -> List<Parcel> {
 
   claim if succeeds {
     bases.values().sum() + result.sum(parcel => parcel.base) == (old bases).values().sum()
+  }
+
+  claim if succeeds {
+    every id in ids { not bases.has(id) }
   }
 
   claim every id: Name { ids.has(id) or bases.get(id) == (old bases).get(id) }
