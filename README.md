@@ -68,11 +68,13 @@ the claims are on `Ledger.after_year`.
 - **Collected tax (3).** In any year when money is paid or released, revenue to date covers the fee
   and all that has ever gone out. Revenue is the captured levies' share of the parcels' tax on
   growth, and nothing is captured after `last_year`. No parcel contributes more than it has paid,
-  more than the tax on its growth, or the base's part of a partial payment. A payment is credited
-  only to the parcel and tax year that it names.
+  more than the tax on its growth, or the base's part of a partial payment. One that has had no
+  appeal contributes all the rest. A payment is credited only to the parcel and tax year that it
+  names.
 - **Priority and claims (4).** Nobody is paid while an agreement ahead of them has unpaid claims and
   room under both its caps, and no money is held or released while any agreement has. Each keeps its
-  earlier claims, and gets just the new claims and withdrawals that name it.
+  earlier claims, and gets just the new claims and withdrawals that name it. Those of equal priority
+  share in proportion to what each could take, to within a cent.
 - **Appeals (5).** Closing a year adds one statement and changes no earlier one. It has a row for
   each appeal and late payment, even one of 0.00, and together they equal the whole change in the
   closed years' revenue. A parcel takes the value of its last appeal.
@@ -96,8 +98,9 @@ such as lowering what an agreement has been paid, goes unnoticed.
 
 These are only tested, by examples and by comparing generated six-year histories with a simple model:
 
-- The exact tax on growth from a partly paid bill, which is only proved to be within the limits above.
-- How agreements of equal priority share, and who gets an odd cent.
+- The exact tax on growth from a partly paid bill after an appeal, which is only proved to be within
+  the limits above.
+- Who gets an odd cent.
 - How the change in revenue is divided among the adjustments' rows, and how their causes are worded.
 - The fund's "To date" column, a statement's other tables, and how amounts and columns are printed.
 - Reading the input, printing and saving, the last under crashes, power cuts and two runs at once.

@@ -3,7 +3,7 @@ import csv
 import json { Json }
 import ./money { Amount, Money, SignedAmount, TooLarge }
 import ./names { Name, is_padded }
-import ./waterfall { Priority, Request }
+import ./waterfall { Priority, Request, is_in_proportion }
 
 pub data Terms {
   id: Name,
@@ -134,6 +134,7 @@ pub fn pay(edit agreements: List<Agreement>, available: Amount) -> List<Amount> 
   }
 
   claim if succeeds { keeps_priority(old agreements, agreements) }
+  claim if succeeds { shares_fairly(old agreements, agreements) }
   claim if succeeds and leaves_anyone_short(old agreements, agreements) {
     result.sum() == available
   }
@@ -208,6 +209,29 @@ pub spec fn keeps_priority(before: [Agreement], after: [Agreement]) -> Bool {
     every second, behind in after {
       if ahead.terms.priority < behind.terms.priority and could_take_more(before, after, first) {
         paid_since(before, after, second) == 0
+      }
+    }
+  }
+}
+
+// The most that the agreement could have been paid in the year.
+spec fn could_take(before: [Agreement], after: [Agreement], at: Int) -> Money {
+  payee = after.get(at) else return 0
+  unpaid = min(payee.claimed, payee.terms.lifetime_cap) - (before.get(at)?.paid else 0)
+  if payee.terms.annual_cap is some(cap) { min(unpaid, cap) } else { unpaid }
+}
+
+// Agreements of equal priority have shared in proportion to what each could take.
+pub spec fn shares_fairly(before: [Agreement], after: [Agreement]) -> Bool {
+  every first, one in after {
+    every second, other in after {
+      if one.terms.priority == other.terms.priority {
+        is_in_proportion(
+          paid_since(before, after, first),
+          could_take(before, after, first),
+          paid_since(before, after, second),
+          could_take(before, after, second),
+        )
       }
     }
   }

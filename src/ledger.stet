@@ -2,7 +2,7 @@
 import json { Json }
 import ./agreements {
   Agreement, Claim, adds_no_padded_name, claimed_since, continues, has_counted, has_distinct_ids,
-  keeps_annual_caps, keeps_priority, leaves_anyone_short, paid_since, total_paid,
+  keeps_annual_caps, keeps_priority, leaves_anyone_short, paid_since, shares_fairly, total_paid,
 }
 import ./district { District }
 import ./fund { Totals, receipts, total_fees, total_revenue }
@@ -183,6 +183,7 @@ pub fn Ledger.after_year(take self, year: Year, records: Records) -> Ledger {
 
   // Nobody is paid while an agreement ahead of them is short (rule 4).
   claim if succeeds { keeps_priority(old @agreements, result.agreements) }
+  claim if succeeds { shares_fairly(old @agreements, result.agreements) }
 
   // No money is held back or released while an agreement could take it.
   claim if succeeds and leaves_anyone_short(old @agreements, result.agreements) {

@@ -55,6 +55,18 @@ pub fn Formula.growth_tax(self, account: Account) -> SignedAmount {
     :pro_rata => result.units * billed.units <= @collected(account).units * max(growth.units, 0)
   }
 
+  // The district gets the rest of it, to the cent, and a loss counts whether it's paid or not.
+  claim if account.raised_from is none {
+    if growth <= 0 {
+      result == if @losses is :offset { growth } else { 0 }
+    } else {
+      match @partial_payments {
+        :base_first => result >= max(@collected(account) - @tax_on(account.base), 0)
+        :pro_rata => (result.units + 1) * billed.units > @collected(account).units * growth.units
+      }
+    }
+  }
+
   // A bill that's paid in full counts in full, whatever it was before.
   claim if account.paid >= billed {
     result == if @losses is :offset { growth } else { max(growth, 0) }

@@ -29,6 +29,16 @@ pub fn allocate(available: Amount, requests: [Request]) -> List<Amount> {
     }
   }
 
+  claim if succeeds {
+    every first, one in requests {
+      every second, other in requests {
+        if one.priority == other.priority {
+          is_in_proportion(result[first], one.amount, result[second], other.amount)
+        }
+      }
+    }
+  }
+
   amounts = requests.map(request => request.amount)
   if money.total(amounts) <= available { return amounts }
 
@@ -50,10 +60,23 @@ pub fn allocate(available: Amount, requests: [Request]) -> List<Amount> {
   payments
 }
 
+// But for a cent each way, one has no greater part of its request than the other has.
+pub spec fn is_in_proportion(
+  got: Money,
+  asked: Money,
+  other_got: Money,
+  other_asked: Money,
+) -> Bool {
+  (got.units - 1) * other_asked.units <= (other_got.units + 1) * asked.units
+}
+
 fn prorate(left: Amount, amounts: [Amount]) -> List<Amount> {
   proved require left < amounts.sum()
   claim result.size == amounts.size and result.sum() == left
   claim every at, amount in amounts { result[at] <= amount }
+  claim every first, one in amounts {
+    every second, other in amounts { is_in_proportion(result[first], one, result[second], other) }
+  }
 
   money.divide(left, amounts.map(amount => amount.units)) else panic("some amount is above 0")
 }
