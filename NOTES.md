@@ -1,7 +1,12 @@
 # Notes
 
 ## Open questions about the spec
-None.
+- **Should an overpayment for a closed year be shown?** Today it isn't. A late payment of 130,000
+  on 13,000 owed reads "late payment of 130,000.00", and no statement shows the 117,000 that's owed
+  back. Revenue is right. Adding it to that line would change the statement's layout.
+- **What if a payment bounces after an appeal has refunded part of it?** Today only the part that
+  wasn't refunded can be reversed, and the ledger doesn't show that the owner owes the refund back.
+  The alternative is to carry that as a debt, and say who bears it meanwhile.
 
 ## Rules that must always hold
 1. Splitting or merging parcels preserves their total starting value exactly.
@@ -29,12 +34,14 @@ None.
   parcel's bill. A reversal in a later year corrects it.
 - A bill is the value times the total mills, rounded half up to a cent. Revenue and the fee are
   rounded down.
-- What's paid above a bill is shown as overpaid, and counts only if an appeal raises that bill.
+- What's paid above a bill counts only if an appeal raises that bill. It's shown as overpaid only
+  for the year that's being closed.
 - When a base or a payment is divided, odd cents go to the shares that lost most by rounding, and
   then to whichever was listed first.
 - A tax year's revenue is never below zero. A loss that's offset counts in full, paid or not.
 - A year's run applies parcel changes, then assessments, collections, appeals, agreements and
-  claims, and pays last. Changes and appeals go in their file's order.
+  claims, and pays last. Changes, appeals and claims go in their file's order, so a withdrawal goes
+  below the claim that it takes back.
 - A new lot may reuse any id that isn't in the district at that moment. No land enters or leaves.
 - An appeal that lowers a bill refunds the tax that was paid above the new one.
 - The extra tax on a raised bill counts as it arrives, as a late payment. What was already paid

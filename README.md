@@ -18,7 +18,8 @@ priority. Appeals and late payments for closed years appear as adjustments in th
 Years close in order and can't be reopened, so preview first.
 
 The exit code is 1 if the input is refused, 2 for a wrong command line or a file that can't be
-read or written, and 3 if the command was carried out but its output was lost.
+read or written, and 3 if the command was carried out but its output was lost. If the reader of a
+pipe goes away, as after `| head`, it's 141, and the command was carried out then too.
 
 ## Input files
 
@@ -101,7 +102,8 @@ These are only tested, by examples and by comparing generated six-year histories
 - The exact tax on growth from a partly paid bill after an appeal, which is only proved to be within
   the limits above.
 - Who gets an odd cent.
-- How the change in revenue is divided among the adjustments' rows, and how their causes are worded.
+- How the change in revenue is divided among the adjustments' rows, the refund that each shows, and
+  how their causes are worded.
 - The fund's "To date" column, a statement's other tables, and how amounts and columns are printed.
 - Reading the input, printing and saving, the last under crashes, power cuts and two runs at once.
 
