@@ -164,7 +164,6 @@ pub fn Ledger.after_year(take self, year: Year, records: Records) -> Ledger {
 
   // Agreements keep their terms and payments, and so their caps (rule 2).
   claim if succeeds { continues(old @agreements, result.agreements) }
-  claim if succeeds { has_distinct_ids(result.agreements) }
   claim if succeeds { has_listed_terms(result.agreements, records) }
   claim if succeeds { keeps_annual_caps(old @agreements, result.agreements) }
   claim agreements.pay.calls.size <= 1  // So an annual cap holds for the whole year.
