@@ -411,16 +411,35 @@ test "raised assessments pay nobody while no money has come in" with scenarios {
   })
 }
 
+fn with_districts(scene: fn()) {
+  scenarios.run(main, autostart: false, files: districts, scene)
+}
+
+fn expect_printed(command: Str, folder: Str) {
+  expect output_of("{command} {folder}") == read_file("{folder}/printed.txt")
+}
+
+fn expect_statements(district: Str, last_year: Int) {
+  expect_printed("open ledger", "{district}/start")
+  for year in 2024..=last_year { expect_printed("close ledger {year}", "{district}/{year}") }
+}
+
 // Depot offsets its losses, and Canal ignores them. Between them, they raise bills that were partly
 // paid, exactly paid, overpaid and refunded, and then collect or reverse the extra tax.
 test "a raise counts as far as it has been collected" with scenarios {
-  scenarios.run(main, autostart: false, files: districts, () => {
-    (name, last_year) = each(("depot", 2027), ("canal", 2025))
-    expect output_of("open ledger {name}/start") == read_file("{name}/start/printed.txt")
-    for year in 2024..=last_year {
-      folder = "{name}/{year}"
-      expect output_of("close ledger {year} {folder}") == read_file("{folder}/printed.txt")
-    }
+  with_districts(() => {
+    (district, last_year) = each(("depot", 2027), ("canal", 2025))
+    expect_statements(district, last_year)
+  })
+}
+
+// In Foundry, A's payment for 2025 is keyed as one for 2024. Other overpayments are reversed, are
+// used up by a raise, come and go in one run, and outlast a split and a lowered bill.
+test "a statement shows each change in what's overpaid for a closed year" with scenarios {
+  with_districts(() => {
+    expect_statements("foundry", 2026)
+    expect_printed("preview ledger 2027", "foundry/2027")
+    expect output_of("statement ledger 2025") == read_file("foundry/2025/printed.txt")
   })
 }
 

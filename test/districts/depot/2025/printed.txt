@@ -24,6 +24,10 @@ Tax year  Parcel  Cause                                                      Rev
 2024      C       appeal from 500,000.00 to 600,000.00, 0.00 refunded         500.00
 2024      D       appeal from 300,000.00 to 150,000.00, 6,000.00 refunded  -3,000.00
 
+OVERPAID FOR CLOSED YEARS
+Tax year  Parcel     Billed  Overpaid before  Overpaid now
+2024      C       24,000.00         1,000.00          0.00
+
 LEVIES
 Levy     Mills  Captured
 City        20        20

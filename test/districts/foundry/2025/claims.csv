@@ -1,0 +1,2 @@
+agreement,reference,amount
+garage,G-2,-5000.00
