@@ -20,6 +20,8 @@
 8. An appeal that raises a bill brings in nothing until the extra tax is collected.
 9. No appeal or payment raises a parcel's tax on growth by more than it raises the tax collected
    from that parcel.
+10. Whenever a run changes what a parcel has overpaid for a closed year, its statement shows the old
+    amount and the new, to the cent.
 
 ## Other rules
 - The district's own rules are the share of each levy that is captured, whether one parcel's loss

@@ -140,6 +140,14 @@ pub fn Ledger.after_year(take self, year: Year, records: Records) -> Ledger {
     }
   }
 
+  // What's overpaid for a closed year never changes without the statement showing it (rule 10).
+  claim if succeeds {
+    text = result.statements[old @statements.size]
+    every at, before in old @rolls {
+      report.has_overpaid_changes(text, before, result.rolls[at], result.district.first_year() + at)
+    }
+  }
+
   // Changes keep the total base, and the bases that they don't name (rule 1).
   claim if succeeds { result.parcels.total == old @parcels.total }
   claim if succeeds {

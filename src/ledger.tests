@@ -201,7 +201,7 @@ fn expect_roll(statement: Str, model: Model) {
   year = model.years[model.years.size - 1]
   var lines = year.lots.sorted_by(lot => lot.id[..]).map(lot => {
     bill = year.tax(lot.assessed)
-    overpaid = max(lot.paid - bill, 0)
+    overpaid = year.overpaid(lot)
     growth = model.growth_of(year, lot)
     Line {
       words: lot.id,
@@ -212,6 +212,22 @@ fn expect_roll(statement: Str, model: Model) {
   totals = List.filled_by(6, column => lines.sum(line => line.amounts[column]))
   lines.push(Line { words: "Total", amounts: totals })
   expect section_lines(statement, "TAX BY PARCEL") == lines
+}
+
+fn expect_overpayments(statement: Str, before: Model, after: Model) {
+  var lines = List<Line>()
+  for index, year_before in before.years {
+    year = after.years[index]
+    for at, lot in year.lots {
+      (was, now) = (year_before.overpaid(year_before.lots[at]), year.overpaid(lot))
+      if now == was { continue }
+      bill = year.tax(lot.assessed)
+      lines.push(Line { words: "{2000 + index} {lot.id}", amounts: [bill, was, now] })
+    }
+  }
+
+  lines.sort_by(line => line.words[..])
+  expect section_lines(statement, "OVERPAID FOR CLOSED YEARS") == lines
 }
 
 fn expect_payout(statement: Str, before: Model, after: Model) {
@@ -251,6 +267,7 @@ test "six years of statements match a simple model" (rules: Rules, seed: u64) {
     expect amounts(statement, "Collections for") == [before_appeals - before.revenue_booked]
     expect amounts(statement, "Appeals of") == [after.closed_revenue() - before_appeals]
     expect section_lines(statement, "ADJUSTMENTS FOR CLOSED YEARS") == history.adjustments
+    expect_overpayments(statement, before, after)
     expect_payout(statement, before, after)
     expect_roll(statement, after)
     expect closed.parcels.bases.size == after.lots.size

@@ -36,6 +36,8 @@ pub data Model {
 
 pub fn TaxYear.tax(self, value: Int) -> Int { (value * (@city_mills + @school_mills) + 500) / 1000 }
 
+pub fn TaxYear.overpaid(self, lot: Lot) -> Int { max(lot.paid - @tax(lot.assessed), 0) }
+
 pub fn TaxYear.appeal(edit self, at: Int, value: Int) {
   tax_paid = min(@lots[at].paid, @tax(@lots[at].assessed))
   if tax_paid > @tax(value) { @lots[at].paid -= tax_paid - @tax(value) }

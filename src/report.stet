@@ -86,6 +86,23 @@ spec fn has_adjustments(text: Str, adjustments: [Adjustment]) -> Bool {
   }
 }
 
+// Each parcel whose overpayment has changed has a row, with its bill, the old amount and the new.
+pub spec fn has_overpaid_changes(text: Str, before: Roll, after: Roll, tax_year: Int) -> Bool {
+  every id: Name {
+    before.overpaid_by(id) == after.overpaid_by(id)
+      or any unicode.format_table(rows, _) returned laid_out {
+        text.contains(laid_out) and any row in rows {
+          row.size == 5
+            and row[0] == "{tax_year}"
+            and row[1] == id
+            and row[2] == show(after.billed_to(id))
+            and row[3] == show(before.overpaid_by(id))
+            and row[4] == show(after.overpaid_by(id))
+        }
+      }
+  }
+}
+
 // Each agreement has a row with what it's paid now and to date, and all its unpaid claims.
 spec fn has_agreements(text: Str, agreements: [Agreement], payments: [Amount]) -> Bool {
   agreements.is_empty() or any unicode.format_table(rows, _) returned laid_out {

@@ -46,6 +46,12 @@ pub spec fn Roll.receipts(self) -> money.Money { @accounts.values().sum(account 
 
 pub spec fn Roll.paid_by(self, id: Name) -> Amount { @accounts.get(id)?.paid else 0 }
 
+pub spec fn Roll.billed_to(self, id: Name) -> Amount {
+  if @accounts.get(id) is some(account) { @formula.tax_on(account.assessed) } else { 0 }
+}
+
+pub spec fn Roll.overpaid_by(self, id: Name) -> Amount { max(@paid_by(id) - @billed_to(id), 0) }
+
 // The district's share of the tax that has been collected on growth.
 pub fn Roll.revenue(self) -> Amount {
   claim result <= @receipts()
