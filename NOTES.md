@@ -1,9 +1,6 @@
 # Notes
 
 ## Open questions about the spec
-- **Should an overpayment for a closed year be shown?** Today it isn't. A late payment of 130,000
-  on 13,000 owed reads "late payment of 130,000.00", and no statement shows the 117,000 that's owed
-  back. Revenue is right. Adding it to that line would change the statement's layout.
 - **What if a payment bounces after an appeal has refunded part of it?** Today only the part that
   wasn't refunded can be reversed, and the ledger doesn't show that the owner owes the refund back.
   The alternative is to carry that as a debt, and say who bears it meanwhile.
@@ -22,6 +19,7 @@
    from that parcel.
 10. Whenever a run changes what a parcel has overpaid for a closed year, its statement shows the old
     amount and the new, to the cent.
+11. What's overpaid is never revenue.
 
 ## Other rules
 - The district's own rules are the share of each levy that is captured, whether one parcel's loss
@@ -36,8 +34,8 @@
   parcel's bill. A reversal in a later year corrects it.
 - A bill is the value times the total mills, rounded half up to a cent. Revenue and the fee are
   rounded down.
-- What's paid above a bill counts only if an appeal raises that bill. It's shown as overpaid only
-  for the year that's being closed.
+- What's paid above a bill is shown as overpaid, for every tax year. It becomes tax only if an
+  appeal raises that bill.
 - When a base or a payment is divided, odd cents go to the shares that lost most by rounding, and
   then to whichever was listed first.
 - A tax year's revenue is never below zero. A loss that's offset counts in full, paid or not.
@@ -45,7 +43,8 @@
   claims, and pays last. Changes, appeals and claims go in their file's order, so a withdrawal goes
   below the claim that it takes back.
 - A new lot may reuse any id that isn't in the district at that moment. No land enters or leaves.
-- An appeal that lowers a bill refunds the tax that was paid above the new one.
+- An appeal that lowers a bill refunds the tax that was paid above the new one. That leaves what's
+  overpaid as it was.
 - The extra tax on a raised bill counts as it arrives, as a late payment. What was already paid
   above the old bill, even in the same run, counts on the appeal's own line.
 - In a ledger that was saved before lowest bills were kept, each bill counts as that parcel's

@@ -54,6 +54,17 @@ that the parcel has ever had for that tax year, or the tax collected on its pres
 more. A tax year's revenue is the sum of its parcels' tax on growth, times the captured mills over
 all the mills.
 
+## Overpayments
+
+What a parcel has overpaid for a tax year is its payments, less reversals and appeal refunds, less
+its present bill for that year, and never below zero. TAX BY PARCEL shows it for the year that's
+being closed. After that, OVERPAID FOR CLOSED YEARS has a row whenever a run ends with a different
+amount than it began with, even 0.00. The row has the bill at the end of the run, and names the
+parcel as it was in that tax year. Rows go by tax year, and then by parcel.
+
+When an overpayment has been returned to the owner, enter it as a negative collection for that
+parcel and tax year.
+
 ## What's proved
 
 These hold for every year that closes. The numbers are those of the rules in NOTES.md, and most of
@@ -89,6 +100,9 @@ the claims are on `Ledger.after_year`.
   a parcel's growth by more than it raises the tax collected from that parcel. While the owner has
   paid no more than the bill that the run began with, its appeals add nothing to that tax. A bill
   that's paid in full counts in full, whatever it was before.
+- **Overpayments (10 and 11).** Whenever a run changes what a parcel has overpaid for a closed year,
+  its statement has a row with that tax year and parcel, the bill, the old amount and the new. A
+  parcel that has overpaid contributes just what it would by paying its bill exactly.
 
 ## Where the proofs stop
 
@@ -104,6 +118,7 @@ These are only tested, by examples and by comparing generated six-year histories
 - Who gets an odd cent.
 - How the change in revenue is divided among the adjustments' rows, the refund that each shows, and
   how their causes are worded.
+- The order of the rows in OVERPAID FOR CLOSED YEARS, and that it has no others.
 - The fund's "To date" column, a statement's other tables, and how amounts and columns are printed.
 - Reading the input, printing and saving, the last under crashes, power cuts and two runs at once.
 

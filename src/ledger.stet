@@ -10,6 +10,7 @@ import ./inputs { Assessment, Collection, Mistake, Opening, Records, Row }
 import ./levies { Rate }
 import ./money { Amount, Money }
 import ./names { Name, Year }
+import ./overpayments
 import ./parcels { Change, Parcels, Transfer, base_after }
 import ./posting { is_posted, received }
 import ./report { Figures }
@@ -243,6 +244,7 @@ pub fn Ledger.after_year(take self, year: Year, records: Records) -> Ledger {
 
   @check_is_next(year)
   opening = fund.totals(@district, @rolls, @agreements, @released)
+  opening_overpaid = @rolls.map(overpayments.on_roll)
   rates = levies.rates(@district, year, records.levies.map(row => row.value)) catch e {
     fail Mistake { input: :levies, message: "{e}" }
   }
@@ -270,6 +272,7 @@ pub fn Ledger.after_year(take self, year: Year, records: Records) -> Ledger {
     claims: records.claims.map(row => row.value),
     late,
     appeals,
+    overpayments: overpayments.changed_since(opening_overpaid, @rolls, @district.first_year()),
     transfers,
     rates,
     roll: @rolls[@rolls.size - 1],

@@ -5,6 +5,7 @@ import ./fund { Payout, Totals }
 import ./levies { Rate, Rates }
 import ./money { Amount, Money, show }
 import ./names { Name, Year }
+import ./overpayments { Overpayment }
 import ./parcels { Parcels, Transfer }
 import ./posting { Adjustment }
 import ./roll { Roll }
@@ -20,6 +21,7 @@ pub data Figures {
   claims: List<Claim>,
   late: List<Adjustment>,
   appeals: List<Adjustment>,
+  overpayments: List<Overpayment>,
   transfers: List<Transfer>,
   rates: Rates,
   roll: read Roll,
@@ -74,6 +76,18 @@ spec fn shows_adjustments(rows: [List<Text>], adjustments: [Adjustment]) -> Bool
   }
 }
 
+spec fn shows_overpayments(rows: [List<Text>], overpayments: [Overpayment]) -> Bool {
+  rows.size == overpayments.size + 1 and every at, each in overpayments {
+    row = rows[at + 1]
+    row.size == 5
+      and row[0] == "{each.tax_year}"
+      and row[1] == each.parcel
+      and row[2] == show(each.billed)
+      and row[3] == show(each.before)
+      and row[4] == show(each.now)
+  }
+}
+
 spec fn has_fund(text: Str, figures: Figures) -> Bool {
   any unicode.format_table(rows, _) returned laid_out {
     text.contains(laid_out) and shows_fund(rows, figures)
@@ -83,6 +97,12 @@ spec fn has_fund(text: Str, figures: Figures) -> Bool {
 spec fn has_adjustments(text: Str, adjustments: [Adjustment]) -> Bool {
   adjustments.is_empty() or any unicode.format_table(rows, _) returned laid_out {
     text.contains(laid_out) and shows_adjustments(rows, adjustments)
+  }
+}
+
+spec fn has_overpayments(text: Str, overpayments: [Overpayment]) -> Bool {
+  overpayments.is_empty() or any unicode.format_table(rows, _) returned laid_out {
+    text.contains(laid_out) and shows_overpayments(rows, overpayments)
   }
 }
 
@@ -129,12 +149,14 @@ pub fn statement(figures: Figures) -> Text {
   }
 
   claim if succeeds { has_adjustments(result, figures.late + figures.appeals) }
+  claim if succeeds { has_overpayments(result, figures.overpayments) }
 
   "{figures.district}\nStatement for {figures.year}\n"
     + fund_section(figures)
     + agreements_section(figures.agreements, figures.payout.payments)
     + claims_section(figures.claims)
     + adjustments_section(figures.late + figures.appeals)
+    + overpayments_section(figures.overpayments)
     + changes_section(figures.transfers)
     + levies_section(figures.rates)
     + roll_section(figures.roll)
@@ -246,6 +268,23 @@ fn adjustments_section(adjustments: [Adjustment]) -> Text {
   section("Adjustments for closed years", rows, words: 3)
 }
 
+fn overpayments_section(overpayments: [Overpayment]) -> Text {
+  claim has_overpayments(result, overpayments)
+
+  var rows: List<List<Text>> = [["Tax year", "Parcel", "Billed", "Overpaid before", "Overpaid now"]]
+  for each in overpayments {
+    rows.push([
+      "{each.tax_year}",
+      each.parcel,
+      show(each.billed),
+      show(each.before),
+      show(each.now),
+    ])
+  }
+
+  section("Overpaid for closed years", rows, words: 2)
+}
+
 fn changes_section(transfers: [Transfer]) -> Text {
   var rows: List<List<Text>> = [["Change", "Action", "Parcel", "Base"]]
   for transfer in transfers {
@@ -291,7 +330,7 @@ fn roll_section(roll: Roll) -> Text {
 fn account_amounts(roll: Roll, account: Account) -> [Amount; 5] {
   collected = roll.formula.collected(account)
   billed = roll.formula.tax_on(account.assessed)
-  [account.base, account.assessed, billed, collected, account.paid - collected]
+  [account.base, account.assessed, billed, collected, roll.formula.overpaid(account)]
 }
 
 fn roll_row(label: Str, amounts: [Amount], growth_tax: Money) -> List<Text> {

@@ -42,6 +42,8 @@ pub fn Formula.collected(self, account: Account) -> Amount {
   min(account.paid, @tax_on(account.assessed))
 }
 
+pub fn Formula.overpaid(self, account: Account) -> Amount { account.paid - @collected(account) }
+
 // The tax that has been collected on growth. It's negative for a loss that offsets other parcels.
 pub fn Formula.growth_tax(self, account: Account) -> SignedAmount {
   spec billed = @tax_on(account.assessed)
