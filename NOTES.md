@@ -1,10 +1,5 @@
 # Notes
 
-## Open questions about the spec
-- **What if a payment bounces after an appeal has refunded part of it?** Today only the part that
-  wasn't refunded can be reversed, and the ledger doesn't show that the owner owes the refund back.
-  The alternative is to carry that as a debt, and say who bears it meanwhile.
-
 ## Rules that must always hold
 1. Splitting or merging parcels preserves their total starting value exactly.
 2. No agreement receives more than its cap, or more than it has claimed.

@@ -54,6 +54,10 @@ that the parcel has ever had for that tax year, or the tax collected on its pres
 more. A tax year's revenue is the sum of its parcels' tax on growth, times the captured mills over
 all the mills.
 
+If a payment bounces after an appeal has refunded part of it, only the rest can be reversed, and
+more is refused. Getting the refund back is the tax collector's business, and the ledger carries no
+debt for it.
+
 ## Overpayments
 
 What a parcel has overpaid for a tax year is its payments, less reversals and appeal refunds, less

@@ -473,6 +473,17 @@ test "a reversal may be listed above its payment" with scenarios {
   })
 }
 
+test "of a payment that an appeal has partly refunded, only the rest can bounce" with scenarios {
+  with_example(() => {
+    close_until(2026)  // 10-100 paid 96,000 for 2024, and was refunded 20,000.
+    write_year(2026, collections: "10-100,2024,-76000\n")
+    expect bad_year(2026, "collections.csv", "-76000", "-76000.01")
+      == "collections.csv line 2: this takes back more than parcel 10-100 has paid for that tax year"
+    expect line_of(output_of("close ledger 2026 2026"), "2024      10-100")
+      == "payment of 76,000.00 reversed -30,000.00"
+  })
+}
+
 test "a row has to name a parcel and a year that have a roll" with scenarios {
   with_example(() => {
     close_until(2025)
