@@ -54,6 +54,7 @@
 - Every levy that the rules name has to be listed each year, even at 0 mills.
 - Names are compared exactly, after spaces around them are trimmed. A new parcel, levy, agreement or
   reference is refused if it starts or ends with an unseen one, such as a no-break space.
-- Extra columns and blank rows are ignored, but two columns can't have the same heading.
+- Extra columns are ignored, but two columns can't have the same heading.
+- Only a wholly blank row is ignored. One that lacks a required cell is refused, in every file.
 - A CSV file with an unknown name in a year's folder is refused. So is an optional file's name with
   another ending or none, such as `appeals.xlsx`, unless `appeals.csv` is there too.

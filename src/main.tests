@@ -8,7 +8,7 @@ const example = embed "../example/"
 const statement_2024: Str = embed "../test/statements/2024.txt"
 const statement_2025: Str = embed "../test/statements/2025.txt"
 
-// Each folder of these districts has a command's input files, and what it prints in printed.txt.
+// Each folder of these districts has a command's input files, and any output in printed.txt.
 const districts = embed "../test/districts/"
 
 // An earlier version saved this. It's the example, and a 2026 that counted two unpaid raises for
@@ -183,6 +183,38 @@ test "a blank row is ignored anywhere, but counts as a line" with scenarios {
       == "parcels.csv line 8: parcel 10-100 is already in the district"
     edit_file("start/parcels.csv", "{blank}\nparcel,", "\u{feff}{blank}\nparcel,")
     expect_example_statements()
+  })
+}
+
+test "a collection that names no parcel is refused" with scenarios {
+  with_districts(() => {
+    expect_statements("foundry", 2024)
+    expect run_command("close ledger 2025 foundry/draft")
+      == refused("collections.csv line 3: parcel: can't be blank or hold control characters")
+    expect_printed("close ledger 2025", "foundry/2025")
+  })
+}
+
+test "a row that lacks a required cell is refused, whatever else it lacks, in every file"
+    with scenarios {
+  with_example(() => {
+    (path, bytes) = each(example.filter(file => file.0.ends_with(".csv")))
+    (folder, some(file)) = path.cut('/') else panic("each file is in a folder")
+    if folder.to_int() is some(year) { close_until(Year(year)) }
+    command = if folder == "start" { "open ledger start" } else { "close ledger {folder} {folder}" }
+
+    lines = bytes.utf8_lossy().lines()
+    (columns, cells) = (lines[0].split(',').list(), lines[1].split(',').list())
+
+    // Each bit says whether a cell of the first row is kept.
+    for kept in 0..(1 << cells.size) {
+      row = List.filled_by(cells.size, at => if (kept >> at) % 2 == 1 { cells[at] } else { "" })
+      if row.all(cell => cell.is_empty()) { continue }
+      first_blank = row.find("") else continue
+      column = columns[first_blank]
+      if column is "weight" | "annual_cap" { continue }  // These come last, and may be blank.
+      expect refusal(command, path, lines[1], row.join(",")).starts_with("{file} line 2: {column}:")
+    }
   })
 }
 
