@@ -99,7 +99,8 @@ the claims are on `Ledger.after_year`.
   command but `open` and `close` writes a file.
 - **Statements (7).** The fund's column for this year starts from the ledger's old balance, and adds
   up to its new one. Every agreement has a row, and what they're paid now adds up to the fund's
-  "Paid to agreements".
+  "Paid to agreements". NEW CLAIMS has just the claims that were read, in order, each with its own
+  amount, so a withdrawal is negative.
 - **Raised bills (8 and 9).** No appeal or payment, and no whole run, raises a closed year's tax on
   a parcel's growth by more than it raises the tax collected from that parcel. While the owner has
   paid no more than the bill that the run began with, its appeals add nothing to that tax. A bill

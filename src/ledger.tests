@@ -104,7 +104,7 @@ fn History.begin_year(edit self) -> Records {
     changes,
     appeals: [],
     agreements: List.filled_by(@model.deals.size, at => row(@terms(at))),
-    claims: List.filled_by(@below(5), _ => row(@new_claim())),
+    claims: List.filled_by(@below(8), _ => row(@new_claim())),
   }
 }
 
@@ -119,8 +119,11 @@ fn History.terms(self, at: Int) -> Terms {
   }
 }
 
+// One in four withdraws unpaid claims.
 fn History.new_claim(edit self) -> Claim {
-  (at, cents) = (@below(@model.deals.size), @below(20_000))
+  at = @below(@model.deals.size)
+  unpaid = @model.deals[at].claimed - @model.deals[at].paid
+  cents = if @below(4) == 0 { -@below(unpaid + 1) } else { @below(20_000) }
   @model.deals[at].claimed += cents
   Claim { agreement: "deal{at}", reference: @new_name(), amount: dollars(cents) }
 }
@@ -214,6 +217,15 @@ fn expect_roll(statement: Str, model: Model) {
   expect section_lines(statement, "TAX BY PARCEL") == lines
 }
 
+fn expect_claims(statement: Str, rows: [Row<Claim>]) {
+  lines = rows.map(each => Line {
+    words: "{each.value.agreement} {each.value.reference}",
+    amounts: [each.value.amount.units],
+  })
+
+  expect section_lines(statement, "NEW CLAIMS") == lines
+}
+
 fn expect_overpayments(statement: Str, before: Model, after: Model) {
   var lines = List<Line>()
   for index, year_before in before.years {
@@ -267,6 +279,7 @@ test "six years of statements match a simple model" (rules: Rules, seed: u64) {
     expect amounts(statement, "Collections for") == [before_appeals - before.revenue_booked]
     expect amounts(statement, "Appeals of") == [after.closed_revenue() - before_appeals]
     expect section_lines(statement, "ADJUSTMENTS FOR CLOSED YEARS") == history.adjustments
+    expect_claims(statement, records.claims)
     expect_overpayments(statement, before, after)
     expect_payout(statement, before, after)
     expect_roll(statement, after)

@@ -65,6 +65,17 @@ spec fn shows_fund(rows: [List<Text>], figures: Figures) -> Bool {
     and shows(rows[9], "Carried forward", brought + figures.came_in() - fee - paid - released)
 }
 
+// Below the header, each claim has a row as it was read, so a withdrawal is negative.
+spec fn shows_claims(rows: [List<Text>], claims: [Claim]) -> Bool {
+  rows.size == claims.size + 1 and every at, each in claims {
+    row = rows[at + 1]
+    row.size == 3
+      and row[0] == each.agreement
+      and row[1] == each.reference
+      and row[2] == show(each.amount)
+  }
+}
+
 // Below the header, each adjustment has a row with its tax year, its parcel and its amount.
 spec fn shows_adjustments(rows: [List<Text>], adjustments: [Adjustment]) -> Bool {
   rows.size == adjustments.size + 1 and every at, each in adjustments {
@@ -91,6 +102,12 @@ spec fn shows_overpayments(rows: [List<Text>], overpayments: [Overpayment]) -> B
 spec fn has_fund(text: Str, figures: Figures) -> Bool {
   any unicode.format_table(rows, _) returned laid_out {
     text.contains(laid_out) and shows_fund(rows, figures)
+  }
+}
+
+spec fn has_claims(text: Str, claims: [Claim]) -> Bool {
+  claims.is_empty() or any unicode.format_table(rows, _) returned laid_out {
+    text.contains(laid_out) and shows_claims(rows, claims)
   }
 }
 
@@ -148,6 +165,7 @@ pub fn statement(figures: Figures) -> Text {
     has_agreements(result, figures.agreements, figures.payout.payments)
   }
 
+  claim if succeeds { has_claims(result, figures.claims) }
   claim if succeeds { has_adjustments(result, figures.late + figures.appeals) }
   claim if succeeds { has_overpayments(result, figures.overpayments) }
 
@@ -241,6 +259,8 @@ fn positions_by_priority(agreements: [Agreement]) -> List<Int> {
 }
 
 fn claims_section(claims: [Claim]) -> Text {
+  claim has_claims(result, claims)
+
   var rows: List<List<Text>> = [["Agreement", "Reference", "Amount"]]
   for each in claims {
     rows.push([each.agreement, each.reference, show(each.amount)])
