@@ -49,6 +49,7 @@
 - Agreements of equal priority share in proportion to what each could take that year.
 - Unpaid claims earn no interest and never expire. Claims above a lifetime cap are shown and never
   paid. A surplus is released even if an annual cap leaves claims unpaid.
+- AGREEMENTS goes by priority, with equals in the order in which they were first listed.
 - NEW CLAIMS shows each claim as it was read, so a withdrawal is negative.
 - An agreement may be listed again with the same terms, and is refused with any others.
 - Years after `last_year` close as usual, so that late tax, appeals and unpaid claims are settled.

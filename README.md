@@ -99,8 +99,8 @@ the claims are on `Ledger.after_year`.
   command but `open` and `close` writes a file.
 - **Statements (7).** The fund's column for this year starts from the ledger's old balance, and adds
   up to its new one. Every agreement has a row, and what they're paid now adds up to the fund's
-  "Paid to agreements". NEW CLAIMS has just the claims that were read, in order, each with its own
-  amount, so a withdrawal is negative.
+  "Paid to agreements". Those rows go by priority, with equals in the ledger's order. NEW CLAIMS has
+  just the claims that were read, in order, each with its own amount, so a withdrawal is negative.
 - **Raised bills (8 and 9).** No appeal or payment, and no whole run, raises a closed year's tax on
   a parcel's growth by more than it raises the tax collected from that parcel. While the owner has
   paid no more than the bill that the run began with, its appeals add nothing to that tax. A bill
@@ -123,6 +123,7 @@ These are only tested, by examples and by comparing generated six-year histories
 - Who gets an odd cent.
 - How the change in revenue is divided among the adjustments' rows, the refund that each shows, and
   how their causes are worded.
+- That a year's new agreements join the ledger in the order in which they're listed.
 - The order of the rows in OVERPAID FOR CLOSED YEARS, and that it has no others.
 - The fund's "To date" column, a statement's other tables, and how amounts and columns are printed.
 - Reading the input, printing and saving, the last under crashes, power cuts and two runs at once.

@@ -217,6 +217,17 @@ fn expect_roll(statement: Str, model: Model) {
   expect section_lines(statement, "TAX BY PARCEL") == lines
 }
 
+fn expect_agreement_order(statement: Str, model: Model) {
+  var expected = List<Text>()
+  for priority in 1..=3 {
+    for at, deal in model.deals {
+      if deal.priority == priority { expected.push("deal{at} Ada {priority}") }
+    }
+  }
+
+  expect section_lines(statement, "AGREEMENTS").map(line => line.words) == expected
+}
+
 fn expect_claims(statement: Str, rows: [Row<Claim>]) {
   lines = rows.map(each => Line {
     words: "{each.value.agreement} {each.value.reference}",
@@ -279,6 +290,7 @@ test "six years of statements match a simple model" (rules: Rules, seed: u64) {
     expect amounts(statement, "Collections for") == [before_appeals - before.revenue_booked]
     expect amounts(statement, "Appeals of") == [after.closed_revenue() - before_appeals]
     expect section_lines(statement, "ADJUSTMENTS FOR CLOSED YEARS") == history.adjustments
+    expect_agreement_order(statement, after)
     expect_claims(statement, records.claims)
     expect_overpayments(statement, before, after)
     expect_payout(statement, before, after)

@@ -534,6 +534,28 @@ test "a row has to name a parcel and a year that have a roll" with scenarios {
   })
 }
 
+test "agreements are shown by priority, and equals as they were first listed" with scenarios {
+  with_example(() => {
+    close_until(2025)
+    write_file(
+      "2025/agreements.csv",
+      """
+        agreement,developer,priority,lifetime_cap,annual_cap
+        arcade,Ada,10,1,
+        wharf,Ada,2,1,
+        facades,Main Street Guild,2,20000,
+        bridge,Ada,2,1,
+        garage,Park Co,2,100000,
+        depot,Ada,1,1,
+        """,
+    )
+    statement = output_of("close ledger 2025 2025")
+    rest = statement.cut_text("\nAGREEMENTS\n").1 else panic("there's no such section")
+    expect rest.cut_text("\n\n").0.lines()[1..].map(line => line.cut(' ').0).join(" ")
+      == "mill-lofts depot garage facades wharf bridge arcade"
+  })
+}
+
 test "a preview shows the statement and saves nothing" with scenarios {
   with_example(() => {
     close_until(2025)

@@ -143,10 +143,26 @@ pub spec fn has_overpaid_changes(text: Str, before: Roll, after: Roll, tax_year:
 // Each agreement has a row with what it's paid now and to date, and all its unpaid claims.
 spec fn has_agreements(text: Str, agreements: [Agreement], payments: [Amount]) -> Bool {
   agreements.is_empty() or any unicode.format_table(rows, _) returned laid_out {
-    text.contains(laid_out) and rows.size == agreements.size + 1 and every at, each in agreements {
-      any row in rows { shows_agreement(row, each, payments.get(at) else 0) }
+    text.contains(laid_out) and any positions_by_priority(_) returned order {
+      is_by_priority(order, agreements)
+        and rows.size == order.size + 1
+        and every line, at in order {
+          shows_agreement(rows[line + 1], agreements[at], payments.get(at) else 0)
+        }
     }
   }
+}
+
+// It has each agreement's position once, by priority. Equals stay in the ledger's order, which is
+// the one in which they were first listed.
+spec fn is_by_priority(order: [Int], agreements: [Agreement]) -> Bool {
+  order.size == agreements.size
+    and (every at in order { 0 <= at < agreements.size })
+    and (every at in 0..agreements.size { order.has(at) })
+    and every line in 1..order.size {
+      (above, below) = (order[line - 1], order[line])
+      (agreements[above].terms.priority, above) < (agreements[below].terms.priority, below)
+    }
 }
 
 spec fn shows_agreement(row: [Text], agreement: Agreement, payment: Amount) -> Bool {
@@ -250,8 +266,7 @@ fn agreements_section(agreements: [Agreement], payments: [Amount]) -> Text {
 }
 
 fn positions_by_priority(agreements: [Agreement]) -> List<Int> {
-  claim result.size == agreements.size and every at in result { 0 <= at < agreements.size }
-  claim every at in 0..agreements.size { result.has(at) }
+  claim is_by_priority(result, agreements)
 
   positions: List<Int> = List.filled_by(agreements.size, at => at)
   prove every at in 0..agreements.size { positions[at] == at and positions.has(at) }
