@@ -128,5 +128,5 @@ These are only tested, by examples and by comparing generated six-year histories
 - The fund's "To date" column, a statement's other tables, and how amounts and columns are printed.
 - Reading the input, printing and saving, the last under crashes, power cuts and two runs at once.
 
-With 20,000 parcels that are all renumbered and appealed every year, closing 30 years took about
-20 seconds in all and 830 MB of memory, and left a ledger of 260 MB.
+With 20,000 parcels that are all renumbered, overpaid and appealed every year, closing 30 years took
+about 13 seconds in all and 970 MB of memory, and left a ledger of 290 MB.

@@ -1,6 +1,6 @@
 #!/bin/sh
 # Closes a district far larger than a downtown. Every parcel is renumbered each year, and all of
-# its tax is paid a year late and then appealed. It starts in an empty folder.
+# its tax is paid a year late, with a cent over, and then appealed. It starts in an empty folder.
 set -eu
 parcels=${PARCELS:-20000}
 years=${YEARS:-3}
@@ -26,7 +26,7 @@ for year in $(seq 2001 $((2000 + years))); do
   table assessments.csv "$parcels" parcel,tax_year,value "$year-&,$year,300000"
   table claims.csv 1000 agreement,reference,amount "a&,$year,1000000"
   "$PROGRAM" close ledger.json "$year" in > statement
-  table collections.csv "$parcels" parcel,tax_year,amount "$year-&,$year,3000"
+  table collections.csv "$parcels" parcel,tax_year,amount "$year-&,$year,3000.01"
   table appeals.csv "$parcels" parcel,tax_year,new_value "$year-&,$year,200000"
 done
 
@@ -34,3 +34,6 @@ done
 tr -d , < statement > plain
 grep -q "^Paid to agreements .* -$((parcels * 1000 * (years - 1))).00$" plain
 grep -q "^Total  *$((parcels * 100000)).00 " plain
+
+# The appeal leaves that cent overpaid.
+[ "$(grep -c ' 2000.00  *0.00  *0.01$' plain)" -eq "$parcels" ]
