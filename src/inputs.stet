@@ -8,6 +8,7 @@ import ./levies { Levy }
 import ./money { Amount, Percent, SignedAmount }
 import ./names { Name, Year }
 import ./parcels { Change, NewLot, Parcel, Weight }
+import ./projects { Listing }
 
 pub table Input | file_name: Str {
   district      | "district.json"
@@ -16,6 +17,7 @@ pub table Input | file_name: Str {
   assessments   | "assessments.csv"
   collections   | "collections.csv"
   changes       | "changes.csv"
+  projects      | "projects.csv"
   appeals       | "appeals.csv"
   agreements    | "agreements.csv"
   claims        | "claims.csv"
@@ -67,6 +69,7 @@ pub data Records {
   assessments: List<Row<Assessment>>,
   collections: List<Row<Collection>>,
   changes: List<Row<Change>>,
+  projects: List<Row<Listing>>,
   appeals: List<Row<Appeal>>,
   agreements: List<Row<Terms>>,
   claims: List<Row<Claim>>,
@@ -110,6 +113,7 @@ pub fn read_records(folder: Path) -> Records {
     assessments: required<Assessment>(folder, :assessments),
     collections: required<Collection>(folder, :collections),
     changes: gather(optional<ChangePart>(folder, :changes)),
+    projects: optional<Listing>(folder, :projects),
     appeals: optional<Appeal>(folder, :appeals),
     agreements: optional<Terms>(folder, :agreements),
     claims: optional<Claim>(folder, :claims),

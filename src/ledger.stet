@@ -13,6 +13,7 @@ import ./names { Name, Year }
 import ./overpayments
 import ./parcels { Change, Parcels, Transfer, base_after }
 import ./posting { is_posted, received }
+import ./projects { Members }
 import ./report { Figures }
 import ./roll { Roll, gains_are_collected }
 import ./tax { Formula }
@@ -255,7 +256,8 @@ pub fn Ledger.after_year(take self, year: Year, records: Records) -> Ledger {
 
   (changed, transfers) = after_changes(@parcels, records.changes)
   @parcels = changed
-  @rolls.push(assess(@district, @parcels, year, rates.total, records.assessments))
+  members = next_members(@rolls, @parcels, records)
+  @rolls.push(assess(@district, @parcels, members, year, rates.total, records.assessments))
   (late, appeals) = posting.post(edit @rolls, @district.first_year(), records)
 
   update_agreements(edit @agreements, records)
@@ -326,6 +328,17 @@ fn after_changes(take parcels: Parcels, rows: [Row<Change>]) -> (Parcels, List<T
   (parcels, transfers)
 }
 
+// Carries the last closed year's projects through this year's changes, and then adds its listings.
+fn next_members(closed: [Roll], parcels: Parcels, records: Records) -> Members {
+  var members = if closed.last() is some(roll) { projects.members_on(roll) } else { Members() }
+  for row in records.changes { projects.follow(edit members, row.value) }
+  for row in records.projects {
+    projects.enroll(edit members, parcels, row.value) catch e { fail row.mistake("{e}") }
+  }
+
+  members
+}
+
 spec fn has_bases_of(roll: Roll, parcels: Parcels) -> Bool {
   every id: Name { roll.accounts.get(id)?.base == parcels.bases.get(id) }
 }
@@ -346,6 +359,7 @@ spec fn has_payments(roll: Roll, rows: [Row<Collection>], year: Year) -> Bool {
 fn assess(
   district: District,
   parcels: Parcels,
+  members: Members,
   year: Year,
   rate: Rate,
   rows: [Row<Assessment>],
@@ -376,7 +390,7 @@ fn assess(
     Assessment { parcel, tax_year, value } = row.value
     if tax_year != year { fail row.mistake("the tax year has to be {year}") }
     base = parcels.bases.get(parcel) else fail row.mistake("parcel {parcel} isn't in the district")
-    roll.assess(parcel, base, value) catch e { fail row.mistake("{e}") }
+    roll.assess(parcel, base, value, members.get(parcel)) catch e { fail row.mistake("{e}") }
   }
 
   for id, _ in parcels.bases {

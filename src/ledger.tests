@@ -6,6 +6,7 @@ import ./levies { Levy }
 import ./model { Deal, Lot, Model, Rules, TaxYear, apportion }
 import ./money { Money }
 import ./parcels { NewLot, Parcel }
+import ./projects { Listing }
 import ./tax { Mills }
 
 fn row<T>(take value: T) -> Row<T> { Row { input: :parcels, line: 1, value } }
@@ -64,21 +65,31 @@ fn History.opening(self) -> Opening {
 
 fn History.replat(edit self) -> Change {
   var change = Change { name: @new_name(), retired: [], created: [] }, pool = 0
+  var retired_projects = List<Text>()
   for _ in 0..=@below(min(@model.lots.size, 2)) {
     at = @below(@model.lots.size)
     lot = @model.lots.remove(at)
     pool += lot.base
     change.retired.push(lot.id)
+    if lot.project is some(project) { retired_projects.push(project) }
   }
 
   weights = List.filled_by(1 + @below(3), _ => 1 + @below(5))
   for at, base in apportion(pool, weights) {
     id = @new_name()
-    @model.lots.push(Lot { id, base })
+    @model.lots.push(Lot { id, base, project: retired_projects.first() })
     change.created.push(NewLot { id, weight: parcels.Weight(weights[at]) })
   }
 
   change
+}
+
+// A lot that already has a project is listed in it again.
+fn History.listing(edit self) -> Listing {
+  at = @below(@model.lots.size)
+  project = @model.lots[at].project else "site{@below(3)}"
+  @model.lots[at].project = project
+  Listing { project, parcel: @model.lots[at].id }
 }
 
 // Returns all of the next year's records but its collections and appeals.
@@ -86,6 +97,7 @@ fn History.begin_year(edit self) -> Records {
   tax_year = 2000 + @model.years.size
   @adjustments.clear()
   changes = List.filled_by(@below(3), _ => row(@replat()))
+  listings = List.filled_by(@below(3), _ => row(@listing()))
   var year = TaxYear { city_mills: @below(30), school_mills: @below(30), lots: @model.lots }
   for edit lot in year.lots { lot.assessed = @below(3_000_000) }
   @model.years.push(year)
@@ -102,6 +114,7 @@ fn History.begin_year(edit self) -> Records {
     })),
     collections: [],
     changes,
+    projects: listings,
     appeals: [],
     agreements: List.filled_by(@model.deals.size, at => row(@terms(at))),
     claims: List.filled_by(@below(8), _ => row(@new_claim())),
@@ -217,6 +230,16 @@ fn expect_roll(statement: Str, model: Model) {
   expect section_lines(statement, "TAX BY PARCEL") == lines
 }
 
+fn expect_project_parcels(statement: Str, model: Model) {
+  year = model.years[model.years.size - 1]
+  lines = year.lots.filter_map(lot => Line {
+    words: "{try lot.project} {lot.id}",
+    amounts: [model.growth_of(year, lot)],
+  })
+
+  expect section_lines(statement, "PROJECT PARCELS") == lines.sorted_by(line => line.words[..])
+}
+
 fn expect_agreement_order(statement: Str, model: Model) {
   var expected = List<Text>()
   for priority in 1..=3 {
@@ -295,6 +318,7 @@ test "six years of statements match a simple model" (rules: Rules, seed: u64) {
     expect_overpayments(statement, before, after)
     expect_payout(statement, before, after)
     expect_roll(statement, after)
+    expect_project_parcels(statement, after)
     expect closed.parcels.bases.size == after.lots.size
     for lot in after.lots { expect closed.parcels.bases[lot.id] == dollars(lot.base) }
     issued.push(statement)
@@ -339,6 +363,7 @@ fn largest_bill(tax_year: Year) -> Records {
     assessments: [row(Assessment { parcel: "A", tax_year, value: money.largest })],
     collections: [],
     changes: [],
+    projects: [],
     appeals: [],
     agreements: [],
     claims: [],

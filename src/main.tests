@@ -556,6 +556,48 @@ test "agreements are shown by priority, and equals as they were first listed" wi
   })
 }
 
+fn write_projects(year: Year, rows: Str) {
+  write_file("{year}/projects.csv", "project,parcel\n{rows}")
+}
+
+// The rows below a section's header, with one space between their words.
+fn rows_of(statement: Str, title: Str) -> List<Text> {
+  rest = statement.cut_text("\n{title}\n").1 else panic("there's no such section")
+  rest.cut_text("\n\n").0.lines()[1..].map(line => line.words().list().join(" "))
+}
+
+test "parcels are listed in projects after the year's changes" with scenarios {
+  with_example(() => {
+    write_projects(2024, "mill,10-200\n,\n mill , 10-200 \n")
+    write_projects(2025, "mill,10-202\ninn,10-500\n")
+    close_until(2025)
+    expect rows_of(output_of("close ledger 2025 2025"), "PROJECT PARCELS")
+        .map(row => row.cut_last(' ').0)
+      == ["inn 10-500", "mill 10-201", "mill 10-202"]
+  })
+}
+
+test "a listing that can't be right is refused with its place" with scenarios {
+  with_example(() => {
+    write_projects(2024, "mill,10-200\n")
+    write_projects(2025, "inn,10-500\ninn,10-100\n")
+    close_until(2025)
+    for (row, mistake) in [
+      ("inn,10-300", "parcel 10-300 isn't in the district"),
+      ("inn,10-201", "parcel 10-201 is already in project mill"),
+      ("mill,10-500", "parcel 10-500 is already in project inn"),
+      ("inn\u{a0},10-100", "inn\u{a0} has an unseen space around it, so type it again"),
+      (",10-100", "project: can't be blank or hold control characters"),
+      ("inn,", "parcel: can't be blank or hold control characters"),
+    ] {
+      expect bad_year(2025, "projects.csv", "inn,10-100", row) == "projects.csv line 3: {mistake}"
+    }
+
+    rename_file("2025/projects.csv", "2025/projects.xlsx")
+    expect run_command("close ledger 2025 2025") == stray("projects.xlsx")
+  })
+}
+
 test "a preview shows the statement and saves nothing" with scenarios {
   with_example(() => {
     close_until(2025)

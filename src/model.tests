@@ -16,6 +16,7 @@ pub data Lot {
   assessed: Int = 0,
   paid: Int = 0,
   earlier_bills: List<Int> = [],
+  project: Text? = none,
 }
 
 // The city's levy is captured in part, and the schools' isn't at all.

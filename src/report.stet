@@ -8,6 +8,7 @@ import ./names { Name, Year }
 import ./overpayments { Overpayment }
 import ./parcels { Parcels, Transfer }
 import ./posting { Adjustment }
+import ./projects
 import ./roll { Roll }
 import ./tax { Account }
 
@@ -194,6 +195,7 @@ pub fn statement(figures: Figures) -> Text {
     + changes_section(figures.transfers)
     + levies_section(figures.rates)
     + roll_section(figures.roll)
+    + project_parcels_section(figures.roll)
 }
 
 pub fn parcel_list(parcels: Parcels) -> Text {
@@ -372,6 +374,15 @@ fn roll_row(label: Str, amounts: [Amount], growth_tax: Money) -> List<Text> {
   var row: List<Text> = [label]
   for amount in amounts { row.push(show(amount)) }
   row + [show(growth_tax)]
+}
+
+fn project_parcels_section(roll: Roll) -> Text {
+  var rows: List<List<Text>> = [["Project", "Parcel", "On growth"]]
+  for (project, id) in projects.members_on(roll).map((id, project) => (project, id)).sorted() {
+    rows.push([project, id, show(roll.formula.growth_tax(roll.accounts[id]))])
+  }
+
+  section("Project parcels", rows, words: 2)
 }
 
 // The first row is the header. A section that has nothing below it is left out.

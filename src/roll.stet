@@ -127,17 +127,20 @@ pub fn Roll.account(self, id: Name) -> Account {
   @accounts.get(id) else fail Refusal.not_on_roll(id)
 }
 
-pub fn Roll.assess(edit self, id: Name, base: Amount, assessed: Amount) {
+pub fn Roll.assess(edit self, id: Name, base: Amount, assessed: Amount, project: Name? = none) {
   claim @captured_mills == old @captured_mills and @receipts() == (old self).receipts()
   claim if succeeds {
     not (old @accounts).has(id) and @accounts.size == old @accounts.size + 1
   }
 
-  claim if succeeds { @accounts.get(id) == Account { base, assessed, paid: 0 } }
+  claim if succeeds {
+    @accounts.get(id) == Account { base, assessed, paid: 0, project }
+  }
+
   claim changes_only(id, old self, self)
 
   if @accounts.has(id) { fail Refusal.assessed_twice(id) }
-  @put(id, Account { base, assessed, paid: 0 })
+  @put(id, Account { base, assessed, paid: 0, project })
 }
 
 // A negative amount reverses a payment, such as a check that bounced.

@@ -2,6 +2,7 @@
 import json { Json }
 import ./district { Losses, PartialPayments }
 import ./money { Amount, SignedAmount }
+import ./names { Name }
 
 // Dollars of tax for each $1,000 of value. The places leave room for an exact share of a levy.
 pub type Mills = Decimal(12) where 0 <= it <= 1000
@@ -15,6 +16,7 @@ pub data Account {
   assessed: Amount,
   paid: Amount,
   raised_from: Amount? = none,  // The lowest value that it has had, if it's now assessed higher.
+  project: Name? = none,        // The project that it was in for this tax year.
 } where if raised_from is some(lowest) { lowest < assessed }
 
 pub Account is Json
