@@ -246,6 +246,7 @@ pub fn Ledger.after_year(take self, year: Year, records: Records) -> Ledger {
   @check_is_next(year)
   opening = fund.totals(@district, @rolls, @agreements, @released)
   opening_overpaid = @rolls.map(overpayments.on_roll)
+  opening_revenues = @rolls.map(projects.revenues_on)
   rates = levies.rates(@district, year, records.levies.map(row => row.value)) catch e {
     fail Mistake { input: :levies, message: "{e}" }
   }
@@ -259,6 +260,7 @@ pub fn Ledger.after_year(take self, year: Year, records: Records) -> Ledger {
   members = next_members(@rolls, @parcels, records)
   @rolls.push(assess(@district, @parcels, members, year, rates.total, records.assessments))
   (late, appeals) = posting.post(edit @rolls, @district.first_year(), records)
+  revenues = @rolls.map(projects.revenues_on)
 
   update_agreements(edit @agreements, records)
   before_payout = fund.totals(@district, @rolls, @agreements, @released)
@@ -271,6 +273,7 @@ pub fn Ledger.after_year(take self, year: Year, records: Records) -> Ledger {
     opening,
     payout,
     agreements: @agreements,
+    projects: projects.summaries(opening_revenues, revenues),
     claims: records.claims.map(row => row.value),
     late,
     appeals,

@@ -89,6 +89,7 @@ fn History.listing(edit self) -> Listing {
   at = @below(@model.lots.size)
   project = @model.lots[at].project else "site{@below(3)}"
   @model.lots[at].project = project
+  @model.projects.push_unique(project)
   Listing { project, parcel: @model.lots[at].id }
 }
 
@@ -230,6 +231,17 @@ fn expect_roll(statement: Str, model: Model) {
   expect section_lines(statement, "TAX BY PARCEL") == lines
 }
 
+fn expect_projects(statement: Str, before: Model, after: Model) {
+  lines = after.projects.sorted().map(project => {
+    this_year = after.project_revenue(project, after.years.last_items(1))
+    to_date = after.project_revenue(project, after.years)
+    earlier = before.project_revenue(project, before.years)
+    Line { words: project, amounts: [this_year, to_date - this_year - earlier, to_date] }
+  })
+
+  expect section_lines(statement, "PROJECTS") == lines
+}
+
 fn expect_project_parcels(statement: Str, model: Model) {
   year = model.years[model.years.size - 1]
   lines = year.lots.filter_map(lot => Line {
@@ -318,6 +330,7 @@ test "six years of statements match a simple model" (rules: Rules, seed: u64) {
     expect_overpayments(statement, before, after)
     expect_payout(statement, before, after)
     expect_roll(statement, after)
+    expect_projects(statement, before, after)
     expect_project_parcels(statement, after)
     expect closed.parcels.bases.size == after.lots.size
     for lot in after.lots { expect closed.parcels.bases[lot.id] == dollars(lot.base) }

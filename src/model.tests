@@ -29,6 +29,7 @@ pub data Model {
   lots: List<Lot>,
   deals: List<Deal>,
   years: List<TaxYear> = [],
+  projects: List<Text> = [],
   cash: Int = 0,
   revenue_booked: Int = 0,
   fees: Int = 0,
@@ -66,6 +67,12 @@ pub fn Model.revenue_of(self, year: TaxYear) -> Int {
   growth = year.lots.sum(lot => @growth_of(year, lot))
   if growth <= 0 { return 0 }
   growth * year.city_mills * @rules.city_percent / (100 * (year.city_mills + year.school_mills))
+}
+
+pub fn Model.project_revenue(self, project: Str, years: [TaxYear]) -> Int {
+  years.sum(year => {
+    @revenue_of(TaxYear { ..year, lots: year.lots.filter(lot => lot.project == project) })
+  })
 }
 
 pub fn Model.closed_revenue(self) -> Int {

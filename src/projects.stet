@@ -1,5 +1,6 @@
 // Projects: groups of parcels whose tax on growth an agreement may be promised a share of.
 import csv
+import ./money { Amount, SignedAmount }
 import ./names { Name }
 import ./parcels { Change, Parcels }
 import ./roll { Roll }
@@ -47,4 +48,45 @@ pub fn enroll(edit members: Members, district: Parcels, listing: Listing) {
   }
 
   members[parcel] = project
+}
+
+// One tax year's revenue, for each project that had parcels in it.
+pub type Revenues = Map<Name, Amount>
+
+pub fn revenues_on(roll: Roll) -> Revenues {
+  var growth_taxes = Map<Name, List<SignedAmount>>()
+  for _, account in roll.accounts {
+    project = account.project else continue
+    growth_taxes.get_or_insert(project, []).push(roll.formula.growth_tax(account))
+  }
+
+  var revenues = Revenues()
+  for project, taxes in growth_taxes { revenues[project] = roll.revenue_from(money.net(taxes)) }
+
+  revenues
+}
+
+pub fn revenue(years: [Revenues], project: Name) -> Amount {
+  money.total(years.map(revenues => revenues.get(project) else 0))
+}
+
+// Every project that was ever listed, since each has a parcel in the year of its listing.
+pub fn listed(years: [Revenues]) -> Set<Name> {
+  Set.of(years.flat_map(revenues => revenues.keys()))
+}
+
+// A project's revenue for the new tax year, this run's change in its earlier revenue, and all of
+// it.
+pub data Summary { project: Name, tax_growth: Amount, closed_years: SignedAmount, to_date: Amount }
+
+// Compares the closed years as the run found them with all the years as they are now.
+pub fn summaries(opening: [Revenues], years: [Revenues]) -> List<Summary> {
+  require years.size == opening.size + 1
+
+  listed(years).keys().sorted().map(project => Summary {
+    project,
+    tax_growth: revenue(years[opening.size..], project),
+    closed_years: revenue(years[..opening.size], project) - revenue(opening, project),
+    to_date: revenue(years, project),
+  })
 }

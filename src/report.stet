@@ -8,7 +8,7 @@ import ./names { Name, Year }
 import ./overpayments { Overpayment }
 import ./parcels { Parcels, Transfer }
 import ./posting { Adjustment }
-import ./projects
+import ./projects { Summary }
 import ./roll { Roll }
 import ./tax { Account }
 
@@ -19,6 +19,7 @@ pub data Figures {
   opening: Totals,
   payout: Payout,
   agreements: [Agreement],
+  projects: List<Summary>,
   claims: List<Claim>,
   late: List<Adjustment>,
   appeals: List<Adjustment>,
@@ -189,6 +190,7 @@ pub fn statement(figures: Figures) -> Text {
   "{figures.district}\nStatement for {figures.year}\n"
     + fund_section(figures)
     + agreements_section(figures.agreements, figures.payout.payments)
+    + projects_section(figures.projects)
     + claims_section(figures.claims)
     + adjustments_section(figures.late + figures.appeals)
     + overpayments_section(figures.overpayments)
@@ -273,6 +275,15 @@ fn positions_by_priority(agreements: [Agreement]) -> List<Int> {
   positions: List<Int> = List.filled_by(agreements.size, at => at)
   prove every at in 0..agreements.size { positions[at] == at and positions.has(at) }
   positions.sorted_by(at => agreements[at].terms.priority)
+}
+
+fn projects_section(summaries: [Summary]) -> Text {
+  var rows: List<List<Text>> = [["Project", "Tax growth", "Closed years", "To date"]]
+  for each in summaries {
+    rows.push([each.project, show(each.tax_growth), show(each.closed_years), show(each.to_date)])
+  }
+
+  section("Projects", rows, words: 1)
 }
 
 fn claims_section(claims: [Claim]) -> Text {

@@ -65,8 +65,13 @@ pub fn Roll.revenue(self) -> Amount {
       0
     }
 
-  if @growth_tax <= 0 or @captured_mills == 0 { return 0 }
-  share = @growth_tax.mul_div_decimal(@captured_mills, @formula.mills, :down)
+  @revenue_from(@growth_tax)
+}
+
+// The revenue from some parcels, given the sum of their tax on growth.
+pub fn Roll.revenue_from(self, growth_tax: SignedAmount) -> Amount {
+  if growth_tax <= 0 or @captured_mills == 0 { return 0 }
+  share = growth_tax.mul_div_decimal(@captured_mills, @formula.mills, :down)
   Amount(share else panic("a share is at most the whole"))
 }
 
