@@ -1,9 +1,13 @@
-// Reimbursement agreements, with all that each has ever claimed and been paid.
+// Reimbursement agreements, with all that each has ever claimed, earned and been paid.
 import csv
 import json { Json }
-import ./money { Amount, Money, SignedAmount, TooLarge }
-import ./names { Name, is_padded }
+import ./district { District }
+import ./money { Amount, Money, Percent, SignedAmount, TooLarge }
+import ./names { Name, Year, is_padded }
+import ./projects { Revenues }
 import ./waterfall { Priority, Request, is_in_proportion }
+
+pub type Share = Percent where it > 0
 
 pub data Terms {
   id: Name,
@@ -11,7 +15,9 @@ pub data Terms {
   priority: Priority,
   lifetime_cap: Amount,
   annual_cap: Amount?,
-}
+  project: Name? = none,
+  share: Share? = none,  // The percentage that it earns of the project's revenue, after the fee.
+} where (project is none) == (share is none), "give both a project and a share, or neither"
 
 pub Terms is csv.Csv { id as "agreement" }
 
@@ -19,27 +25,41 @@ pub Terms is csv.Csv { id as "agreement" }
 pub data Claim { agreement: Name, reference: Name, amount: SignedAmount }
 pub Claim is csv.Csv
 
-pub type Refusal = unknown(Name) | terms_differ(Name) | repeated(Name) | withdraws_paid(Name)
+pub type Refusal =
+  | unknown(Name)
+  | terms_differ(Name)
+  | unknown_project(Name)
+  | overpromised(Name)
+  | repeated(Name)
+  | withdraws_paid(Name)
 
 pub Refusal is Shown {
   fn text(self) -> Text {
     match self {
       :unknown(id) => "there's no agreement {id}"
       :terms_differ(id) => "agreement {id} is already in the ledger with other terms"
+      :unknown_project(project) => "there's no project {project}"
+      :overpromised(project) => "the shares of project {project} would come to more than 100"
       :repeated(reference) => "this agreement already has a claim {reference}"
       :withdraws_paid(id) => "this withdraws more than agreement {id} has in unpaid claims"
     }
   }
 }
 
+// What an agreement has earned from its project's tax years, starting with the one in which it was
+// first listed. Each run works `to_date` out afresh before it pays.
+pub data Earnings { since: Year, to_date: Amount }
+
 pub type Agreement {
   pub readonly terms: Terms,
   pub readonly claimed: Amount,
   pub readonly paid: Amount,
   pub readonly references: Set<Name>,
+  pub readonly earnings: Earnings? = none,
 }
   claim @paid <= @terms.lifetime_cap
   claim @paid <= @claimed
+  claim (@earnings is none) == (@terms.project is none)
 
 pub Agreement is Json
 
@@ -55,13 +75,22 @@ pub fn Agreement.owed(self) -> Amount {
 // The claims that can never be paid.
 pub fn Agreement.over_cap(self) -> Amount { max(@claimed - @terms.lifetime_cap, 0) }
 
+// This is negative if the project's revenue has fallen since the agreement was paid from it.
+pub fn Agreement.room(self) -> SignedAmount? { (try @earnings).to_date - @paid }
+
 // The most that the agreement can take this year.
 pub fn Agreement.due(self) -> Amount {
-  if @terms.annual_cap is some(cap) { min(@owed(), cap) } else { @owed() }
+  capped = if @terms.annual_cap is some(cap) { min(@owed(), cap) } else { @owed() }
+  if @room() is some(room) { min(capped, max(room, 0)) } else { capped }
 }
 
 // Listing an agreement again with the same terms does nothing, so one file can serve every year.
-pub fn register(edit agreements: List<Agreement>, terms: Terms) {
+pub fn register(
+  edit agreements: List<Agreement>,
+  terms: Terms,
+  year: Year,
+  listed_projects: Set<Name>,
+) {
   claim continues(old agreements, agreements)
   claim adds_no_padded_name(old agreements, agreements)
   claim if has_distinct_ids(old agreements) { has_distinct_ids(agreements) }
@@ -81,7 +110,23 @@ pub fn register(edit agreements: List<Agreement>, terms: Terms) {
   }
 
   names.check_new(terms.id)
-  agreements.push(Agreement { terms, claimed: 0, paid: 0, references: Set() })
+  if terms.project is some(project) and terms.share is some(share) {
+    if not listed_projects.has(project) { fail Refusal.unknown_project(project) }
+    if not is_free(share, project, agreements) { fail Refusal.overpromised(project) }
+  }
+
+  earnings = terms.project.map(_ => Earnings { since: year, to_date: 0 })
+  agreements.push(Agreement { terms, claimed: 0, paid: 0, references: Set(), earnings })
+}
+
+// An agreement holds its share of a project until it has been paid its lifetime cap.
+fn is_free(wanted: Share, project: Name, agreements: [Agreement]) -> Bool {
+  held = agreements.sum(each => {
+    is_running = each.terms.project == project and each.paid < each.terms.lifetime_cap
+    if is_running and each.terms.share is some(share) { share } else { 0 }
+  })
+
+  held + wanted <= 100
 }
 
 pub fn add_claim(edit agreements: List<Agreement>, approved: Claim) {
@@ -114,6 +159,24 @@ pub fn add_claim(edit agreements: List<Agreement>, approved: Claim) {
   if claimed < agreement.paid { fail Refusal.withdraws_paid(approved.agreement) }
   agreement.claimed = Amount.of(claimed) else fail TooLarge {}
   agreement.references.add(approved.reference)
+}
+
+// `years` has the projects' present revenue for each of the district's tax years.
+pub fn update_earnings(edit agreements: List<Agreement>, district: District, years: [Revenues]) {
+  for edit each in agreements {
+    project = each.terms.project else continue
+    share = each.terms.share else panic("a project comes with a share")
+    since = each.earnings?.since else panic("a project comes with earnings")
+    revenue = projects.revenue(years[since - district.first_year()..], project)
+    each.earnings = Earnings { since, to_date: share_of(revenue, district.admin_fee, share) }
+  }
+}
+
+// The percentages are multiplied first, so that the amount is rounded only once.
+fn share_of(revenue: Amount, fee: Percent, share: Share) -> Amount {
+  whole = Percent(100).units
+  revenue.mul_div((whole - fee.units) * share.units, whole * whole, :down)
+    else panic("a share is at most the whole")
 }
 
 // Makes one year's payments, and returns what each agreement got.

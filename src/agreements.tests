@@ -6,13 +6,17 @@ const hotel = Terms {
   annual_cap: 60,
 }
 
+fn list(edit agreements: List<Agreement>, terms: Terms) {
+  register(edit agreements, terms, 2021, Set.of(["inn", "mill"]))
+}
+
 fn claiming(reference: Name, amount: SignedAmount) -> Claim {
   Claim { agreement: "hotel", reference, amount }
 }
 
 fn with_claim(amount: Amount) -> List<Agreement> {
   var agreements = List<Agreement>()
-  register(edit agreements, hotel)
+  list(edit agreements, hotel)
   add_claim(edit agreements, claiming("first", amount))
   agreements
 }
@@ -28,7 +32,7 @@ test "an unpaid claim carries over, under the annual cap, until the lifetime cap
 
 test "what an annual cap holds back goes to the next in line" {
   var agreements = with_claim(100)
-  register(edit agreements, Terms { ..hotel, id: "shop", priority: 2 })
+  list(edit agreements, Terms { ..hotel, id: "shop", priority: 2 })
   add_claim(edit agreements, Claim { agreement: "shop", reference: "first", amount: 50 })
   expect pay(edit agreements, 80) == [60, 20]
 }
@@ -36,9 +40,9 @@ test "what an annual cap holds back goes to the next in line" {
 test "listing an agreement again doesn't reset it or raise its cap" {
   var agreements = with_claim(100)
   _ = pay(edit agreements, 10)
-  register(edit agreements, hotel)
+  list(edit agreements, hotel)
   expect agreements.size == 1 and agreements[0].paid == 10
-  expect register(edit agreements, Terms { ..hotel, lifetime_cap: 200 }) fails Refusal.terms_differ(
+  expect list(edit agreements, Terms { ..hotel, lifetime_cap: 200 }) fails Refusal.terms_differ(
     "hotel"
   )
 }
@@ -59,4 +63,21 @@ test "only the unpaid part of a claim can be withdrawn" {
   expect add_claim(edit agreements, claiming("audit", -30.01)) fails Refusal.withdraws_paid("hotel")
   add_claim(edit agreements, claiming("audit", -30))
   expect agreements[0].owed() == 0
+}
+
+test "a project's shares may come to 100 and no more, even if one is listed again" {
+  var agreements = List<Agreement>()
+  list(edit agreements, Terms { ..hotel, project: "inn", share: 99.9999 })
+  list(edit agreements, Terms { ..hotel, id: "lofts", project: "mill", share: 100 })
+  shop = Terms { ..hotel, id: "shop", project: "inn", share: 0.0001 }
+  list(edit agreements, shop)
+  list(edit agreements, shop)
+  expect list(edit agreements, Terms { ..shop, id: "bar" }) fails Refusal.overpromised("inn")
+}
+
+test "earnings are rounded down once, at any size" {
+  expect share_of(0.03, 50, 75) == 0.01
+  expect share_of(0.01, 0.0001, 100) == 0
+  expect share_of(money.largest, 0.0001, 99.9999) == 999_998_000_001_000
+  expect share_of(money.largest, 100, 100) == 0
 }

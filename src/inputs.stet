@@ -23,6 +23,11 @@ pub table Input | file_name: Str {
   claims        | "claims.csv"
 }
 
+table optional_columns(input: Input) -> [Str] {
+  :agreements => ["project", "share"]
+  else        => []
+}
+
 pub data Row<T> { input: Input, line: Int, value: T }
 
 pub data Mistake { input: Input, line: Int? = none, message: Text }
@@ -176,8 +181,9 @@ fn parse<T: csv.Csv + Owned>(input: Input, text: Str) -> List<Row<T>> {
     fail match e {
       csv.ParseError(bad) => Mistake { input, line: bad.line, message: "{bad.kind.message()}" }
       csv.RecordError(bad) => {
+        column = if bad.column.is_empty() { "" } else { "{bad.column}: " }
         hint = if bad.hint.is_empty() { "" } else { " ({bad.hint})" }
-        Mistake { input, line: bad.line, message: "{bad.column}: {bad.message}{hint}" }
+        Mistake { input, line: bad.line, message: "{column}{bad.message}{hint}" }
       }
       Mistake(mistake) => mistake
     }
@@ -194,9 +200,11 @@ fn with_blank_rows_emptied(text: Str) -> Text {
 
 fn rows_of<T: csv.Csv + Owned>(input: Input, text: Str) -> List<Row<T>> {
   var reader = csv.named_reader(text, ',')
+  options = csv.RecordOptions { allow_missing: optional_columns(input), trim_cells: true }
 
   // Without this check, a file's only row could be taken for its header and never read.
   for column in csv.column_names<T>() {
+    if options.allow_missing.has(column) { continue }
     if not reader.names.any(name => name.trim() == column) {
       fail Mistake { input, message: "there's no column {column}" }
     }
@@ -206,7 +214,7 @@ fn rows_of<T: csv.Csv + Owned>(input: Input, text: Str) -> List<Row<T>> {
   while reader.next() {
     // A blank row's cells may be in quotes.
     if reader.row.all(cell => cell.is_blank()) { continue }
-    value = reader.decode<T>(csv.RecordOptions { trim_cells: true })
+    value = reader.decode<T>(options)
     rows.push(Row { input, line: reader.line, value })
   }
 

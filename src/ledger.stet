@@ -262,7 +262,8 @@ pub fn Ledger.after_year(take self, year: Year, records: Records) -> Ledger {
   (late, appeals) = posting.post(edit @rolls, @district.first_year(), records)
   revenues = @rolls.map(projects.revenues_on)
 
-  update_agreements(edit @agreements, records)
+  update_agreements(edit @agreements, records, year, projects.listed(revenues))
+  agreements.update_earnings(edit @agreements, @district, revenues)
   before_payout = fund.totals(@district, @rolls, @agreements, @released)
   payout = fund.pay_out(@district, before_payout, edit @agreements)
   @released = payout.after.released
@@ -433,7 +434,12 @@ spec fn has_listed_terms(payees: [Agreement], records: Records) -> Bool {
   }
 }
 
-fn update_agreements(edit payees: List<Agreement>, records: Records) {
+fn update_agreements(
+  edit payees: List<Agreement>,
+  records: Records,
+  year: Year,
+  listed_projects: Set<Name>,
+) {
   claim continues(old payees, payees) and total_paid(payees) == total_paid(old payees)
   claim every at in 0..payees.size { paid_since(old payees, payees, at) == 0 }
   claim if succeeds and has_distinct_ids(old payees) {
@@ -446,7 +452,9 @@ fn update_agreements(edit payees: List<Agreement>, records: Records) {
   claim if succeeds { has_listed_terms(payees, records) }
 
   for row in records.agreements {
-    agreements.register(edit payees, row.value) catch e { fail row.mistake("{e}") }
+    agreements.register(edit payees, row.value, year, listed_projects) catch e {
+      fail row.mistake("{e}")
+    }
   }
 
   for row in records.claims {

@@ -3,7 +3,7 @@ import random
 import ./agreements { Claim, Terms }
 import ./inputs { Appeal, Collection }
 import ./levies { Levy }
-import ./model { Deal, Lot, Model, Rules, TaxYear, apportion }
+import ./model { Deal, Lot, Model, Rules, Stake, TaxYear, apportion }
 import ./money { Money }
 import ./parcels { NewLot, Parcel }
 import ./projects { Listing }
@@ -29,9 +29,7 @@ fn History.new(rules: Rules, seed: u64) -> History {
   for _ in 0..4 {
     lot = Lot { id: history.new_name(), base: history.below(1_000_000) }
     history.model.lots.push(lot)
-    annual_cap: Int? = if history.below(2) == 0 { history.below(10_000) } else { none }
-    deal = Deal { priority: 1 + history.below(3), cap: history.below(50_000), annual_cap }
-    history.model.deals.push(deal)
+    history.add_deal(50_000, none)
   }
 
   history
@@ -42,6 +40,29 @@ fn History.below(edit self, limit: Int) -> Int { @rng.below(limit) }
 fn History.new_name(edit self) -> Text {
   @names_used += 1
   "n{@names_used}"
+}
+
+fn History.add_deal(edit self, cap_limit: Int, stake: Stake?) {
+  annual_cap: Int? = if @below(2) == 0 { @below(10_000) } else { none }
+  deal = Deal { priority: 1 + @below(3), cap: @below(cap_limit), annual_cap, stake }
+  @model.deals.push(deal)
+}
+
+// It takes some or all of the share that's free. A small cap is soon paid, and frees it again.
+fn History.add_project_deal(edit self) {
+  if @model.projects.is_empty() { return }
+  at = @below(@model.projects.size)
+  project = @model.projects[at]
+  var free = 100
+  for deal in @model.deals {
+    stake = deal.stake else continue
+    if stake.project == project and deal.paid != deal.cap { free -= stake.percent }
+  }
+
+  if free == 0 { return }
+  percent = if @below(3) == 0 { free } else { 1 + @below(free) }
+  cap_limit = if @below(3) == 0 { 1000 } else { 50_000 }
+  @add_deal(cap_limit, Stake { project, percent, since: @model.years.size - 1 })
 }
 
 fn History.opening(self) -> Opening {
@@ -102,6 +123,7 @@ fn History.begin_year(edit self) -> Records {
   var year = TaxYear { city_mills: @below(30), school_mills: @below(30), lots: @model.lots }
   for edit lot in year.lots { lot.assessed = @below(3_000_000) }
   @model.years.push(year)
+  for _ in 0..@below(3) { @add_project_deal() }
 
   Records {
     levies: [
@@ -118,7 +140,7 @@ fn History.begin_year(edit self) -> Records {
     projects: listings,
     appeals: [],
     agreements: List.filled_by(@model.deals.size, at => row(@terms(at))),
-    claims: List.filled_by(@below(8), _ => row(@new_claim())),
+    claims: List.filled_by(@below(2 * @model.deals.size), _ => row(@new_claim())),
   }
 }
 
@@ -130,6 +152,8 @@ fn History.terms(self, at: Int) -> Terms {
     priority: deal.priority,
     lifetime_cap: dollars(deal.cap),
     annual_cap: deal.annual_cap.map(cap => Amount(dollars(cap))),
+    project: deal.stake.map(stake => Name(stake.project)),
+    share: deal.stake.map(stake => agreements.Share(stake.percent)),
   }
 }
 
@@ -299,10 +323,10 @@ fn expect_payout(statement: Str, before: Model, after: Model) {
   expect amounts(statement, "Released") == [before.released - after.released, -after.released]
   expect amounts(statement, "Carried forward") == [after.cash, after.cash]
   for at, deal in after.deals {
-    paid_now = deal.paid - before.deals[at].paid
+    paid_now = deal.paid - (before.deals.get(at)?.paid else 0)
     over_cap = max(deal.claimed - deal.cap, 0)
     unpaid = deal.claimed - over_cap - deal.paid
-    expect amounts(statement, "deal{at}") == [deal.cap, paid_now, deal.paid, unpaid, over_cap]
+    expect amounts(statement, "deal{at} ") == [deal.cap, paid_now, deal.paid, unpaid, over_cap]
   }
 }
 

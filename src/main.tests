@@ -598,6 +598,39 @@ test "a listing that can't be right is refused with its place" with scenarios {
   })
 }
 
+fn write_agreements(year: Year, rows: Str) {
+  header = "agreement,developer,priority,lifetime_cap,annual_cap,project,share"
+  write_file("{year}/agreements.csv", "{header}\n{rows}")
+}
+
+test "a project agreement that can't be right is refused with its place" with scenarios {
+  with_example(() => {
+    write_projects(2024, "inn,10-100\nmill,10-200\n")
+    write_agreements(2025, "hotel,Ada,1,9,,inn,80\nshop,Ada,1,9,,inn,20\n")
+    close_until(2025)
+    for (row, mistake) in [
+      ("shop,Ada,1,9,,inn,", "give both a project and a share, or neither"),
+      ("shop,Ada,1,9,,,20", "give both a project and a share, or neither"),
+      ("shop,Ada,1,9,,Inn,20", "there's no project Inn"),
+      ("shop,Ada,1,9,,inn,0", "share: must be more than 0"),
+      ("shop,Ada,1,9,,mill,100.0001", "share: must be 0 to 100"),
+      ("shop,Ada,1,9,,inn,1.00001", "share: must be a number with at most 4 decimal places"),
+      ("shop,Ada,1,9,,inn,20.0001", "the shares of project inn would come to more than 100"),
+      ("hotel,Ada,1,9,,inn,20", "agreement hotel is already in the ledger with other terms"),
+      ("hotel,Ada,1,9,,mill,80", "agreement hotel is already in the ledger with other terms"),
+      ("hotel,Ada,1,9,,,", "agreement hotel is already in the ledger with other terms"),
+    ] {
+      expect bad_year(2025, "agreements.csv", "shop,Ada,1,9,,inn,20", row)
+        == "agreements.csv line 3: {mistake}"
+    }
+
+    for heading in ["project", "share"] {
+      expect bad_year(2025, "agreements.csv", heading, "note")
+        == "agreements.csv line 2: give both a project and a share, or neither"
+    }
+  })
+}
+
 test "a preview shows the statement and saves nothing" with scenarios {
   with_example(() => {
     close_until(2025)

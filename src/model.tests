@@ -22,7 +22,17 @@ pub data Lot {
 // The city's levy is captured in part, and the schools' isn't at all.
 pub data TaxYear { city_mills: Int, school_mills: Int, lots: List<Lot> }
 
-pub data Deal { priority: Int, cap: Int, annual_cap: Int?, claimed: Int = 0, paid: Int = 0 }
+// `since` is a position in the model's years.
+pub data Stake { project: Text, percent: Int, since: Int }
+
+pub data Deal {
+  priority: Int,
+  cap: Int,
+  annual_cap: Int?,
+  stake: Stake?,
+  claimed: Int = 0,
+  paid: Int = 0,
+}
 
 pub data Model {
   rules: Rules,
@@ -95,12 +105,20 @@ pub fn Model.settle(edit self) {
   }
 }
 
-fn Deal.wants(self) -> Int {
-  min(min(@claimed - @paid, @cap - @paid), @annual_cap else @cap)
+pub fn Model.earned(self, stake: Stake) -> Int {
+  revenue = @project_revenue(stake.project, @years[stake.since..])
+  revenue * (100 - @rules.fee_percent) * stake.percent / 10_000
+}
+
+fn Model.wants(self, deal: Deal) -> Int {
+  wants = min(min(deal.claimed - deal.paid, deal.cap - deal.paid), deal.annual_cap else deal.cap)
+  stake = deal.stake else return wants
+  room = @earned(stake) - deal.paid
+  if room < 0 { 0 } else { min(wants, room) }
 }
 
 fn Model.pay_priority(edit self, priority: Int) {
-  wants = @deals.map(deal => if deal.priority == priority { deal.wants() } else { 0 })
+  wants = @deals.map(deal => if deal.priority == priority { @wants(deal) } else { 0 })
   if wants.sum() == 0 { return }
   for at, share in apportion(min(@cash, wants.sum()), wants) {
     @deals[at].paid += share
