@@ -255,6 +255,22 @@ fn expect_roll(statement: Str, model: Model) {
   expect section_lines(statement, "TAX BY PARCEL") == lines
 }
 
+fn expect_project_agreements(statement: Str, model: Model) {
+  var lines = List<Line>()
+  for priority in 1..=3 {
+    for at, deal in model.deals {
+      if deal.priority != priority { continue }
+      stake = deal.stake else continue
+      lines.push(Line {
+        words: "deal{at} {stake.project} {stake.percent} {2000 + stake.since}",
+        amounts: [model.earned(stake), deal.paid, model.earned(stake) - deal.paid],
+      })
+    }
+  }
+
+  expect section_lines(statement, "PROJECT AGREEMENTS") == lines
+}
+
 fn expect_projects(statement: Str, before: Model, after: Model) {
   lines = after.projects.sorted().map(project => {
     this_year = after.project_revenue(project, after.years.last_items(1))
@@ -354,6 +370,7 @@ test "six years of statements match a simple model" (rules: Rules, seed: u64) {
     expect_overpayments(statement, before, after)
     expect_payout(statement, before, after)
     expect_roll(statement, after)
+    expect_project_agreements(statement, after)
     expect_projects(statement, before, after)
     expect_project_parcels(statement, after)
     expect closed.parcels.bases.size == after.lots.size

@@ -631,6 +631,39 @@ test "a project agreement that can't be right is refused with its place" with sc
   })
 }
 
+// In Quay, the hotel's project starts with a loss, the kiosk's share passes to the pier, appeals
+// leave the lofts and the pier with negative room, and a merger takes a project's last parcel.
+test "an agreement is paid a share of its own project's growth" with scenarios {
+  with_districts(() => {
+    expect_statements("quay", 2024)
+    expect run_command("close ledger 2025 quay/draft3")
+      == refused("projects.csv line 2: parcel L2 is already in project mill")
+    expect run_command("close ledger 2025 quay/draft4")
+      == refused("agreements.csv line 2: the shares of project mill would come to more than 100")
+    expect_printed("close ledger 2025", "quay/2025")
+    expect_printed("close ledger 2026", "quay/2026")
+    expect run_command("close ledger 2027 quay/draft7")
+      == refused("agreements.csv line 2: give both a project and a share, or neither")
+    expect_printed("close ledger 2027", "quay/2027")
+  })
+}
+
+test "an older ledger can be given projects, which get nothing from its closed years"
+    with scenarios {
+  with_example(() => {
+    write_file("ledger", older_ledger)
+    write_year(2027, collections: "10-100,2027,20000\n10-100,2024,6000\n")
+    edit_file("2027/levies.csv", "City,0", "City,10")
+    write_projects(2027, "inn,10-100\n")
+    write_agreements(2027, "hotel,Inn Co,1,50000,,inn,50\n")
+    write_file("2027/claims.csv", "agreement,reference,amount\nhotel,H-1,50000\n")
+    statement = output_of("close ledger 2027 2027")
+    expect line_of(statement, "Collections for closed years") == "2,500.00"
+    expect rows_of(statement, "PROJECTS") == ["inn 16,000.00 0.00 16,000.00"]
+    expect rows_of(statement, "PROJECT AGREEMENTS") == ["hotel inn 50 2027 7,840.00 7,840.00 0.00"]
+  })
+}
+
 test "a preview shows the statement and saves nothing" with scenarios {
   with_example(() => {
     close_until(2025)

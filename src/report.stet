@@ -190,6 +190,7 @@ pub fn statement(figures: Figures) -> Text {
   "{figures.district}\nStatement for {figures.year}\n"
     + fund_section(figures)
     + agreements_section(figures.agreements, figures.payout.payments)
+    + project_agreements_section(figures.agreements)
     + projects_section(figures.projects)
     + claims_section(figures.claims)
     + adjustments_section(figures.late + figures.appeals)
@@ -275,6 +276,32 @@ fn positions_by_priority(agreements: [Agreement]) -> List<Int> {
   positions: List<Int> = List.filled_by(agreements.size, at => at)
   prove every at in 0..agreements.size { positions[at] == at and positions.has(at) }
   positions.sorted_by(at => agreements[at].terms.priority)
+}
+
+fn project_agreements_section(agreements: [Agreement]) -> Text {
+  var rows: List<List<Text>> = [
+    ["Agreement", "Project", "Share", "Since", "Earned to date", "Paid to date", "Room"],
+  ]
+
+  for at in positions_by_priority(agreements) {
+    if project_agreement_row(agreements[at]) is some(row) { rows.push(row) }
+  }
+
+  section("Project agreements", rows, words: 2)
+}
+
+// An agreement that has no project has no row.
+fn project_agreement_row(agreement: Agreement) -> List<Text>? {
+  earnings = try agreement.earnings
+  [
+    agreement.terms.id,
+    try agreement.terms.project,
+    (try agreement.terms.share).text().without_trailing_zeros(),
+    "{earnings.since}",
+    show(earnings.to_date),
+    show(agreement.paid),
+    show(try agreement.room()),
+  ]
 }
 
 fn projects_section(summaries: [Summary]) -> Text {

@@ -1,0 +1,5 @@
+project,parcel
+quay,N
+mill,M
+mill,L
+inn,H

@@ -1,0 +1,2 @@
+project,parcel
+mill,M

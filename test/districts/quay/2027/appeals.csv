@@ -1,0 +1,2 @@
+parcel,tax_year,new_value
+N,2026,250000.00
