@@ -163,6 +163,9 @@ pub fn add_claim(edit agreements: List<Agreement>, approved: Claim) {
 
 // `years` has the projects' present revenue for each of the district's tax years.
 pub fn update_earnings(edit agreements: List<Agreement>, district: District, years: [Revenues]) {
+  claim agreements.size == old agreements.size
+  claim every at, before in old agreements { same_but_for_earnings(before, agreements[at]) }
+
   for edit each in agreements {
     project = each.terms.project else continue
     share = each.terms.share else panic("a project comes with a share")
@@ -170,6 +173,14 @@ pub fn update_earnings(edit agreements: List<Agreement>, district: District, yea
     revenue = projects.revenue(years[since - district.first_year()..], project)
     each.earnings = Earnings { since, to_date: share_of(revenue, district.admin_fee, share) }
   }
+}
+
+spec fn same_but_for_earnings(before: Agreement, after: Agreement) -> Bool {
+  after.terms == before.terms
+    and after.claimed == before.claimed
+    and after.paid == before.paid
+    and identical(after.references, before.references)
+    and after.earnings?.since == before.earnings?.since
 }
 
 // The percentages are multiplied first, so that the amount is rounded only once.
@@ -254,11 +265,12 @@ pub spec fn claimed_since(before: [Agreement], after: [Agreement], at: Int) -> M
   (after.get(at)?.claimed else 0) - (before.get(at)?.claimed else 0)
 }
 
-// After a year's payments, the agreement has unpaid claims and has reached neither of its caps.
+// After a year's payments, the agreement has unpaid claims and room, and has reached neither cap.
 spec fn could_take_more(before: [Agreement], after: [Agreement], at: Int) -> Bool {
   after.get(at) is some(payee)
     and payee.paid < payee.claimed
     and payee.paid < payee.terms.lifetime_cap
+    and (if payee.earnings is some(earnings) { payee.paid < earnings.to_date } else { true })
     and if payee.terms.annual_cap is some(cap) { paid_since(before, after, at) < cap } else { true }
 }
 
@@ -280,8 +292,14 @@ pub spec fn keeps_priority(before: [Agreement], after: [Agreement]) -> Bool {
 // The most that the agreement could have been paid in the year.
 spec fn could_take(before: [Agreement], after: [Agreement], at: Int) -> Money {
   payee = after.get(at) else return 0
-  unpaid = min(payee.claimed, payee.terms.lifetime_cap) - (before.get(at)?.paid else 0)
-  if payee.terms.annual_cap is some(cap) { min(unpaid, cap) } else { unpaid }
+  had = before.get(at)?.paid else 0
+  unpaid = min(payee.claimed, payee.terms.lifetime_cap) - had
+  capped = if payee.terms.annual_cap is some(cap) { min(unpaid, cap) } else { unpaid }
+  if payee.earnings is some(earnings) {
+    min(capped, max(earnings.to_date - had, 0))
+  } else {
+    capped
+  }
 }
 
 // Agreements of equal priority have shared in proportion to what each could take.

@@ -452,12 +452,18 @@ fn update_agreements(
   claim if succeeds { has_listed_terms(payees, records) }
 
   for row in records.agreements {
+    invariant every at in 0..payees.size { claimed_since(old payees, payees, at) == 0 }
+
     agreements.register(edit payees, row.value, year, listed_projects) catch e {
       fail row.mistake("{e}")
     }
   }
 
-  for row in records.claims {
+  for done, row in records.claims {
+    invariant if has_distinct_ids(old payees) {
+      has_distinct_ids(payees) and keeps_claims(old payees, payees, records.claims[..done])
+    }
+
     agreements.add_claim(edit payees, row.value) catch e { fail row.mistake("{e}") }
   }
 }
