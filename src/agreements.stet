@@ -163,7 +163,8 @@ pub fn add_claim(edit agreements: List<Agreement>, approved: Claim) {
 
 // `years` has the projects' present revenue for each of the district's tax years.
 pub fn update_earnings(edit agreements: List<Agreement>, district: District, years: [Revenues]) {
-  claim agreements.size == old agreements.size
+  claim continues(old agreements, agreements) and agreements.size == old agreements.size
+  claim total_paid(agreements) == total_paid(old agreements)
   claim every at, before in old agreements { same_but_for_earnings(before, agreements[at]) }
 
   for edit each in agreements {

@@ -13,7 +13,7 @@ import ./names { Name, Year }
 import ./overpayments
 import ./parcels { Change, Parcels, Transfer, base_after }
 import ./posting { is_posted, received }
-import ./projects { Members }
+import ./projects { Members, Revenues }
 import ./report { Figures }
 import ./roll { Roll, gains_are_collected }
 import ./tax { Formula }
@@ -226,6 +226,18 @@ pub fn Ledger.after_year(take self, year: Year, records: Records) -> Ledger {
     }
   }
 
+  // A closed year's parcels stay in the projects that they were in (rule 13).
+  claim if succeeds {
+    every at, before in old @rolls {
+      every id, was in before.accounts { result.rolls[at].project_of(id) == was.project }
+    }
+  }
+
+  // The new year has its listings, and a parcel that nothing names is where it was last year.
+  claim if succeeds {
+    has_projects(result.rolls[old @rolls.size], old @rolls, records)
+  }
+
   // The books count no payment that wasn't in the collections.
   claim if succeeds {
     receipts(result.rolls)
@@ -259,14 +271,27 @@ pub fn Ledger.after_year(take self, year: Year, records: Records) -> Ledger {
   @parcels = changed
   members = next_members(@rolls, @parcels, records)
   @rolls.push(assess(@district, @parcels, members, year, rates.total, records.assessments))
+  prove has_projects(@rolls[old @rolls.size], old @rolls, records)
   (late, appeals) = posting.post(edit @rolls, @district.first_year(), records)
+  prove has_projects(@rolls[old @rolls.size], old @rolls, records)
   revenues = @rolls.map(projects.revenues_on)
 
-  update_agreements(edit @agreements, records, year, projects.listed(revenues))
-  agreements.update_earnings(edit @agreements, @district, revenues)
+  update_agreements(edit @agreements, @district, year, revenues, records)
   before_payout = fund.totals(@district, @rolls, @agreements, @released)
   payout = fund.pay_out(@district, before_payout, edit @agreements)
   @released = payout.after.released
+
+  overpaid_changes = overpayments.changed_since(opening_overpaid, @rolls, @district.first_year())
+
+  // Saying this here spares the prover a long search for rule 10.
+  prove every at, before in old @rolls {
+    overpayments.lists_differences(
+      overpaid_changes,
+      before,
+      @rolls[at],
+      @district.first_year() + at,
+    )
+  }
 
   statement = report.statement(Figures {
     district: @district.name,
@@ -278,7 +303,7 @@ pub fn Ledger.after_year(take self, year: Year, records: Records) -> Ledger {
     claims: records.claims.map(row => row.value),
     late,
     appeals,
-    overpayments: overpayments.changed_since(opening_overpaid, @rolls, @district.first_year()),
+    overpayments: overpaid_changes,
     transfers,
     rates,
     roll: @rolls[@rolls.size - 1],
@@ -332,8 +357,32 @@ fn after_changes(take parcels: Parcels, rows: [Row<Change>]) -> (Parcels, List<T
   (parcels, transfers)
 }
 
+spec fn is_untouched(id: Name, records: Records) -> Bool {
+  not records.changes.any(row => row.value.names(id))
+    and not records.projects.any(row => row.value.parcel == id)
+}
+
+spec fn has_projects(roll: Roll, closed: [Roll], records: Records) -> Bool {
+  (every row in records.projects { roll.project_of(row.value.parcel) == row.value.project })
+    and every id, account in roll.accounts {
+      if is_untouched(id, records) { account.project == closed.last()?.project_of(id) }
+    }
+}
+
 // Carries the last closed year's projects through this year's changes, and then adds its listings.
 fn next_members(closed: [Roll], parcels: Parcels, records: Records) -> Members {
+  claim if succeeds {
+    every row in records.projects {
+      parcels.bases.has(row.value.parcel) and result.get(row.value.parcel) == row.value.project
+    }
+  }
+
+  claim if succeeds {
+    every id: Name {
+      if is_untouched(id, records) { result.get(id) == closed.last()?.project_of(id) }
+    }
+  }
+
   var members = if closed.last() is some(roll) { projects.members_on(roll) } else { Members() }
   for row in records.changes { projects.follow(edit members, row.value) }
   for row in records.projects {
@@ -373,6 +422,10 @@ fn assess(
   }
 
   claim if succeeds { has_bases_of(result, parcels) and has_values(result, rows) }
+  claim if succeeds {
+    every id, account in result.accounts { account.project == members.get(id) }
+  }
+
   claim if succeeds {
     result.captured_mills == rate.captured
       and result.formula.mills == rate.mills
@@ -434,11 +487,13 @@ spec fn has_listed_terms(payees: [Agreement], records: Records) -> Bool {
   }
 }
 
+// Adds the year's agreements and claims, and brings what each has earned up to date.
 fn update_agreements(
   edit payees: List<Agreement>,
-  records: Records,
+  district: District,
   year: Year,
-  listed_projects: Set<Name>,
+  revenues: [Revenues],
+  records: Records,
 ) {
   claim continues(old payees, payees) and total_paid(payees) == total_paid(old payees)
   claim every at in 0..payees.size { paid_since(old payees, payees, at) == 0 }
@@ -451,6 +506,7 @@ fn update_agreements(
   claim adds_no_padded_name(old payees, payees)
   claim if succeeds { has_listed_terms(payees, records) }
 
+  listed_projects = projects.listed(revenues)
   for row in records.agreements {
     invariant every at in 0..payees.size { claimed_since(old payees, payees, at) == 0 }
 
@@ -466,4 +522,6 @@ fn update_agreements(
 
     agreements.add_claim(edit payees, row.value) catch e { fail row.mistake("{e}") }
   }
+
+  agreements.update_earnings(edit payees, district, revenues)
 }

@@ -47,6 +47,24 @@ spec fn lists_changes(listed: [Overpayment], start: Overpaid, roll: Roll, tax_ye
   }
 }
 
+// Each parcel whose overpayment differs between the two rolls is listed.
+pub spec fn lists_differences(
+  listed: [Overpayment],
+  before: Roll,
+  after: Roll,
+  tax_year: Int,
+) -> Bool {
+  every id: Name {
+    before.overpaid_by(id) == after.overpaid_by(id) or any each in listed {
+      each.tax_year == tax_year
+        and each.parcel == id
+        and each.billed == after.billed_to(id)
+        and each.before == before.overpaid_by(id)
+        and each.now == after.overpaid_by(id)
+    }
+  }
+}
+
 fn changed_on(roll: Roll, start: Overpaid, tax_year: Int) -> List<Overpayment> {
   claim lists_changes(result, start, roll, tax_year)
 

@@ -18,6 +18,8 @@ pub Taken is Shown {
 pub type Members = Map<Name, Name>
 
 pub fn members_on(roll: Roll) -> Members {
+  claim every id: Name { result.get(id) == roll.project_of(id) }
+
   var members = Members()
   for id, account in roll.accounts {
     if account.project is some(project) { members[id] = project }
@@ -28,11 +30,20 @@ pub fn members_on(roll: Roll) -> Members {
 
 // The new lots all join the project of the first retired parcel that has one.
 pub fn follow(edit members: Members, change: Change) {
-  var inherited: Name? = none
-  for id in change.retired {
-    left = members.swap_remove(id)
-    if inherited is none { inherited = left }
+  spec donor = change.retired.find_where(id => (old members).has(id))
+  claim every id: Name {
+    members.get(id)
+      == if donor is some(at) and change.created.any(lot => lot.id == id) {
+        (old members).get(change.retired[at])
+      } else if change.retired.has(id) {
+        none
+      } else {
+        (old members).get(id)
+      }
   }
+
+  inherited = change.retired.first_where(id => members.has(id)).map(id => members[id])
+  for id in change.retired { _ = members.swap_remove(id) }
 
   project = inherited else return
   for lot in change.created { members[lot.id] = project }
@@ -40,6 +51,15 @@ pub fn follow(edit members: Members, change: Change) {
 
 // Listing a parcel again in its own project does nothing.
 pub fn enroll(edit members: Members, district: Parcels, listing: Listing) {
+  claim if succeeds {
+    district.bases.has(listing.parcel) and members.get(listing.parcel) == listing.project
+  }
+
+  // It moves no parcel out of a project, and adds no other.
+  claim every id: Name {
+    if (old members).has(id) or id != listing.parcel { members.get(id) == (old members).get(id) }
+  }
+
   Listing { project, parcel } = listing
   if not district.bases.has(parcel) { fail parcels.Refusal.unknown(parcel) }
   names.check_new(project)

@@ -90,15 +90,17 @@ spec fn shows_adjustments(rows: [List<Text>], adjustments: [Adjustment]) -> Bool
 }
 
 spec fn shows_overpayments(rows: [List<Text>], overpayments: [Overpayment]) -> Bool {
-  rows.size == overpayments.size + 1 and every at, each in overpayments {
-    row = rows[at + 1]
-    row.size == 5
-      and row[0] == "{each.tax_year}"
-      and row[1] == each.parcel
-      and row[2] == show(each.billed)
-      and row[3] == show(each.before)
-      and row[4] == show(each.now)
-  }
+  rows.size == overpayments.size + 1
+    and every at, each in overpayments { shows_overpayment(rows[at + 1], each) }
+}
+
+spec fn shows_overpayment(row: [Text], overpayment: Overpayment) -> Bool {
+  row.size == 5
+    and row[0] == "{overpayment.tax_year}"
+    and row[1] == overpayment.parcel
+    and row[2] == show(overpayment.billed)
+    and row[3] == show(overpayment.before)
+    and row[4] == show(overpayment.now)
 }
 
 spec fn has_fund(text: Str, figures: Figures) -> Bool {
@@ -122,6 +124,12 @@ spec fn has_adjustments(text: Str, adjustments: [Adjustment]) -> Bool {
 spec fn has_overpayments(text: Str, overpayments: [Overpayment]) -> Bool {
   overpayments.is_empty() or any unicode.format_table(rows, _) returned laid_out {
     text.contains(laid_out) and shows_overpayments(rows, overpayments)
+  }
+}
+
+spec fn has_overpayment(text: Str, overpayment: Overpayment) -> Bool {
+  any unicode.format_table(rows, _) returned laid_out {
+    text.contains(laid_out) and any row in rows { shows_overpayment(row, overpayment) }
   }
 }
 
@@ -186,6 +194,9 @@ pub fn statement(figures: Figures) -> Text {
   claim if succeeds { has_claims(result, figures.claims) }
   claim if succeeds { has_adjustments(result, figures.late + figures.appeals) }
   claim if succeeds { has_overpayments(result, figures.overpayments) }
+  claim if succeeds {
+    every each in figures.overpayments { has_overpayment(result, each) }
+  }
 
   "{figures.district}\nStatement for {figures.year}\n"
     + fund_section(figures)

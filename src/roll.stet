@@ -52,6 +52,8 @@ pub spec fn Roll.billed_to(self, id: Name) -> Amount {
 
 pub spec fn Roll.overpaid_by(self, id: Name) -> Amount { max(@paid_by(id) - @billed_to(id), 0) }
 
+pub spec fn Roll.project_of(self, id: Name) -> Name? { @accounts.get(id)?.project }
+
 // The district's share of the tax that has been collected on growth.
 pub fn Roll.revenue(self) -> Amount {
   claim result <= @receipts()
@@ -92,7 +94,7 @@ pub spec fn same_but_for_payments(before: Roll, after: Roll) -> Bool {
     }
 }
 
-// A closed year has kept its rates and its parcels, with their bases and lowest values.
+// A closed year has kept its rates and its parcels, with their bases, projects and lowest values.
 pub spec fn continues(before: Roll, after: Roll) -> Bool {
   after.formula == before.formula
     and after.captured_mills == before.captured_mills

@@ -108,9 +108,11 @@ pub spec fn raise_waits_for_tax(formula: Formula, before: Account, after: Accoun
   }
 }
 
-// The account has kept its base, and hasn't forgotten its lowest value.
+// The account has kept its base and its project, and hasn't forgotten its lowest value.
 pub spec fn continues(before: Account, after: Account) -> Bool {
-  after.base == before.base and after.lowest() <= before.lowest()
+  after.base == before.base
+    and after.project == before.project
+    and after.lowest() <= before.lowest()
 }
 
 pub proof fn gain_is_limited(formula: Formula, before: Account, after: Account) {
