@@ -166,6 +166,9 @@ pub fn update_earnings(edit agreements: List<Agreement>, district: District, yea
   claim continues(old agreements, agreements) and agreements.size == old agreements.size
   claim total_paid(agreements) == total_paid(old agreements)
   claim every at, before in old agreements { same_but_for_earnings(before, agreements[at]) }
+  claim if succeeds {
+    every each in agreements { each.has_earned_from(district, years) }
+  }
 
   for edit each in agreements {
     project = each.terms.project else continue
@@ -174,6 +177,24 @@ pub fn update_earnings(edit agreements: List<Agreement>, district: District, yea
     revenue = projects.revenue(years[since - district.first_year()..], project)
     each.earnings = Earnings { since, to_date: share_of(revenue, district.admin_fee, share) }
   }
+}
+
+pub spec fn Agreement.has_earned_from(self, district: District, years: [Revenues]) -> Bool {
+  project = @terms.project else return true
+  (some(share), some(earnings)) = (@terms.share, @earnings) else return false
+  first = earnings.since - district.first_year()
+  0 <= first <= years.size
+    and is_share_of(
+      earnings.to_date,
+      years[first..].sum(revenues => revenues.get(project) else 0),
+      district.admin_fee,
+      share,
+    )
+}
+
+// It's the revenue, times what the fee leaves, times the share, rounded down to a cent.
+pub spec fn is_share_of(earned: Money, revenue: Money, fee: Percent, share: Share) -> Bool {
+  earned.units == revenue.units * ((1_000_000 - fee.units) * share.units) / 1_000_000_000_000
 }
 
 spec fn same_but_for_earnings(before: Agreement, after: Agreement) -> Bool {
@@ -186,6 +207,8 @@ spec fn same_but_for_earnings(before: Agreement, after: Agreement) -> Bool {
 
 // The percentages are multiplied first, so that the amount is rounded only once.
 fn share_of(revenue: Amount, fee: Percent, share: Share) -> Amount {
+  claim is_share_of(result, revenue, fee, share) and result <= revenue
+
   whole = Percent(100).units
   revenue.mul_div((whole - fee.units) * share.units, whole * whole, :down)
     else panic("a share is at most the whole")
@@ -208,6 +231,7 @@ pub fn pay(edit agreements: List<Agreement>, available: Amount) -> List<Amount> 
     }
   }
 
+  claim if succeeds { keeps_earnings(old agreements, agreements) }
   claim if succeeds { keeps_priority(old agreements, agreements) }
   claim if succeeds { shares_fairly(old agreements, agreements) }
   claim if succeeds and leaves_anyone_short(old agreements, agreements) {
@@ -322,5 +346,17 @@ pub spec fn shares_fairly(before: [Agreement], after: [Agreement]) -> Bool {
 pub spec fn keeps_annual_caps(before: [Agreement], after: [Agreement]) -> Bool {
   every at, payee in after {
     if payee.terms.annual_cap is some(cap) { paid_since(before, after, at) <= cap }
+  }
+}
+
+// Payments have changed nobody's earnings, and taken nobody past them.
+pub spec fn keeps_earnings(before: [Agreement], after: [Agreement]) -> Bool {
+  before.size == after.size and every at, payee in after {
+    payee.earnings == before[at].earnings
+      and if payee.earnings is some(earnings) {
+        payee.paid <= max(earnings.to_date, before[at].paid)
+      } else {
+        true
+      }
   }
 }

@@ -1,7 +1,7 @@
 // The district's fund: what has come in and gone out since the ledger was opened.
 import ./agreements {
-  Agreement, continues, keeps_annual_caps, keeps_priority, leaves_anyone_short, shares_fairly,
-  total_paid,
+  Agreement, continues, keeps_annual_caps, keeps_earnings, keeps_priority, leaves_anyone_short,
+  shares_fairly, total_paid,
 }
 import ./district { District }
 import ./money { Amount, Money, Percent }
@@ -67,6 +67,7 @@ pub fn pay_out(district: District, before: Totals, edit payees: List<Agreement>)
     keeps_priority(old payees, payees) and keeps_annual_caps(old payees, payees)
   }
 
+  claim if succeeds { keeps_earnings(old payees, payees) }
   claim if succeeds { shares_fairly(old payees, payees) }
 
   // Only what no agreement can take is a surplus.

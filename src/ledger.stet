@@ -1,8 +1,9 @@
 // All that's remembered from one yearly run to the next, and the run itself.
 import json { Json }
 import ./agreements {
-  Agreement, Claim, adds_no_padded_name, claimed_since, continues, has_counted, has_distinct_ids,
-  keeps_annual_caps, keeps_priority, leaves_anyone_short, paid_since, shares_fairly, total_paid,
+  Agreement, Claim, Terms, adds_no_padded_name, claimed_since, continues, has_counted,
+  has_distinct_ids, keeps_annual_caps, keeps_priority, leaves_anyone_short, paid_since,
+  shares_fairly, total_paid,
 }
 import ./district { District }
 import ./fund { Totals, receipts, total_fees, total_revenue }
@@ -178,6 +179,30 @@ pub fn Ledger.after_year(take self, year: Year, records: Records) -> Ledger {
   claim if succeeds { keeps_annual_caps(old @agreements, result.agreements) }
   claim agreements.pay.calls.size <= 1  // So an annual cap holds for the whole year.
 
+  // Each project agreement has earned its share of what the rolls now show for its project.
+  claim if succeeds {
+    every payee in result.agreements { has_earned(payee, result.district, result.rolls) }
+  }
+
+  // No payment takes it past that (rule 12).
+  claim if succeeds {
+    every at, payee in result.agreements {
+      if payee.earnings is some(earnings)
+          and paid_since(old @agreements, result.agreements, at) > 0 {
+        payee.paid <= earnings.to_date
+      }
+    }
+  }
+
+  // So no developer is paid out of the neighbors' tax, or out of tax that hasn't come in (rule 12).
+  claim if succeeds {
+    every at, payee in result.agreements {
+      if paid_since(old @agreements, result.agreements, at) > 0 {
+        is_from_own_tax(payee.paid, payee.terms, result.rolls)
+      }
+    }
+  }
+
   // No claim counts twice, in this year or a later one (rule 2).
   claim if succeeds {
     counts_once(old @agreements, result.agreements, records.claims)
@@ -277,9 +302,20 @@ pub fn Ledger.after_year(take self, year: Year, records: Records) -> Ledger {
   revenues = @rolls.map(projects.revenues_on)
 
   update_agreements(edit @agreements, @district, year, revenues, records)
+  prove every payee in @agreements { has_earned(payee, @district, @rolls) } by {
+    earned_from_rolls(payee, @district, revenues, @rolls)
+  }
+
   before_payout = fund.totals(@district, @rolls, @agreements, @released)
   payout = fund.pay_out(@district, before_payout, edit @agreements)
   @released = payout.after.released
+  prove every at, payee in @agreements {
+    if paid_since(old @agreements, @agreements, at) > 0 {
+      is_from_own_tax(payee.paid, payee.terms, @rolls)
+    }
+  } by {
+    earnings_are_collected(payee, @district, @rolls)
+  }
 
   overpaid_changes = overpayments.changed_since(opening_overpaid, @rolls, @district.first_year())
 
@@ -487,6 +523,46 @@ spec fn has_listed_terms(payees: [Agreement], records: Records) -> Bool {
   }
 }
 
+spec fn has_earned(payee: Agreement, district: District, rolls: [Roll]) -> Bool {
+  project = payee.terms.project else return true
+  (some(share), some(earnings)) = (payee.terms.share, payee.earnings) else return false
+  first = earnings.since - district.first_year()
+  if not (0 <= first <= rolls.size) { return false }
+  revenue = rolls[first..].sum(roll => projects.revenue_of(roll, project))
+  agreements.is_share_of(earnings.to_date, revenue, district.admin_fee, share)
+}
+
+proof fn earned_from_rolls(payee: Agreement, district: District, years: [Revenues], rolls: [Roll]) {
+  require projects.are_revenues_on(years, rolls), payee.has_earned_from(district, years)
+  claim has_earned(payee, district, rolls)
+}
+
+// It's no more than the agreement's share of all the tax collected from its project's parcels.
+spec fn is_from_own_tax(amount: Money, terms: Terms, rolls: [Roll]) -> Bool {
+  (some(project), some(share)) = (terms.project, terms.share) else return true
+  collected = rolls.sum(roll => projects.collected_from(roll, project))
+  amount.units * 1_000_000 <= collected.units * share.units
+}
+
+proof fn earnings_are_collected(payee: Agreement, district: District, rolls: [Roll]) {
+  require has_earned(payee, district, rolls)
+  claim (payee.room() else 0) < 0 or is_from_own_tax(payee.paid, payee.terms, rolls)
+
+  if payee.terms.project is some(project) and payee.earnings is some(earnings) {
+    prove every roll in rolls {
+      0 <= projects.revenue_of(roll, project) <= projects.collected_from(roll, project)
+    } by {
+      projects.revenue_is_collected(roll, project)
+    }
+
+    counted = rolls[earnings.since - district.first_year()..]
+    prove 0
+      <= counted.sum(roll => projects.revenue_of(roll, project))
+      <= counted.sum(roll => projects.collected_from(roll, project))
+      <= rolls.sum(roll => projects.collected_from(roll, project))
+  }
+}
+
 // Adds the year's agreements and claims, and brings what each has earned up to date.
 fn update_agreements(
   edit payees: List<Agreement>,
@@ -505,6 +581,9 @@ fn update_agreements(
 
   claim adds_no_padded_name(old payees, payees)
   claim if succeeds { has_listed_terms(payees, records) }
+  claim if succeeds {
+    every payee in payees { payee.has_earned_from(district, revenues) }
+  }
 
   listed_projects = projects.listed(revenues)
   for row in records.agreements {

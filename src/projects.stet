@@ -1,9 +1,10 @@
 // Projects: groups of parcels whose tax on growth an agreement may be promised a share of.
 import csv
-import ./money { Amount, SignedAmount }
+import ./money { Amount, Money, SignedAmount }
 import ./names { Name }
 import ./parcels { Change, Parcels }
 import ./roll { Roll }
+import ./tax { Account, Formula }
 
 pub data Listing { project: Name, parcel: Name }
 pub Listing is csv.Csv
@@ -73,9 +74,48 @@ pub fn enroll(edit members: Members, district: Parcels, listing: Listing) {
 // One tax year's revenue, for each project that had parcels in it.
 pub type Revenues = Map<Name, Amount>
 
+spec fn growth_tax_of(project: Name, formula: Formula, accounts: [Account]) -> Money {
+  accounts.sum(each => if each.project == project { formula.growth_tax(each) } else { 0 })
+}
+
+// The captured levies' part of its own parcels' tax on growth, rounded down and never below zero.
+pub spec fn revenue_of(roll: Roll, project: Name) -> Money {
+  if roll.formula.mills == 0 { return 0 }
+  growth = max(growth_tax_of(project, roll.formula, roll.accounts.values()), 0)
+  Money.units(growth.units * roll.captured_mills.units / roll.formula.mills.units)
+}
+
+pub spec fn collected_from(roll: Roll, project: Name) -> Money {
+  roll.accounts.values()
+    .sum(each => if each.project == project { roll.formula.collected(each) } else { 0 })
+}
+
+pub proof fn revenue_is_collected(roll: Roll, project: Name) {
+  claim 0 <= revenue_of(roll, project) <= collected_from(roll, project)
+
+  prove growth_tax_of(project, roll.formula, roll.accounts.values())
+    <= collected_from(roll, project)
+}
+
+pub spec fn are_revenues_on(years: [Revenues], rolls: [Roll]) -> Bool {
+  years.size == rolls.size and every at, roll in rolls {
+    every project: Name { (years[at].get(project) else 0) == revenue_of(roll, project) }
+  }
+}
+
 pub fn revenues_on(roll: Roll) -> Revenues {
+  claim if succeeds {
+    every project: Name { (result.get(project) else 0) == revenue_of(roll, project) }
+  }
+
   var growth_taxes = Map<Name, List<SignedAmount>>()
   for _, account in roll.accounts {
+    invariant every name: Name {
+      (growth_taxes.get(name)?.sum() else 0)
+          + growth_tax_of(name, roll.formula, _rest.entry_list().map(entry => entry.value))
+        == growth_tax_of(name, roll.formula, roll.accounts.values())
+    }
+
     project = account.project else continue
     growth_taxes.get_or_insert(project, []).push(roll.formula.growth_tax(account))
   }
@@ -87,6 +127,10 @@ pub fn revenues_on(roll: Roll) -> Revenues {
 }
 
 pub fn revenue(years: [Revenues], project: Name) -> Amount {
+  claim if succeeds {
+    result == years.sum(revenues => revenues.get(project) else 0)
+  }
+
   money.total(years.map(revenues => revenues.get(project) else 0))
 }
 
