@@ -94,6 +94,8 @@ pub fn register(
   claim continues(old agreements, agreements)
   claim adds_no_padded_name(old agreements, agreements)
   claim if has_distinct_ids(old agreements) { has_distinct_ids(agreements) }
+  claim if shares_fit(old agreements) { shares_fit(agreements) }
+  claim new_ones_start_in(old agreements, agreements, year)
   claim total_paid(agreements) == total_paid(old agreements)
   claim if succeeds {
     any each in agreements { each.terms == terms }
@@ -121,6 +123,8 @@ pub fn register(
 
 // An agreement holds its share of a project until it has been paid its lifetime cap.
 fn is_free(wanted: Share, project: Name, agreements: [Agreement]) -> Bool {
+  claim result == (agreements.sum(each => each.share_held_in(project)) + wanted <= 100)
+
   held = agreements.sum(each => {
     is_running = each.terms.project == project and each.paid < each.terms.lifetime_cap
     if is_running and each.terms.share is some(share) { share } else { 0 }
@@ -247,14 +251,42 @@ pub fn pay(edit agreements: List<Agreement>, available: Amount) -> List<Amount> 
 
 pub spec fn total_paid(agreements: [Agreement]) -> Money { agreements.sum(each => each.paid) }
 
-// No agreement has been dropped, had its terms changed, or had a payment or a reference forgotten.
+// No agreement has been dropped, had its terms or its first tax year changed, or had a payment or a
+// reference forgotten.
 pub spec fn continues(before: [Agreement], after: [Agreement]) -> Bool {
   before.size <= after.size and every at in 0..before.size {
     after[at].terms == before[at].terms
+      and after[at].earnings?.since == before[at].earnings?.since
       and after[at].paid >= before[at].paid
       and every reference: Name {
         if before[at].references.has(reference) { after[at].references.has(reference) }
       }
+  }
+}
+
+pub spec fn new_ones_start_in(before: [Agreement], after: [Agreement], year: Year) -> Bool {
+  every at, payee in after {
+    if at >= before.size and payee.earnings is some(earnings) { earnings.since == year }
+  }
+}
+
+spec fn Agreement.share_held_in(self, project: Name) -> Percent {
+  if @terms.project != project or @paid == @terms.lifetime_cap { return 0 }
+  if @terms.share is some(share) { share } else { 0 }
+}
+
+// No project has promised more than all of its revenue to agreements that can still be paid.
+pub spec fn shares_fit(agreements: [Agreement]) -> Bool {
+  every project: Name { agreements.sum(each => each.share_held_in(project)) <= 100 }
+}
+
+pub proof fn shares_still_fit(before: [Agreement], after: [Agreement]) {
+  require continues(before, after), before.size == after.size
+  claim if shares_fit(before) { shares_fit(after) }
+
+  prove every project: Name {
+    after.sum(each => each.share_held_in(project))
+      <= before.sum(each => each.share_held_in(project))
   }
 }
 

@@ -2,8 +2,8 @@
 import json { Json }
 import ./agreements {
   Agreement, Claim, Terms, adds_no_padded_name, claimed_since, continues, has_counted,
-  has_distinct_ids, keeps_annual_caps, keeps_priority, leaves_anyone_short, paid_since,
-  shares_fairly, total_paid,
+  has_distinct_ids, keeps_annual_caps, keeps_priority, leaves_anyone_short, new_ones_start_in,
+  paid_since, shares_fairly, shares_fit, total_paid,
 }
 import ./district { District }
 import ./fund { Totals, receipts, total_fees, total_revenue }
@@ -46,6 +46,9 @@ pub type Ledger {
   // No agreement is here twice, since each copy would be paid up to the caps.
   // allow(slow-guard): a district has hundreds of agreements at most.
   claim has_distinct_ids(@agreements)
+  claim every payee in @agreements {
+    if payee.earnings is some(earnings) { 1 <= earnings.since - @district.base_year <= @rolls.size }
+  }
 
 pub Ledger is Json { is_saved = true }
 
@@ -179,6 +182,10 @@ pub fn Ledger.after_year(take self, year: Year, records: Records) -> Ledger {
   claim if succeeds { keeps_annual_caps(old @agreements, result.agreements) }
   claim agreements.pay.calls.size <= 1  // So an annual cap holds for the whole year.
 
+  // A new agreement earns from this tax year on, and only a share that's free.
+  claim if succeeds { new_ones_start_in(old @agreements, result.agreements, year) }
+  claim if succeeds and shares_fit(old @agreements) { shares_fit(result.agreements) }
+
   // Each project agreement has earned its share of what the rolls now show for its project.
   claim if succeeds {
     every payee in result.agreements { has_earned(payee, result.district, result.rolls) }
@@ -307,7 +314,9 @@ pub fn Ledger.after_year(take self, year: Year, records: Records) -> Ledger {
   }
 
   before_payout = fund.totals(@district, @rolls, @agreements, @released)
+  spec unpaid = @agreements
   payout = fund.pay_out(@district, before_payout, edit @agreements)
+  proof agreements.shares_still_fit(unpaid, @agreements)
   @released = payout.after.released
   prove every at, payee in @agreements {
     if paid_since(old @agreements, @agreements, at) > 0 {
@@ -581,6 +590,8 @@ fn update_agreements(
 
   claim adds_no_padded_name(old payees, payees)
   claim if succeeds { has_listed_terms(payees, records) }
+  claim if succeeds { new_ones_start_in(old payees, payees, year) }
+  claim if succeeds and shares_fit(old payees) { shares_fit(payees) }
   claim if succeeds {
     every payee in payees { payee.has_earned_from(district, revenues) }
   }
@@ -594,6 +605,7 @@ fn update_agreements(
     }
   }
 
+  spec registered = payees
   for done, row in records.claims {
     invariant if has_distinct_ids(old payees) {
       has_distinct_ids(payees) and keeps_claims(old payees, payees, records.claims[..done])
@@ -603,4 +615,5 @@ fn update_agreements(
   }
 
   agreements.update_earnings(edit payees, district, revenues)
+  proof agreements.shares_still_fit(registered, payees)
 }

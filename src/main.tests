@@ -648,6 +648,15 @@ test "an agreement is paid a share of its own project's growth" with scenarios {
   })
 }
 
+test "a ledger whose agreement starts in a year that isn't closed isn't used" with scenarios {
+  with_districts(() => {
+    expect_statements("quay", 2024)
+    edit_file("ledger", `"since":2024`, each(`"since":2023`, `"since":2025`))
+    ran = run_command("close ledger 2025 quay/2025")
+    expect ran.exit_code == 2 and ran.stderr.starts_with("tif: the ledger can't be read:")
+  })
+}
+
 test "an older ledger can be given projects, which get nothing from its closed years"
     with scenarios {
   with_example(() => {
