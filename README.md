@@ -2,7 +2,8 @@
 
 Carries a redevelopment district's frozen property values through parcel splits and mergers, works
 out each year's tax on the growth above them, and pays it to capped reimbursement agreements by
-priority. Appeals and late payments for closed years appear as adjustments in the current one.
+priority. An agreement can be limited to a share of its own project's growth. Appeals and late
+payments for closed years appear as adjustments in the current one.
 
 ## Running it
 
@@ -44,8 +45,9 @@ Each year's folder needs the first three of these, and may have the rest:
 | `assessments.csv` | `parcel,tax_year,value` | The taxable value of every parcel, after this year's changes. |
 | `collections.csv` | `parcel,tax_year,amount` | Tax received since the last close, for this year or a closed one. A negative amount reverses a payment. |
 | `changes.csv` | `change,action,parcel,weight` | Each change pools the bases of the parcels it `retire`s, and divides them by weight (such as acres) among those it `create`s. |
+| `projects.csv` | `project,parcel` | Puts a parcel in a project from this tax year on. Name it as it is after this year's changes. |
 | `appeals.csv` | `parcel,tax_year,new_value` | Name the parcel as it was in that closed year. The refund is worked out for you, so don't also list it as a collection. |
-| `agreements.csv` | `agreement,developer,priority,lifetime_cap,annual_cap` | New agreements. Priority 1 is paid first. `annual_cap` may be blank. |
+| `agreements.csv` | `agreement,developer,priority,lifetime_cap,annual_cap` | New agreements. Priority 1 is paid first. `annual_cap` may be blank. It may also have the columns `project` and `share`. |
 | `claims.csv` | `agreement,reference,amount` | Newly approved costs, each with its own reference. A negative amount withdraws unpaid claims. |
 
 A parcel's tax on growth is its bill less the tax on its base, as far as that has been collected.
@@ -57,6 +59,44 @@ all the mills.
 If a payment bounces after an appeal has refunded part of it, only the rest can be reversed, and
 more is refused. Getting the refund back is the tax collector's business, and the ledger carries no
 debt for it.
+
+## Projects
+
+To promise the lofts 75% of what parcels L and M bring in, list those in `projects.csv`:
+
+    project,parcel
+    mill,L
+    mill,M
+
+In that year or a later one, give the agreement both a `project` and a `share` in `agreements.csv`.
+One that has neither, like the streets, is paid from the whole district's growth.
+
+    agreement,developer,priority,lifetime_cap,annual_cap,project,share
+    lofts,Mill Street LLC,2,100000.00,,mill,75
+    streets,Public Works,2,200000.00,30000.00,,
+
+Columns with any other headings are ignored, so look for the agreement under PROJECT AGREEMENTS in
+the preview. A share is a percentage above 0, with up to four decimals. Together with those of the
+project's earlier agreements that haven't been paid their lifetime caps, it may not pass 100.
+
+A project's revenue for a tax year is worked out as the district's is, from just the parcels that it
+had that year. An agreement has **earned** its project's present revenue for the tax years since it
+was first listed, times what the fee leaves, times its share, rounded down once. If mill brings in
+20,000.00 and the fee is 2%, the lofts have earned 14,700.00.
+
+Its **room** is what it has earned less what it has been paid. That's one more limit on what it can
+take, and unused room carries forward. If an appeal makes room negative, nothing is given back, and
+its claims wait until there's room again. Nothing in the fund is reserved for it: priority works as
+usual, and what it has no room for goes to the others, and then is surplus.
+[This statement](test/districts/quay/2026/printed.txt) has the lofts after such an appeal.
+
+A parcel is in one project at most, and listing it in another is refused. A change's new lots all
+join the project of its first-listed retired parcel that has one. That's so even where it merges
+parcels of two projects: a lot can't be shared, so the other project gets nothing from that land from
+then on. Closed years keep the membership that they had.
+
+A ledger from an earlier version has no projects, and can be given some. Once it has any, don't use
+an earlier version on it.
 
 ## Overpayments
 
@@ -87,10 +127,11 @@ the claims are on `Ledger.after_year`.
   more than the tax on its growth, or the base's part of a partial payment. One that has had no
   appeal contributes all the rest. A payment is credited only to the parcel and tax year that it
   names.
-- **Priority and claims (4).** Nobody is paid while an agreement ahead of them has unpaid claims and
-  room under both its caps, and no money is held or released while any agreement has. Each keeps its
-  earlier claims, and gets just the new claims and withdrawals that name it. Those of equal priority
-  share in proportion to what each could take, to within a cent.
+- **Priority and claims (4).** Nobody is paid while an agreement ahead of them could take more, and
+  no money is held or released while any agreement could. One can take more if it has unpaid claims,
+  is under both its caps, and has room or no project. Each keeps its earlier claims, and gets just
+  the new claims and withdrawals that name it. Those of equal priority share in proportion to what
+  each could take, to within a cent.
 - **Appeals (5).** Closing a year adds one statement and changes no earlier one. It has a row for
   each appeal and late payment, even one of 0.00, and together they equal the whole change in the
   closed years' revenue. A parcel takes the value of its last appeal.
@@ -108,13 +149,22 @@ the claims are on `Ledger.after_year`.
 - **Overpayments (10 and 11).** Whenever a run changes what a parcel has overpaid for a closed year,
   its statement has a row with that tax year and parcel, the bill, the old amount and the new. A
   parcel that has overpaid contributes just what it would by paying its bill exactly.
+- **Project agreements (12).** Each has earned just what "Projects" says, from the parcels' tax as
+  the run leaves it, and no payment takes it past that. In a year when it's paid, all that it has
+  ever had is within its share of the tax collected from its project's parcels. Its first tax year is
+  the one in which it joined the ledger, and never changes. No year takes the shares of a project's
+  agreements that are still under their lifetime caps past 100.
+- **Projects' parcels (13).** A parcel has one project at most for a tax year, and that never changes
+  once the year is closed. A listed parcel is in the project that its row names, and one that no
+  change or listing names is where it was last year.
 
 ## Where the proofs stop
 
 They start from the rows that were read, and end at the cells of a statement's tables. They don't
 say that valid input is accepted. Each time a ledger is loaded, its lifetime caps and running totals
-are checked, and it's refused if it has an agreement twice. A hand edit that passes those checks,
-such as lowering what an agreement has been paid, goes unnoticed.
+are checked, and it's refused if it has an agreement twice, or one whose first tax year isn't a
+closed one. A hand edit that passes those checks, such as lowering what an agreement has been paid,
+goes unnoticed.
 
 These are only tested, by examples and by comparing generated six-year histories with a simple model:
 
@@ -124,9 +174,14 @@ These are only tested, by examples and by comparing generated six-year histories
 - How the change in revenue is divided among the adjustments' rows, the refund that each shows, and
   how their causes are worded.
 - That a year's new agreements join the ledger in the order in which they're listed.
+- Which project a new lot ends up in after all of a year's changes and listings. That's only proved
+  for one change or listing at a time.
+- That an agreement's project has been listed, and a statement's three sections on projects.
 - The order of the rows in OVERPAID FOR CLOSED YEARS, and that it has no others.
 - The fund's "To date" column, a statement's other tables, and how amounts and columns are printed.
 - Reading the input, printing and saving, the last under crashes, power cuts and two runs at once.
 
 With 20,000 parcels that are all renumbered, overpaid and appealed every year, closing 30 years took
-about 13 seconds in all and 970 MB of memory, and left a ledger of 290 MB.
+about 21 seconds in all and 960 MB of memory, and left a ledger of 290 MB. With each parcel in a
+project of its own, and 1,000 project agreements as well, it took 34 seconds and 1,160 MB, and left
+360 MB.
