@@ -285,7 +285,6 @@ fn positions_by_priority(agreements: [Agreement]) -> List<Int> {
   claim is_by_priority(result, agreements)
 
   positions: List<Int> = List.filled_by(agreements.size, at => at)
-  prove every at in 0..agreements.size { positions[at] == at and positions.has(at) }
   positions.sorted_by(at => agreements[at].terms.priority)
 }
 
