@@ -92,8 +92,8 @@ usual, and what it has no room for goes to the others, and then is surplus.
 
 A parcel is in one project at most, and listing it in another is refused. A change's new lots all
 join the project of its first-listed retired parcel that has one. That's so even where it merges
-parcels of two projects: a lot can't be shared, so the other project gets nothing from that land from
-then on. Closed years keep the membership that they had.
+parcels of two projects: a lot can't be shared, so the other project gets nothing from that land
+from then on. Closed years keep the membership that they had.
 
 A ledger from an earlier version has no projects, and can be given some. Once it has any, don't use
 an earlier version on it.
@@ -151,12 +151,12 @@ the claims are on `Ledger.after_year`.
   parcel that has overpaid contributes just what it would by paying its bill exactly.
 - **Project agreements (12).** Each has earned just what "Projects" says, from the parcels' tax as
   the run leaves it, and no payment takes it past that. In a year when it's paid, all that it has
-  ever had is within its share of the tax collected from its project's parcels. Its first tax year is
-  the one in which it joined the ledger, and never changes. No year takes the shares of a project's
-  agreements that are still under their lifetime caps past 100.
-- **Projects' parcels (13).** A parcel has one project at most for a tax year, and that never changes
-  once the year is closed. A listed parcel is in the project that its row names, and one that no
-  change or listing names is where it was last year.
+  ever had is within its share of the tax collected from its project's parcels. Its first tax year
+  is the one in which it joined the ledger, and never changes. No year takes the shares of a
+  project's agreements that are still under their lifetime caps past 100.
+- **Projects' parcels (13).** A parcel has one project at most for a tax year, and that never
+  changes once the year is closed. A listed parcel is in the project that its row names, and one
+  that no change or listing names is where it was last year.
 
 ## Where the proofs stop
 
@@ -166,7 +166,8 @@ are checked, and it's refused if it has an agreement twice, or one whose first t
 closed one. A hand edit that passes those checks, such as lowering what an agreement has been paid,
 goes unnoticed.
 
-These are only tested, by examples and by comparing generated six-year histories with a simple model:
+These are only tested, by examples and by comparing generated six-year histories with a simple
+model:
 
 - The exact tax on growth from a partly paid bill after an appeal, which is only proved to be within
   the limits above.

@@ -46,6 +46,8 @@ pub type Ledger {
   // No agreement is here twice, since each copy would be paid up to the caps.
   // allow(slow-guard): a district has hundreds of agreements at most.
   claim has_distinct_ids(@agreements)
+
+  // An agreement's first tax year has a roll.
   claim every payee in @agreements {
     if payee.earnings is some(earnings) { 1 <= earnings.since - @district.base_year <= @rolls.size }
   }

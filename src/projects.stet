@@ -139,8 +139,7 @@ pub fn listed(years: [Revenues]) -> Set<Name> {
   Set.of(years.flat_map(revenues => revenues.keys()))
 }
 
-// A project's revenue for the new tax year, this run's change in its earlier revenue, and all of
-// it.
+// A project's revenue. `closed_years` is this run's change in that of its earlier tax years.
 pub data Summary { project: Name, tax_growth: Amount, closed_years: SignedAmount, to_date: Amount }
 
 // Compares the closed years as the run found them with all the years as they are now.
