@@ -1,9 +1,9 @@
 # Notes
 
 ## Open question
-- Should `agreements.csv` be refused if its headings are nearly `project` and `share`, such as
-  `Project` and `Share`? Today they're ignored, like any extra columns. The agreement then has no
-  project, is paid from the whole district's growth, and can't be amended once the year is closed.
+- Does the board ever cut a cap below what the agreement has already been paid? That's refused,
+  since it would break rule 2 and nothing takes money back from a developer. A cut to exactly what
+  has been paid is accepted, and stops its payments.
 
 ## Rules that must always hold
 1. Splitting or merging parcels preserves their total starting value exactly.
@@ -23,6 +23,9 @@
 12. No payment takes an agreement past what it has earned from its own project's collected tax.
 13. A parcel's tax for a year counts toward one project at most, and once that year is closed, no
     split, merger or listing changes which.
+14. No cap changes without that year's statement showing the old amount and the new.
+15. An amendment changes nothing but the lifetime cap of the agreement that it names. Its other
+    terms, first tax year and claims stay, and so do earlier statements.
 
 ## Other rules
 - The district's own rules are the share of each levy that is captured, whether one parcel's loss
@@ -33,7 +36,10 @@
 - The district has one fund, with nothing reserved for a project. So an agreement that has room may
   go unpaid, behind a higher priority or a deficit.
 - An appeal can't change a frozen starting value.
-- An agreement can't be amended. More funding takes a second agreement.
+- Only an agreement's lifetime cap can be amended, and not in the year in which it's first listed.
+- Two amendments of one agreement in a year are refused, even if they agree or give the present cap.
+- A project agreement that has been paid all of its cap can't have it raised, even if its share is
+  still free. That includes one whose cap is 0, or was cut to what it had been paid.
 - Collections have no receipt numbers, so a payment that's listed twice counts twice, up to the
   parcel's bill. A reversal in a later year corrects it.
 - A bill is the value times the total mills, rounded half up to a cent. Revenue and the fee are
@@ -43,9 +49,9 @@
 - When a base or a payment is divided, odd cents go to the shares that lost most by rounding, and
   then to whichever was listed first.
 - A tax year's revenue is never below zero. A loss that's offset counts in full, paid or not.
-- A year's run applies parcel changes, then projects, assessments, collections, appeals, agreements
-  and claims, and pays last. Changes, appeals, agreements and claims go in their file's order, so a
-  withdrawal goes below the claim that it takes back.
+- A year's run applies parcel changes, then projects, assessments, collections, appeals, amendments,
+  agreements and claims, and pays last. Changes, appeals, agreements and claims go in their file's
+  order, so a withdrawal goes below the claim that it takes back.
 - A new lot may reuse any id that isn't in the district at that moment. No land enters or leaves.
 - A new lot's project comes from its change, and never from an earlier parcel that had its id.
 - A project that a merger has left with no parcels is still shown, and may be given parcels and
@@ -53,7 +59,7 @@
 - Where losses are offset, a project bears only those of its own parcels. So the projects' revenue
   may come to more than the district's.
 - An agreement's share of its project is free for a new one from the year after its lifetime cap is
-  paid, since a run pays last.
+  paid, since a run pays last. A cut to what it has been paid frees the share in that same year.
 - An appeal that lowers a bill refunds the tax that was paid above the new one. That leaves what's
   overpaid as it was.
 - The extra tax on a raised bill counts as it arrives, as a late payment. What was already paid
@@ -63,19 +69,22 @@
 - An appeal can't name the year that's being closed. Put its value in the assessments.
 - The fee is a share of revenue to date, so an appeal takes back the fee on what it removes.
 - Agreements of equal priority share in proportion to what each could take that year.
-- Unpaid claims earn no interest and never expire. Claims above a lifetime cap are shown and never
-  paid. A surplus is released even if an annual cap or a lack of room leaves claims unpaid.
+- Unpaid claims earn no interest and never expire. Claims above a lifetime cap are shown, and aren't
+  paid unless it's raised. A surplus is released even if an annual cap or a lack of room leaves
+  claims unpaid.
 - AGREEMENTS and PROJECT AGREEMENTS go by priority, with equals in the order in which they were
   first listed.
 - NEW CLAIMS shows each claim as it was read, so a withdrawal is negative.
 - An agreement may be listed again with the same terms, and is refused with any others. Its project
-  and share are terms too, and it keeps its first tax year.
+  and share are terms too, its lifetime cap is the amended one, and it keeps its first tax year.
 - Years after `last_year` close as usual, so that late tax, appeals and unpaid claims are settled.
 - Every levy that the rules name has to be listed each year, even at 0 mills.
 - Names are compared exactly, after spaces around them are trimmed. A new parcel, levy, project,
   agreement or reference is refused if it starts or ends with an unseen one, such as a no-break
   space.
-- Extra columns are ignored, but two columns can't have the same heading.
+- Extra columns are ignored, but two columns can't have the same heading. `agreements.csv` is
+  refused if a heading differs from `project` or `share` only in capitals or unseen spaces around
+  it, even beside the right one. Plain spaces and tabs around any heading are trimmed.
 - Only a wholly blank row is ignored. One that lacks a required cell is refused, in every file.
 - A CSV file with an unknown name in a year's folder is refused. So is an optional file's name with
   another ending or none, such as `appeals.xlsx`, unless `appeals.csv` is there too.
