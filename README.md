@@ -75,9 +75,12 @@ One that has neither, like the streets, is paid from the whole district's growth
     lofts,Mill Street LLC,2,100000.00,,mill,75
     streets,Public Works,2,200000.00,30000.00,,
 
-Columns with any other headings are ignored, so look for the agreement under PROJECT AGREEMENTS in
-the preview. A share is a percentage above 0, with up to four decimals. Together with those of the
-project's earlier agreements that haven't been paid their lifetime caps, it may not pass 100.
+A heading that differs from those two only in capitals or unseen spaces around it, such as
+`Project`, is refused. Other extra columns are ignored, so look for the agreement under PROJECT
+AGREEMENTS in the preview.
+
+A share is a percentage above 0, with up to four decimals. Together with those of the project's
+earlier agreements that haven't been paid their lifetime caps, it may not pass 100.
 
 A project's revenue for a tax year is worked out as the district's is, from just the parcels that it
 had that year. An agreement has **earned** its project's present revenue for the tax years since it

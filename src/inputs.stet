@@ -202,6 +202,8 @@ fn rows_of<T: csv.Csv + Owned>(input: Input, text: Str) -> List<Row<T>> {
   var reader = csv.named_reader(text, ',')
   options = csv.RecordOptions { allow_missing: optional_columns(input), trim_cells: true }
 
+  for heading in reader.names { check_heading(input, heading) }
+
   // Without this check, a file's only row could be taken for its header and never read.
   for column in csv.column_names<T>() {
     if options.allow_missing.has(column) { continue }
@@ -219,4 +221,19 @@ fn rows_of<T: csv.Csv + Owned>(input: Input, text: Str) -> List<Row<T>> {
   }
 
   rows
+}
+
+// These are all that the reader trims from a heading.
+const plain_spaces = ascii_set(" \t")
+
+// A heading that's nearly an optional column's would be passed over as an extra column.
+fn check_heading(input: Input, written: Str) {
+  heading = written.trim_chars(plain_spaces)
+  column = names.unpadded(heading).lower_ascii()
+  if heading != column and optional_columns(input).has(column) {
+    fail Mistake {
+      input,
+      message: "the heading {heading} has to be {column}, with no capitals or unseen spaces",
+    }
+  }
 }

@@ -631,6 +631,41 @@ test "a project agreement that can't be right is refused with its place" with sc
   })
 }
 
+test "a heading that's nearly project or share is refused by name" with scenarios {
+  with_example(() => {
+    close_until(2025)
+    write_agreements(2025, each("", "shop,Ada,1,9,,,\n"))
+    for (heading, column) in [
+      ("Project", "project"),
+      ("SHARE", "share"),
+      ("project\u{a0}", "project"),
+      ("\u{200b} sHare \u{feff}", "share"),
+    ] {
+      for headings in ["note, {heading} ", "{column},{heading}"] {
+        expect bad_year(2025, "agreements.csv", "project,share", headings)
+          == "agreements.csv: the heading {heading} has to be {column}, "
+            + "with no capitals or unseen spaces"
+      }
+    }
+
+    expect bad_year(2025, "agreements.csv", "share", "\"share\n\"")
+      .starts_with(`agreements.csv: the heading share\x0a has to be share`)
+  })
+}
+
+test "plain spaces around a heading are trimmed, and other extra columns are ignored"
+    with scenarios {
+  with_districts(() => {
+    edit_file("quay/2024/agreements.csv", "project,share", " project\t,\tshare ")
+    (file, headings) = each(("agreements", "Projects,sh are,\u{a0}"), ("claims", "Project,Share,"))
+    path = "quay/2024/{file}.csv"
+    text = read_file(path) else panic("there's no such file")
+    lines = text.lines()
+    write_file(path, "{lines[0]},{headings}\n" + lines[1..].map(line => "{line},a,b,c\n").join(""))
+    expect_statements("quay", 2024)
+  })
+}
+
 // In Quay, the hotel's project starts with a loss, the kiosk's share passes to the pier, appeals
 // leave the lofts and the pier with negative room, and a merger takes a project's last parcel.
 test "an agreement is paid a share of its own project's growth" with scenarios {

@@ -15,6 +15,14 @@ pub fn is_padded(name: Name) -> Bool {
   [chars.first(), chars.last()].any(end => end is some(char) and "{char}".is_blank())
 }
 
+// Trims spaces of every kind, seen or unseen.
+pub fn unpadded(text: Str) -> Text {
+  chars = text.char_list().map(char => "{char}")
+  first = chars.find_where(char => not char.is_blank()) else return ""
+  last = chars.find_last_where(char => not char.is_blank()) else panic("there's a first")
+  chars[first..=last].join("")
+}
+
 pub data Padded { name: Name }
 
 pub Padded is Shown {
@@ -32,3 +40,4 @@ pub fn check_new(name: Name) {
 expect is_printable("12-034 Café")
 expect not is_printable(" ") and not is_printable("two\nlines")
 expect is_padded("G-1\u{a0}") and is_padded("\u{feff}G-1") and not is_padded("G\u{a0}1")
+expect unpadded("\u{feff} G\u{a0}1\u{a0}\n") == "G\u{a0}1" and unpadded("\u{a0}") == ""
