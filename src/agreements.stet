@@ -2,7 +2,7 @@
 import csv
 import json { Json }
 import ./district { District }
-import ./money { Amount, Money, Percent, SignedAmount, TooLarge }
+import ./money { Amount, Money, Percent, SignedAmount, TooLarge, show }
 import ./names { Name, Year, is_padded }
 import ./projects { Revenues }
 import ./waterfall { Priority, Request, is_in_proportion }
@@ -25,6 +25,9 @@ pub Terms is csv.Csv { id as "agreement" }
 pub data Claim { agreement: Name, reference: Name, amount: SignedAmount }
 pub Claim is csv.Csv
 
+pub data Amendment { agreement: Name, lifetime_cap: Amount }
+pub Amendment is csv.Csv
+
 pub type Refusal =
   | unknown(Name)
   | terms_differ(Name)
@@ -32,6 +35,8 @@ pub type Refusal =
   | overpromised(Name)
   | repeated(Name)
   | withdraws_paid(Name)
+  | cuts_below_paid(Name, Amount)
+  | share_given_up(Name)
 
 pub Refusal is Shown {
   fn text(self) -> Text {
@@ -42,6 +47,10 @@ pub Refusal is Shown {
       :overpromised(project) => "the shares of project {project} would come to more than 100"
       :repeated(reference) => "this agreement already has a claim {reference}"
       :withdraws_paid(id) => "this withdraws more than agreement {id} has in unpaid claims"
+      :cuts_below_paid(id, paid) =>
+        "agreement {id} has been paid {show(paid)}, so its cap can't be less"
+      :share_given_up(id) =>
+        "project agreement {id} has been paid all of its cap, so that can't be raised"
     }
   }
 }
@@ -72,7 +81,7 @@ pub fn Agreement.owed(self) -> Amount {
   min(@claimed, @terms.lifetime_cap) - @paid
 }
 
-// The claims that can never be paid.
+// The claims that can't be paid unless the cap is raised.
 pub fn Agreement.over_cap(self) -> Amount { max(@claimed - @terms.lifetime_cap, 0) }
 
 // This is negative if the project's revenue has fallen since the agreement was paid from it.
@@ -131,6 +140,22 @@ fn is_free(wanted: Share, project: Name, agreements: [Agreement]) -> Bool {
   })
 
   held + wanted <= 100
+}
+
+// Gives an agreement a new lifetime cap, and returns the one that it had.
+pub fn amend(edit agreements: List<Agreement>, amendment: Amendment) -> Amount {
+  (id, cap) = (amendment.agreement, amendment.lifetime_cap)
+  edit agreement = agreements.first_where(each => each.terms.id == id) else fail Refusal.unknown(id)
+  cap_before = agreement.terms.lifetime_cap
+  if cap < agreement.paid { fail Refusal.cuts_below_paid(id, agreement.paid) }
+
+  // Its share may have gone to another agreement.
+  if agreement.terms.project is not none and agreement.paid == cap_before and cap > cap_before {
+    fail Refusal.share_given_up(id)
+  }
+
+  agreement.terms.lifetime_cap = cap
+  cap_before
 }
 
 pub fn add_claim(edit agreements: List<Agreement>, approved: Claim) {

@@ -81,3 +81,26 @@ test "earnings are rounded down once, at any size" {
   expect share_of(money.largest, 0.0001, 99.9999) == 999_998_000_001_000
   expect share_of(money.largest, 100, 100) == 0
 }
+
+fn new_cap(lifetime_cap: Amount) -> Amendment { Amendment { agreement: "hotel", lifetime_cap } }
+
+test "a cap may be cut to what has been paid and no lower, and raised again" {
+  var agreements = with_claim(130)
+  _ = pay(edit agreements, 20)
+  expect amend(edit agreements, new_cap(19.99)) fails Refusal.cuts_below_paid("hotel", 20)
+  expect amend(edit agreements, new_cap(20)) == 100
+  expect agreements[0].owed() == 0 and agreements[0].over_cap() == 110
+  expect pay(edit agreements, 999) == [0]
+  expect amend(edit agreements, new_cap(money.largest)) == 20
+  expect agreements[0].owed() == 110 and agreements[0].over_cap() == 0
+  expect pay(edit agreements, 999) == [60]
+}
+
+test "a project agreement that's cut to what it has been paid gives up its share for good" {
+  var agreements = List<Agreement>()
+  list(edit agreements, Terms { ..hotel, project: "inn", share: 100 })
+  expect amend(edit agreements, new_cap(0)) == 100
+  expect amend(edit agreements, new_cap(0)) == 0
+  expect amend(edit agreements, new_cap(0.01)) fails Refusal.share_given_up("hotel")
+  expect list(edit agreements, Terms { ..hotel, id: "shop", project: "inn", share: 100 }) succeeds
+}

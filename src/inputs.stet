@@ -2,7 +2,7 @@
 import csv
 import io
 import json
-import ./agreements { Claim, Terms }
+import ./agreements { Amendment, Claim, Terms }
 import ./district { District }
 import ./levies { Levy }
 import ./money { Amount, Percent, SignedAmount }
@@ -19,6 +19,7 @@ pub table Input | file_name: Str {
   changes       | "changes.csv"
   projects      | "projects.csv"
   appeals       | "appeals.csv"
+  amendments    | "amendments.csv"
   agreements    | "agreements.csv"
   claims        | "claims.csv"
 }
@@ -76,6 +77,7 @@ pub data Records {
   changes: List<Row<Change>>,
   projects: List<Row<Listing>>,
   appeals: List<Row<Appeal>>,
+  amendments: List<Row<Amendment>>,
   agreements: List<Row<Terms>>,
   claims: List<Row<Claim>>,
 }
@@ -120,6 +122,7 @@ pub fn read_records(folder: Path) -> Records {
     changes: gather(optional<ChangePart>(folder, :changes)),
     projects: optional<Listing>(folder, :projects),
     appeals: optional<Appeal>(folder, :appeals),
+    amendments: optional<Amendment>(folder, :amendments),
     agreements: optional<Terms>(folder, :agreements),
     claims: optional<Claim>(folder, :claims),
   }

@@ -5,6 +5,7 @@ import ./agreements {
   has_distinct_ids, keeps_annual_caps, keeps_priority, leaves_anyone_short, new_ones_start_in,
   paid_since, shares_fairly, shares_fit, total_paid,
 }
+import ./amendments
 import ./district { District }
 import ./fund { Totals, receipts, total_fees, total_revenue }
 import ./inputs { Assessment, Collection, Mistake, Opening, Records, Row }
@@ -310,6 +311,7 @@ pub fn Ledger.after_year(take self, year: Year, records: Records) -> Ledger {
   prove has_projects(@rolls[old @rolls.size], old @rolls, records)
   revenues = @rolls.map(projects.revenues_on)
 
+  cap_changes = amendments.apply(edit @agreements, records.amendments)
   update_agreements(edit @agreements, @district, year, revenues, records)
   prove every payee in @agreements { has_earned(payee, @district, @rolls) } by {
     earned_from_rolls(payee, @district, revenues, @rolls)
@@ -347,6 +349,7 @@ pub fn Ledger.after_year(take self, year: Year, records: Records) -> Ledger {
     payout,
     agreements: @agreements,
     projects: projects.summaries(opening_revenues, revenues),
+    cap_changes,
     claims: records.claims.map(row => row.value),
     late,
     appeals,

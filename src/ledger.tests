@@ -139,6 +139,7 @@ fn History.begin_year(edit self) -> Records {
     changes,
     projects: listings,
     appeals: [],
+    amendments: [],
     agreements: List.filled_by(@model.deals.size, at => row(@terms(at))),
     claims: List.filled_by(@below(2 * @model.deals.size), _ => row(@new_claim())),
   }
@@ -419,6 +420,7 @@ fn largest_bill(tax_year: Year) -> Records {
     changes: [],
     projects: [],
     appeals: [],
+    amendments: [],
     agreements: [],
     claims: [],
   }

@@ -708,6 +708,64 @@ test "an older ledger can be given projects, which get nothing from its closed y
   })
 }
 
+fn write_amendments(year: Year, rows: Str) {
+  write_file("{year}/amendments.csv", "agreement,lifetime_cap\n{rows}")
+}
+
+test "an amendment that can't be right is refused with its place" with scenarios {
+  with_example(() => {
+    write_amendments(2025, "garage,100000\nfacades,25000\n")
+    write_agreements(2025, "shop,Ada,1,9,,,\n")
+    close_until(2025)
+    for (row, mistake) in [
+      ("shed,1", "there's no agreement shed"),
+      ("shop,9", "there's no agreement shop"),
+      ("garage,100000", "agreement garage is listed twice"),
+      ("garage,110000", "agreement garage is listed twice"),
+      (
+        "mill-lofts,29999.99",
+        "agreement mill-lofts has been paid 30,000.00, so its cap can't be less",
+      ),
+      (",1", "agreement: can't be blank or hold control characters"),
+    ] {
+      expect bad_year(2025, "amendments.csv", "facades,25000", row)
+        == "amendments.csv line 3: {mistake}"
+    }
+
+    for cap in ["", "-1", "25000.001", "1000000000000000.01"] {
+      expect bad_year(2025, "amendments.csv", "25000", cap)
+        .starts_with("amendments.csv line 3: lifetime_cap:")
+    }
+
+    expect bad_year(2025, "amendments.csv", "lifetime_cap", "cap")
+      == "amendments.csv: there's no column lifetime_cap"
+    rename_file("2025/amendments.csv", "2025/amendments.xlsx")
+    expect run_command("close ledger 2025 2025") == stray("amendments.xlsx")
+  })
+}
+
+test "an amendment that gives the present cap does nothing" with scenarios {
+  with_example(() => {
+    write_amendments(2025, each("", ",\n garage , 100000.00 \n"))
+    expect_example_statements()
+  })
+}
+
+test "an older ledger's agreements can be amended" with scenarios {
+  with_example(() => {
+    write_file("ledger", older_ledger)
+    write_year(2027)
+    write_amendments(2027, "mill-lofts,80000\n")
+    previewed = output_of("preview ledger 2027 2027")
+    statement = output_of("close ledger 2027 2027")
+    expect previewed == "PREVIEW: nothing has been saved\n\n{statement}"
+    expect rows_of(statement, "CAP AMENDMENTS") == ["mill-lofts 70,000.00 80,000.00"]
+    expect line_of(statement, "mill-lofts")
+      == "Mill Street LLC 1 80,000.00 0.00 63,266.67 16,733.33 5,000.00"
+    expect output_of("statement ledger 2025") == statement_2025
+  })
+}
+
 test "a preview shows the statement and saves nothing" with scenarios {
   with_example(() => {
     close_until(2025)

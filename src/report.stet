@@ -1,6 +1,7 @@
 // Lays out what the program prints.
 import unicode
 import ./agreements { Agreement, Claim, total_paid }
+import ./amendments { CapChange }
 import ./fund { Payout, Totals }
 import ./levies { Rate, Rates }
 import ./money { Amount, Money, show }
@@ -20,6 +21,7 @@ pub data Figures {
   payout: Payout,
   agreements: [Agreement],
   projects: List<Summary>,
+  cap_changes: List<CapChange>,
   claims: List<Claim>,
   late: List<Adjustment>,
   appeals: List<Adjustment>,
@@ -203,6 +205,7 @@ pub fn statement(figures: Figures) -> Text {
     + agreements_section(figures.agreements, figures.payout.payments)
     + project_agreements_section(figures.agreements)
     + projects_section(figures.projects)
+    + cap_changes_section(figures.cap_changes)
     + claims_section(figures.claims)
     + adjustments_section(figures.late + figures.appeals)
     + overpayments_section(figures.overpayments)
@@ -321,6 +324,15 @@ fn projects_section(summaries: [Summary]) -> Text {
   }
 
   section("Projects", rows, words: 1)
+}
+
+fn cap_changes_section(changes: [CapChange]) -> Text {
+  var rows: List<List<Text>> = [["Agreement", "Cap before", "Cap now"]]
+  for each in changes {
+    rows.push([each.agreement, show(each.before), show(each.now)])
+  }
+
+  section("Cap amendments", rows, words: 1)
 }
 
 fn claims_section(claims: [Claim]) -> Text {
