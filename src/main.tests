@@ -744,6 +744,44 @@ test "an amendment that can't be right is refused with its place" with scenarios
   })
 }
 
+// In Wharf, the garage's cap is raised once it's paid in full, the lofts' is raised as they make a
+// new claim, and the streets' is cut. The kiosk's can't be raised, and its share goes to the pier.
+test "a new cap applies from this year's payments on" with scenarios {
+  with_districts(() => {
+    expect_statements("wharf", 2024)
+    expect run_command("close ledger 2025 wharf/draft3") == refused(
+      "amendments.csv line 2: "
+        + "project agreement kiosk has been paid all of its cap, so that can't be raised"
+    )
+    expect run_command("close ledger 2025 wharf/draft4")
+      == refused("amendments.csv line 3: agreement garage is listed twice")
+    expect_printed("close ledger 2025", "wharf/2025")
+    expect run_command("close ledger 2026 wharf/draft6") == refused(
+      "agreements.csv line 2: agreement garage is already in the ledger with other terms"
+    )
+    expect run_command("close ledger 2026 wharf/draft7") == refused(
+      "agreements.csv: the heading Project has to be project, with no capitals or unseen spaces"
+    )
+    expect_printed("close ledger 2026", "wharf/2026")
+    expect output_of("statement ledger 2024") == read_file("wharf/2024/printed.txt")
+  })
+}
+
+test "a share that a cut frees can go to one of that year's new agreements" with scenarios {
+  with_districts(() => {
+    expect_statements("wharf", 2025)
+    edit_file("wharf/2026/agreements.csv", "quay,50", "mill,100")
+    edit_file("wharf/2026/amendments.csv", "garage,30000.00", "lofts,24000")
+    command = "close ledger 2026 wharf/2026"
+    expect refusal(command, "wharf/2026/amendments.csv", "24000", "24000.01")
+      == "agreements.csv line 2: the shares of project mill would come to more than 100"
+    expect rows_of(output_of(command), "PROJECT AGREEMENTS")[1..] == [
+      "lofts mill 80 2024 36,000.00 24,000.00 12,000.00",
+      "pier mill 100 2026 15,000.00 15,000.00 0.00",
+    ]
+  })
+}
+
 test "an amendment that gives the present cap does nothing" with scenarios {
   with_example(() => {
     write_amendments(2025, each("", ",\n garage , 100000.00 \n"))

@@ -1,0 +1,3 @@
+project,parcel
+quay,K
+mill,L

@@ -1,0 +1,2 @@
+agreement,developer,priority,lifetime_cap,annual_cap
+garage,Park Co,1,30000.00,

@@ -1,0 +1,2 @@
+agreement,reference,amount
+lofts,L-2,15000.00

@@ -1,0 +1,2 @@
+agreement,lifetime_cap
+garage,30000.00

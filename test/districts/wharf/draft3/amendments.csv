@@ -1,0 +1,2 @@
+agreement,lifetime_cap
+kiosk,5000.00

@@ -1,0 +1,3 @@
+levy,mills
+City,20
+Schools,20

@@ -1,0 +1,1 @@
+{"name": "Depot District", "base_year": 2023, "capture": {"City": 100}, "losses": "offset", "partial_payments": "pro_rata", "admin_fee": 0, "surplus": "released"}
