@@ -1,6 +1,6 @@
 // Runs generated histories through the ledger and through the model, and compares the statements.
 import random
-import ./agreements { Claim, Terms }
+import ./agreements { Amendment, Claim, Terms }
 import ./inputs { Appeal, Collection }
 import ./levies { Levy }
 import ./model { Deal, Lot, Model, Rules, Stake, TaxYear, apportion }
@@ -123,6 +123,7 @@ fn History.begin_year(edit self) -> Records {
   var year = TaxYear { city_mills: @below(30), school_mills: @below(30), lots: @model.lots }
   for edit lot in year.lots { lot.assessed = @below(3_000_000) }
   @model.years.push(year)
+  amended = @amendments()
   for _ in 0..@below(3) { @add_project_deal() }
 
   Records {
@@ -139,10 +140,30 @@ fn History.begin_year(edit self) -> Records {
     changes,
     projects: listings,
     appeals: [],
-    amendments: [],
+    amendments: amended,
     agreements: List.filled_by(@model.deals.size, at => row(@terms(at))),
     claims: List.filled_by(@below(2 * @model.deals.size), _ => row(@new_claim())),
   }
+}
+
+// Some of the earlier years' deals, in any order, get the same cap, the lowest one or any other.
+fn History.amendments(edit self) -> List<Row<Amendment>> {
+  if @model.years.size == 1 { return [] }
+  var unamended = List.filled_by(@model.deals.size, at => at)
+  List.filled_by(@below(4), _ => {
+    drawn = @below(unamended.size)
+    at = unamended.remove(drawn)
+    deal = @model.deals[at]
+    cap = match @below(6) {
+      _ if deal.stake is not none and deal.paid == deal.cap => deal.cap
+      0 => deal.cap
+      1 => deal.paid
+      else => deal.paid + @below(50_000)
+    }
+
+    @model.deals[at].cap = cap
+    row(Amendment { agreement: "deal{at}", lifetime_cap: dollars(cap) })
+  })
 }
 
 fn History.terms(self, at: Int) -> Terms {
@@ -304,6 +325,20 @@ fn expect_agreement_order(statement: Str, model: Model) {
   expect section_lines(statement, "AGREEMENTS").map(line => line.words) == expected
 }
 
+fn expect_cap_changes(statement: Str, before: Model, rows: [Row<Amendment>]) {
+  var lines = List<Line>()
+  for each in rows {
+    for at, deal in before.deals {
+      now = each.value.lifetime_cap.units
+      if each.value.agreement == "deal{at}" and now != deal.cap {
+        lines.push(Line { words: "deal{at}", amounts: [deal.cap, now] })
+      }
+    }
+  }
+
+  expect section_lines(statement, "CAP AMENDMENTS") == lines
+}
+
 fn expect_claims(statement: Str, rows: [Row<Claim>]) {
   lines = rows.map(each => Line {
     words: "{each.value.agreement} {each.value.reference}",
@@ -367,6 +402,7 @@ test "six years of statements match a simple model" (rules: Rules, seed: u64) {
     expect amounts(statement, "Appeals of") == [after.closed_revenue() - before_appeals]
     expect section_lines(statement, "ADJUSTMENTS FOR CLOSED YEARS") == history.adjustments
     expect_agreement_order(statement, after)
+    expect_cap_changes(statement, before, records.amendments)
     expect_claims(statement, records.claims)
     expect_overpayments(statement, before, after)
     expect_payout(statement, before, after)
