@@ -144,6 +144,24 @@ fn is_free(wanted: Share, project: Name, agreements: [Agreement]) -> Bool {
 
 // Gives an agreement a new lifetime cap, and returns the one that it had.
 pub fn amend(edit agreements: List<Agreement>, amendment: Amendment) -> Amount {
+  claim differ_only_in_caps(old agreements, agreements)
+  claim if succeeds and has_distinct_ids(old agreements) {
+    every at, before in old agreements {
+      if before.terms.id == amendment.agreement {
+        agreements[at].terms.lifetime_cap == amendment.lifetime_cap
+          and result == before.terms.lifetime_cap
+      } else {
+        agreements[at].terms.lifetime_cap == before.terms.lifetime_cap
+      }
+    }
+  }
+
+  claim if succeeds {
+    any each in old agreements { each.terms.id == amendment.agreement }
+  }
+
+  claim takes_no_share_back(old agreements, agreements)
+
   (id, cap) = (amendment.agreement, amendment.lifetime_cap)
   edit agreement = agreements.first_where(each => each.terms.id == id) else fail Refusal.unknown(id)
   cap_before = agreement.terms.lifetime_cap
@@ -280,12 +298,25 @@ pub spec fn total_paid(agreements: [Agreement]) -> Money { agreements.sum(each =
 // reference forgotten.
 pub spec fn continues(before: [Agreement], after: [Agreement]) -> Bool {
   before.size <= after.size and every at in 0..before.size {
-    after[at].terms == before[at].terms
-      and after[at].earnings?.since == before[at].earnings?.since
-      and after[at].paid >= before[at].paid
-      and every reference: Name {
-        if before[at].references.has(reference) { after[at].references.has(reference) }
-      }
+    after[at].terms == before[at].terms and keeps_history(before[at], after[at])
+  }
+}
+
+pub spec fn keeps_history(before: Agreement, after: Agreement) -> Bool {
+  after.earnings?.since == before.earnings?.since
+    and after.paid >= before.paid
+    and every reference: Name {
+      if before.references.has(reference) { after.references.has(reference) }
+    }
+}
+
+pub spec fn differ_only_in_caps(before: [Agreement], after: [Agreement]) -> Bool {
+  before.size == after.size and every at, was in before {
+    after[at].terms == Terms { ..was.terms, lifetime_cap: after[at].terms.lifetime_cap }
+      and after[at].claimed == was.claimed
+      and after[at].paid == was.paid
+      and identical(after[at].references, was.references)
+      and after[at].earnings == was.earnings
   }
 }
 
@@ -305,8 +336,17 @@ pub spec fn shares_fit(agreements: [Agreement]) -> Bool {
   every project: Name { agreements.sum(each => each.share_held_in(project)) <= 100 }
 }
 
+// No agreement holds a share that it had given up.
+pub spec fn takes_no_share_back(before: [Agreement], after: [Agreement]) -> Bool {
+  before.size == after.size and every at, was in before {
+    every project: Name {
+      after[at].share_held_in(project) <= was.share_held_in(project)
+    }
+  }
+}
+
 pub proof fn shares_still_fit(before: [Agreement], after: [Agreement]) {
-  require continues(before, after), before.size == after.size
+  require takes_no_share_back(before, after)
   claim if shares_fit(before) { shares_fit(after) }
 
   prove every project: Name {

@@ -1,5 +1,8 @@
 // Applies a year's amendments to the agreements' lifetime caps.
-import ./agreements { Agreement, Amendment }
+import ./agreements {
+  Agreement, Amendment, Terms, differ_only_in_caps, has_distinct_ids, keeps_history, shares_fit,
+  takes_no_share_back, total_paid,
+}
 import ./inputs { Row }
 import ./money { Amount }
 import ./names { Name }
@@ -8,8 +11,21 @@ pub data CapChange { agreement: Name, before: Amount, now: Amount }
 
 // Returns the caps that changed, in the rows' order.
 pub fn apply(edit payees: List<Agreement>, rows: [Row<Amendment>]) -> List<CapChange> {
+  claim differ_only_in_caps(old payees, payees) and total_paid(payees) == total_paid(old payees)
+  claim if succeeds and has_distinct_ids(old payees) {
+    continues_as_amended(old payees, payees, rows)
+  }
+
+  claim if succeeds and shares_fit(old payees) { shares_fit(payees) }
+
   var named = Set<Name>(), changes = List<CapChange>()
-  for row in rows {
+  for done, row in rows {
+    invariant differ_only_in_caps(old payees, payees) and takes_no_share_back(old payees, payees)
+    invariant every earlier in rows[..done] { named.has(earlier.value.agreement) }
+    invariant if has_distinct_ids(old payees) {
+      continues_as_amended(old payees, payees, rows[..done])
+    }
+
     Amendment { agreement, lifetime_cap } = row.value
     if named.has(agreement) { fail row.mistake("agreement {agreement} is listed twice") }
     named.add(agreement)
@@ -20,5 +36,26 @@ pub fn apply(edit payees: List<Agreement>, rows: [Row<Amendment>]) -> List<CapCh
     }
   }
 
+  proof agreements.shares_still_fit(old payees, payees)
   changes
+}
+
+// Every agreement is still there with its history, and with its terms as the rows leave them.
+pub spec fn continues_as_amended(
+  before: [Agreement],
+  after: [Agreement],
+  rows: [Row<Amendment>],
+) -> Bool {
+  before.size <= after.size and every at, was in before {
+    are_amended(was.terms, after[at].terms, rows) and keeps_history(was, after[at])
+  }
+}
+
+// The lifetime cap is the one in the agreement's row, if it has one, and nothing else has changed.
+spec fn are_amended(before: Terms, after: Terms, rows: [Row<Amendment>]) -> Bool {
+  after == Terms { ..before, lifetime_cap: after.lifetime_cap }
+    and (after == before or any row in rows { row.value.agreement == before.id })
+    and every row in rows {
+      if row.value.agreement == before.id { after.lifetime_cap == row.value.lifetime_cap }
+    }
 }

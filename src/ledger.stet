@@ -1,11 +1,11 @@
 // All that's remembered from one yearly run to the next, and the run itself.
 import json { Json }
 import ./agreements {
-  Agreement, Claim, Terms, adds_no_padded_name, claimed_since, continues, has_counted,
-  has_distinct_ids, keeps_annual_caps, keeps_priority, leaves_anyone_short, new_ones_start_in,
-  paid_since, shares_fairly, shares_fit, total_paid,
+  Agreement, Claim, Terms, adds_no_padded_name, claimed_since, has_counted, has_distinct_ids,
+  keeps_annual_caps, keeps_priority, leaves_anyone_short, new_ones_start_in, paid_since,
+  shares_fairly, shares_fit, total_paid,
 }
-import ./amendments
+import ./amendments { CapChange, continues_as_amended }
 import ./district { District }
 import ./fund { Totals, receipts, total_fees, total_revenue }
 import ./inputs { Assessment, Collection, Mistake, Opening, Records, Row }
@@ -179,8 +179,11 @@ pub fn Ledger.after_year(take self, year: Year, records: Records) -> Ledger {
         == records.levies.sum(row => levies.captured_mills(result.district, year, row.value))
   }
 
-  // Agreements keep their terms and payments, and so their caps (rule 2).
-  claim if succeeds { continues(old @agreements, result.agreements) }
+  // Agreements keep their payments, and their terms but for the amended caps (rules 2 and 15).
+  claim if succeeds {
+    continues_as_amended(old @agreements, result.agreements, records.amendments)
+  }
+
   claim if succeeds { has_listed_terms(result.agreements, records) }
   claim if succeeds { keeps_annual_caps(old @agreements, result.agreements) }
   claim agreements.pay.calls.size <= 1  // So an annual cap holds for the whole year.
@@ -311,8 +314,7 @@ pub fn Ledger.after_year(take self, year: Year, records: Records) -> Ledger {
   prove has_projects(@rolls[old @rolls.size], old @rolls, records)
   revenues = @rolls.map(projects.revenues_on)
 
-  cap_changes = amendments.apply(edit @agreements, records.amendments)
-  update_agreements(edit @agreements, @district, year, revenues, records)
+  cap_changes = update_agreements(edit @agreements, @district, year, revenues, records)
   prove every payee in @agreements { has_earned(payee, @district, @rolls) } by {
     earned_from_rolls(payee, @district, revenues, @rolls)
   }
@@ -577,18 +579,20 @@ proof fn earnings_are_collected(payee: Agreement, district: District, rolls: [Ro
   }
 }
 
-// Adds the year's agreements and claims, and brings what each has earned up to date.
+// Applies the year's amendments, adds its agreements and claims, and brings what each has earned up
+// to date. It returns the caps that changed.
 fn update_agreements(
   edit payees: List<Agreement>,
   district: District,
   year: Year,
   revenues: [Revenues],
   records: Records,
-) {
-  claim continues(old payees, payees) and total_paid(payees) == total_paid(old payees)
+) -> List<CapChange> {
+  claim payees.size >= old payees.size and total_paid(payees) == total_paid(old payees)
   claim every at in 0..payees.size { paid_since(old payees, payees, at) == 0 }
   claim if succeeds and has_distinct_ids(old payees) {
     has_distinct_ids(payees)
+      and continues_as_amended(old payees, payees, records.amendments)
       and keeps_claims(old payees, payees, records.claims)
       and counts_once(old payees, payees, records.claims)
   }
@@ -601,8 +605,11 @@ fn update_agreements(
     every payee in payees { payee.has_earned_from(district, revenues) }
   }
 
+  cap_changes = amendments.apply(edit payees, records.amendments)
+  spec amended = payees
   listed_projects = projects.listed(revenues)
   for row in records.agreements {
+    invariant agreements.continues(amended, payees)
     invariant every at in 0..payees.size { claimed_since(old payees, payees, at) == 0 }
 
     agreements.register(edit payees, row.value, year, listed_projects) catch e {
@@ -612,8 +619,11 @@ fn update_agreements(
 
   spec registered = payees
   for done, row in records.claims {
+    invariant agreements.continues(registered, payees)
     invariant if has_distinct_ids(old payees) {
-      has_distinct_ids(payees) and keeps_claims(old payees, payees, records.claims[..done])
+      has_distinct_ids(payees)
+        and keeps_claims(old payees, payees, records.claims[..done])
+        and counts_once(old payees, payees, records.claims[..done])
     }
 
     agreements.add_claim(edit payees, row.value) catch e { fail row.mistake("{e}") }
@@ -621,4 +631,5 @@ fn update_agreements(
 
   agreements.update_earnings(edit payees, district, revenues)
   proof agreements.shares_still_fit(registered, payees)
+  cap_changes
 }
