@@ -16,6 +16,10 @@ pub fn apply(edit payees: List<Agreement>, rows: [Row<Amendment>]) -> List<CapCh
     continues_as_amended(old payees, payees, rows)
   }
 
+  claim if succeeds and has_distinct_ids(old payees) {
+    lists_changed_caps(result, old payees, payees)
+  }
+
   claim if succeeds and shares_fit(old payees) { shares_fit(payees) }
 
   var named = Set<Name>(), changes = List<CapChange>()
@@ -24,6 +28,7 @@ pub fn apply(edit payees: List<Agreement>, rows: [Row<Amendment>]) -> List<CapCh
     invariant every earlier in rows[..done] { named.has(earlier.value.agreement) }
     invariant if has_distinct_ids(old payees) {
       continues_as_amended(old payees, payees, rows[..done])
+        and lists_changed_caps(changes, old payees, payees)
     }
 
     Amendment { agreement, lifetime_cap } = row.value
@@ -38,6 +43,21 @@ pub fn apply(edit payees: List<Agreement>, rows: [Row<Amendment>]) -> List<CapCh
 
   proof agreements.shares_still_fit(old payees, payees)
   changes
+}
+
+// Each agreement whose cap has changed is listed, with the old amount and the new.
+pub spec fn lists_changed_caps(
+  listed: [CapChange],
+  before: [Agreement],
+  after: [Agreement],
+) -> Bool {
+  before.size <= after.size and every at, was in before {
+    after[at].terms.lifetime_cap == was.terms.lifetime_cap or any each in listed {
+      each.agreement == was.terms.id
+        and each.before == was.terms.lifetime_cap
+        and each.now == after[at].terms.lifetime_cap
+    }
+  }
 }
 
 // Every agreement is still there with its history, and with its terms as the rows leave them.

@@ -5,7 +5,7 @@ import ./agreements {
   keeps_annual_caps, keeps_priority, leaves_anyone_short, new_ones_start_in, paid_since,
   shares_fairly, shares_fit, total_paid,
 }
-import ./amendments { CapChange, continues_as_amended }
+import ./amendments { CapChange, continues_as_amended, lists_changed_caps }
 import ./district { District }
 import ./fund { Totals, receipts, total_fees, total_revenue }
 import ./inputs { Assessment, Collection, Mistake, Opening, Records, Row }
@@ -155,6 +155,12 @@ pub fn Ledger.after_year(take self, year: Year, records: Records) -> Ledger {
     every at, before in old @rolls {
       report.has_overpaid_changes(text, before, result.rolls[at], result.district.first_year() + at)
     }
+  }
+
+  // No cap changes without the statement showing the old amount and the new (rule 14).
+  claim if succeeds {
+    text = result.statements[old @statements.size]
+    report.has_changed_caps(text, old @agreements, result.agreements)
   }
 
   // Changes keep the total base, and the bases that they don't name (rule 1).
@@ -593,6 +599,7 @@ fn update_agreements(
   claim if succeeds and has_distinct_ids(old payees) {
     has_distinct_ids(payees)
       and continues_as_amended(old payees, payees, records.amendments)
+      and lists_changed_caps(result, old payees, payees)
       and keeps_claims(old payees, payees, records.claims)
       and counts_once(old payees, payees, records.claims)
   }

@@ -152,6 +152,24 @@ pub spec fn has_overpaid_changes(text: Str, before: Roll, after: Roll, tax_year:
   }
 }
 
+spec fn shows_cap_change(row: [Text], id: Name, before: Amount, now: Amount) -> Bool {
+  row.size == 3 and row[0] == id and row[1] == show(before) and row[2] == show(now)
+}
+
+spec fn has_cap_change(text: Str, id: Name, before: Amount, now: Amount) -> Bool {
+  any unicode.format_table(rows, _) returned laid_out {
+    text.contains(laid_out) and any row in rows { shows_cap_change(row, id, before, now) }
+  }
+}
+
+// Each agreement whose lifetime cap has changed has a row, with the old amount and the new.
+pub spec fn has_changed_caps(text: Str, before: [Agreement], after: [Agreement]) -> Bool {
+  before.size <= after.size and every at, was in before {
+    now = after[at].terms.lifetime_cap
+    now == was.terms.lifetime_cap or has_cap_change(text, was.terms.id, was.terms.lifetime_cap, now)
+  }
+}
+
 // Each agreement has a row with what it's paid now and to date, and all its unpaid claims.
 spec fn has_agreements(text: Str, agreements: [Agreement], payments: [Amount]) -> Bool {
   agreements.is_empty() or any unicode.format_table(rows, _) returned laid_out {
@@ -191,6 +209,12 @@ pub fn statement(figures: Figures) -> Text {
   claim if succeeds { has_fund(result, figures) }
   claim if succeeds {
     has_agreements(result, figures.agreements, figures.payout.payments)
+  }
+
+  claim if succeeds {
+    every each in figures.cap_changes {
+      has_cap_change(result, each.agreement, each.before, each.now)
+    }
   }
 
   claim if succeeds { has_claims(result, figures.claims) }
@@ -327,6 +351,10 @@ fn projects_section(summaries: [Summary]) -> Text {
 }
 
 fn cap_changes_section(changes: [CapChange]) -> Text {
+  claim every each in changes {
+    has_cap_change(result, each.agreement, each.before, each.now)
+  }
+
   var rows: List<List<Text>> = [["Agreement", "Cap before", "Cap now"]]
   for each in changes {
     rows.push([each.agreement, show(each.before), show(each.now)])
