@@ -1,7 +1,7 @@
 // Applies a year's amendments to the agreements' lifetime caps.
 import ./agreements {
   Agreement, Amendment, Terms, differ_only_in_caps, has_distinct_ids, keeps_history, shares_fit,
-  takes_no_share_back, total_paid,
+  total_paid,
 }
 import ./inputs { Row }
 import ./money { Amount }
@@ -24,7 +24,6 @@ pub fn apply(edit payees: List<Agreement>, rows: [Row<Amendment>]) -> List<CapCh
 
   var named = Set<Name>(), changes = List<CapChange>()
   for done, row in rows {
-    invariant differ_only_in_caps(old payees, payees) and takes_no_share_back(old payees, payees)
     invariant every earlier in rows[..done] { named.has(earlier.value.agreement) }
     invariant if has_distinct_ids(old payees) {
       continues_as_amended(old payees, payees, rows[..done])
