@@ -2,8 +2,8 @@
 
 Carries a redevelopment district's frozen property values through parcel splits and mergers, works
 out each year's tax on the growth above them, and pays it to capped reimbursement agreements by
-priority. An agreement can be limited to a share of its own project's growth. Appeals and late
-payments for closed years appear as adjustments in the current one.
+priority. An agreement can be limited to a share of its own project's growth, and its lifetime cap
+can be amended. Appeals and late payments for closed years appear as adjustments in the current one.
 
 ## Running it
 
@@ -47,6 +47,7 @@ Each year's folder needs the first three of these, and may have the rest:
 | `changes.csv` | `change,action,parcel,weight` | Each change pools the bases of the parcels it `retire`s, and divides them by weight (such as acres) among those it `create`s. |
 | `projects.csv` | `project,parcel` | Puts a parcel in a project from this tax year on. Name it as it is after this year's changes. |
 | `appeals.csv` | `parcel,tax_year,new_value` | Name the parcel as it was in that closed year. The refund is worked out for you, so don't also list it as a collection. |
+| `amendments.csv` | `agreement,lifetime_cap` | A new lifetime cap, higher or lower, for an agreement from an earlier year. |
 | `agreements.csv` | `agreement,developer,priority,lifetime_cap,annual_cap` | New agreements. Priority 1 is paid first. `annual_cap` may be blank. It may also have the columns `project` and `share`. |
 | `claims.csv` | `agreement,reference,amount` | Newly approved costs, each with its own reference. A negative amount withdraws unpaid claims. |
 
@@ -101,6 +102,34 @@ from then on. Closed years keep the membership that they had.
 A ledger from an earlier version has no projects, and can be given some. Once it has any, don't use
 an earlier version on it.
 
+## Amending a cap
+
+To raise the garage's lifetime cap and cut the streets', list their new caps in `amendments.csv`:
+
+    agreement,lifetime_cap
+    garage,30000.00
+    streets,60000.50
+
+That year's statement then has a row for each cap that changed:
+
+    CAP AMENDMENTS
+    Agreement  Cap before    Cap now
+    garage      20,000.00  30,000.00
+    streets    200,000.00  60,000.50
+
+The new cap applies from this year's payments on, and decides which claims, old or new, are Unpaid
+and which are Over cap, as in [this statement](test/districts/wharf/2025/printed.txt). If
+`agreements.csv` lists the agreement again, in this year or a later one, it has to give the new cap.
+
+A row that gives the present cap does nothing. These are refused:
+
+- An agreement that isn't from an earlier year, or that has two rows.
+- A cap below what the agreement has already been paid, since nothing is given back. To stop its
+  payments, give its "Paid to date".
+- Raising the cap of a project agreement that has been paid all of it, since its share may have gone
+  to another. So cutting a project agreement's cap to its "Paid to date" frees its share at once,
+  and can't be undone.
+
 ## Overpayments
 
 What a parcel has overpaid for a tax year is its payments, less reversals and appeal refunds, less
@@ -122,8 +151,8 @@ the claims are on `Ledger.after_year`.
   district's parcels, each with its base and the value that was read. Once closed, it keeps its
   parcels, bases and rates.
 - **Caps (2).** No agreement is paid more than its lifetime cap, its annual cap or its claims.
-  Closing a year never drops an agreement, changes its terms or forgets a payment to it. No
-  agreement counts the same reference twice, in one year or in several.
+  Closing a year never drops an agreement, forgets a payment to it or changes any of its terms but
+  the lifetime cap. No agreement counts the same reference twice, in one year or in several.
 - **Collected tax (3).** In any year when money is paid or released, revenue to date covers the fee
   and all that has ever gone out. Revenue is the captured levies' share of the parcels' tax on
   growth, and nothing is captured after `last_year`. No parcel contributes more than it has paid,
@@ -160,6 +189,10 @@ the claims are on `Ledger.after_year`.
 - **Projects' parcels (13).** A parcel has one project at most for a tax year, and that never
   changes once the year is closed. A listed parcel is in the project that its row names, and one
   that no change or listing names is where it was last year.
+- **Amendments (14 and 15).** An earlier year's agreement gets the lifetime cap in its amendment,
+  and keeps the one that it had if it has none. Amending changes nothing else about any agreement.
+  Whenever a cap changes, that year's statement has a row with the agreement, the old amount and the
+  new.
 
 ## Where the proofs stop
 
@@ -181,11 +214,13 @@ model:
 - Which project a new lot ends up in after all of a year's changes and listings. That's only proved
   for one change or listing at a time.
 - That an agreement's project has been listed, and a statement's three sections on projects.
-- The order of the rows in OVERPAID FOR CLOSED YEARS, and that it has no others.
+- That an amendment is refused if its agreement is unknown or has two rows.
+- The order of the rows in OVERPAID FOR CLOSED YEARS and CAP AMENDMENTS, and that they have no
+  others.
 - The fund's "To date" column, a statement's other tables, and how amounts and columns are printed.
 - Reading the input, printing and saving, the last under crashes, power cuts and two runs at once.
 
 With 20,000 parcels that are all renumbered, overpaid and appealed every year, closing 30 years took
 about 21 seconds in all and 960 MB of memory, and left a ledger of 290 MB. With each parcel in a
-project of its own, and 1,000 project agreements as well, it took 34 seconds and 1,160 MB, and left
-360 MB.
+project of its own, 1,000 project agreements as well, and every cap amended each year, it took 34
+seconds and 1,150 MB, and left 360 MB.
