@@ -144,48 +144,49 @@ parcel and tax year.
 ## What's proved
 
 These hold for every year that closes. The numbers are those of the rules in NOTES.md, and most of
-the claims are on `Ledger.after_year`.
+the proofs are on `Ledger.after_year`.
 
 - **Bases (1).** Splits and mergers keep the total base exactly, give each new lot its share by
-  weight to within a cent, and leave other parcels' bases alone. A year's roll has just the
-  district's parcels, each with its base and the value that was read. Once closed, it keeps its
-  parcels, bases and rates.
+  weight to within a cent, and leave other parcels' bases alone. A year taxes just the district's
+  parcels, each from its base and at its assessed value. A closed year keeps its parcels, bases and
+  rates.
 - **Caps (2).** No agreement is paid more than its lifetime cap, its annual cap or its claims.
   Closing a year never drops an agreement, forgets a payment to it or changes any of its terms but
-  the lifetime cap. No agreement counts the same reference twice, in one year or in several.
+  the lifetime cap. No agreement counts two claims with exactly the same reference, in one year or
+  in several.
 - **Collected tax (3).** In any year when money is paid or released, revenue to date covers the fee
   and all that has ever gone out. Revenue is the captured levies' share of the parcels' tax on
-  growth, and nothing is captured after `last_year`. No parcel contributes more than it has paid,
-  more than the tax on its growth, or the base's part of a partial payment. One that has had no
-  appeal contributes all the rest. A payment is credited only to the parcel and tax year that it
-  names.
+  growth, and tax years after `last_year` give none. No parcel contributes more than it has paid, or
+  more than it was billed on its growth. The base keeps its part of a partial payment, and if the
+  parcel has had no appeal, all the rest counts. A payment is credited only to the parcel and tax
+  year that it names.
 - **Priority and claims (4).** Nobody is paid while an agreement ahead of them could take more, and
   no money is held or released while any agreement could. One can take more if it has unpaid claims,
   is under both its caps, and has room or no project. Each keeps its earlier claims, and gets just
   the new claims and withdrawals that name it. Those of equal priority share in proportion to what
   each could take, to within a cent.
-- **Appeals (5).** Closing a year adds one statement and changes no earlier one. It has a row for
-  each appeal and late payment, even one of 0.00, and together they equal the whole change in the
-  closed years' revenue. A parcel takes the value of its last appeal.
-- **Closing once (6).** Only the next year can be closed. That's done in one locked update of the
-  ledger's file, from what the file held under the lock and all the records that were read. No
-  command but `open` and `close` writes a file.
+- **Appeals (5).** Closing a year adds one statement and changes no earlier one. The new one has a
+  row for each appeal and late payment, even one of 0.00, and those rows add up to the whole change
+  in the closed years' revenue. A parcel takes the value of its last appeal for that tax year.
+- **Closing once (6).** Only the next year can be closed. The ledger's file is locked while it's
+  read and replaced, and the year is closed with all the rows that were read. No command but `open`
+  and `close` writes a file.
 - **Statements (7).** The fund's column for this year starts from the ledger's old balance, and adds
   up to its new one. Every agreement has a row, and what they're paid now adds up to the fund's
   "Paid to agreements". Those rows go by priority, with equals in the ledger's order. NEW CLAIMS has
   just the claims that were read, in order, each with its own amount, so a withdrawal is negative.
-- **Raised bills (8 and 9).** No appeal or payment, and no whole run, raises a closed year's tax on
-  a parcel's growth by more than it raises the tax collected from that parcel. While the owner has
-  paid no more than the bill that the run began with, its appeals add nothing to that tax. A bill
-  that's paid in full counts in full, whatever it was before.
+- **Raised bills (8 and 9).** A parcel's tax on growth for a closed year never goes up by more than
+  the tax collected from it does, whether by one appeal, one payment or a whole run. A run's appeals
+  add nothing to it unless the owner has paid more than the old bill. A bill that's paid in full
+  counts in full, whatever it was before.
 - **Overpayments (10 and 11).** Whenever a run changes what a parcel has overpaid for a closed year,
   its statement has a row with that tax year and parcel, the bill, the old amount and the new. A
   parcel that has overpaid contributes just what it would by paying its bill exactly.
-- **Project agreements (12).** Each has earned just what "Projects" says, from the parcels' tax as
-  the run leaves it, and no payment takes it past that. In a year when it's paid, all that it has
-  ever had is within its share of the tax collected from its project's parcels. Its first tax year
-  is the one in which it joined the ledger, and never changes. No year takes the shares of a
-  project's agreements that are still under their lifetime caps past 100.
+- **Project agreements (12).** What each has earned is worked out as "Projects" says, after this
+  year's collections and appeals, and no payment takes it past that. In a year when it's paid, its
+  "Paid to date" is within its share of the tax collected from its project's parcels. Its first tax
+  year is the one in which it joined the ledger, and never changes. A project's shares never come to
+  more than 100, leaving out agreements that have been paid their lifetime caps.
 - **Projects' parcels (13).** A parcel has one project at most for a tax year, and that never
   changes once the year is closed. A listed parcel is in the project that its row names, and one
   that no change or listing names is where it was last year.
@@ -197,13 +198,17 @@ the claims are on `Ledger.after_year`.
 ## Where the proofs stop
 
 They start from the rows that were read, and end at the cells of a statement's tables. They don't
-say that valid input is accepted. Each time a ledger is loaded, its lifetime caps and running totals
-are checked, and it's refused if it has an agreement twice, or one whose first tax year isn't a
-closed one. A hand edit that passes those checks, such as lowering what an agreement has been paid,
-goes unnoticed.
+say that valid input is accepted.
 
-These are only tested, by examples and by comparing generated six-year histories with a simple
-model:
+They take the input as true. "Paid" and "collected" tax is what `collections.csv` lists, so a
+payment that's listed twice counts twice, up to the parcel's bill, and can be paid out. A claim
+that's listed again under another reference, even `g-1` for `G-1`, is a new claim.
+
+They don't cover editing the ledger's file by hand. A ledger is refused if it contradicts itself in
+certain ways, such as having an agreement twice, or one that's been paid more than its lifetime cap.
+Other edits go unnoticed, such as raising a cap or lowering what an agreement has been paid.
+
+These are only tested, by examples or by comparing generated six-year histories with a simple model:
 
 - The exact tax on growth from a partly paid bill after an appeal, which is only proved to be within
   the limits above.
@@ -217,8 +222,11 @@ model:
 - That an amendment is refused if its agreement is unknown or has two rows.
 - The order of the rows in OVERPAID FOR CLOSED YEARS and CAP AMENDMENTS, and that they have no
   others.
-- The fund's "To date" column, a statement's other tables, and how amounts and columns are printed.
-- Reading the input, printing and saving, the last under crashes, power cuts and two runs at once.
+- The fund's "To date" column, the Developer, Priority and Cap that AGREEMENTS shows, a statement's
+  other tables, and how amounts and columns are printed.
+- Reading the input, which includes gathering the rows of `changes.csv` into splits and mergers.
+- Printing and saving, and that a year is closed wholly or not at all under crashes, power cuts and
+  two runs at once.
 
 With 20,000 parcels that are all renumbered, overpaid and appealed every year, closing 30 years took
 about 21 seconds in all and 960 MB of memory, and left a ledger of 290 MB. With each parcel in a
