@@ -69,3 +69,67 @@ with no fee. So each bill is 11,000, of which 10,000 is on growth.
     taxing bodies and 10,000 stayed unpaid. After the last year of capture, it may stay so.
 11. **A check that bounces after an appeal's refund can only be partly reversed.** A paid 11,000 and
     was refunded 5,000. Only 6,000 can be reversed, and no statement shows the 5,000 that A owes.
+
+## 2027-01-08, second review, at 3ac9dc1
+
+I looked where the review above didn't. I found no wrong amount from correct input, and no lost
+data, panic or slow run. There's one small bug in opening a ledger.
+
+### What I tried
+- 400 random six-year districts, each begun by one of four earlier versions and finished by this
+  one, with projects and amendments. Their last three statements matched those of a ledger that only
+  this version had kept, and every statement reprinted as it was issued. LEVIES matched exact
+  fractions in all 2,400 years. Raising appeals under the oldest version were tried apart (6 below).
+- 22 odd `district.json` files, words such as `none` in optional cells, totals rows, notes over
+  several lines, input files cut short or joined, and extreme weights and priorities.
+- Odd folder names, linked input files, one folder inside another, a save that hits a file size
+  limit, and 23 closes killed while running. Each of those 23 left the whole old ledger or the new.
+- A million payments or 200,000 appeals for one parcel, 100,000 separate changes, 100,000 projects,
+  50,000 levies and 16,384 columns. Each took under 3 seconds.
+
+Unless they say otherwise, the cases below use parcels A and B from the review above, with one levy,
+City, `pro_rata` payments, losses `ignored`, and every bill paid.
+
+### Bugs
+1. **Minor: `open` accepts a levy that has an unseen space around it.** Put a no-break space after
+   the name in `district.json`, as pasting from a web page might: `"capture": {"City\u00a0": 100}`.
+
+   It should be refused. NOTES.md says so of a new levy, and a parcel like that in `parcels.csv` is
+   refused. The program exits with 0 and saves the ledger. Closing a year with `City,10` in
+   `levies.csv` then fails with `the district's rules name levy City , so list it, even at 0 mills`.
+   Doing just that, by pasting the name, closes the year with two City rows and pays 0.00, not
+   20,000.00. U+200B, U+3000 and U+FEFF do the same. Correcting `district.json` doesn't help until
+   the ledger is deleted and opened again.
+
+### For the owner to decide
+These break no written rule, but could hurt someone. The worst are first.
+
+1. **A totals row in `levies.csv` counts as a levy, and halves the year's revenue.** With `City,10`
+   and `Total,10`, the developer gets 10,000 and not 20,000, with no warning. A closed year's rates
+   can't be corrected, so A's later appeal to 600,000 shows a refund of 0.00, not 5,000. Leaving out
+   an uncaptured levy that last year had isn't flagged either: without `Schools,10`, and with A's
+   real bill half paid, the developer got 20,000 and not 15,000. Should the rules name every levy?
+2. **Two splits with the same name in `change` pool their bases.** A (base 100,000) and B (900,000)
+   are each halved, and all six rows say `split`. All four lots get 250,000. Though no value has
+   grown, the developer is paid 4,000. Weights that don't follow value do the same: a base of
+   1,000,000, split 1 to 9 into lots worth 900,000 and 100,000, paid 8,000.
+3. **`open` ignores agreements, claims and projects in its folder without a word.** With all three
+   beside `district.json` and a surplus that's `released`, 2024's 20,000 went to the taxing bodies.
+   A project agreement that's listed a year later never earns from 2024. `close` also passes over
+   input files in a subfolder, such as `2024/from-county/`.
+4. **An appeal's refund comes off twice if a later year's collections list it.** README.md says not
+   to list it, but the collector's report may. A's appeal to 600,000 takes 5,000 off revenue, and
+   `A,2024,-5000` in the next run takes 4,166.67 more. In the same run or an earlier one, the total
+   is right, so a clerk could get used to listing refunds.
+5. **An agreement that's listed again in other capitals gets a second lifetime cap.** x had been
+   paid all of its 20,000. Listed as X, with the same developer and claim, it was paid 20,000 more.
+6. **A ledger from before lowest bills were kept still pays on an uncollected raise.** Losses are
+   `offset`, and B, with a base of 1,100,000, is raised from 100,000 to its base and pays no more.
+   The version at a9f6235 books 10,000, and this one pays it out. On its own ledger, it pays
+   nothing. NOTES.md allows this, but neither README.md nor the program warns of it.
+7. **Some slips in a CSV file lose money silently.** Ditto marks (`"`) typed in a notes column on
+   two rows make one quoted cell, so a claim of 4,000 on the second was never read. `11,000.00`,
+   unquoted in a row that leaves off its note, is read as 11.00. So is `11000` in a file that's cut
+   after `11`. Should a year come with control totals?
+8. **One `agreements.csv` can't be linked into each year's folder.** A link to `../agreements.csv`
+   is refused with "access is denied", and advice about `package.stet` that a user can't follow.
