@@ -1,10 +1,5 @@
 # Notes
 
-## Open question
-- Does the board ever cut a cap below what the agreement has already been paid? That's refused,
-  since it would break rule 2 and nothing takes money back from a developer. A cut to exactly what
-  has been paid is accepted, and stops its payments.
-
 ## Rules that must always hold
 1. Splitting or merging parcels preserves their total starting value exactly.
 2. No agreement receives more than its cap, or more than it has claimed.
