@@ -51,15 +51,22 @@ test "a new ledger lists its parcels, and is never overwritten" with scenarios {
   })
 }
 
-// Spoils one input, expects the command to refuse it and leave the ledger alone, and mends it.
-fn refusal(command: Str, path: Str, from: Str, to: Str) -> Text {
+// Expects the command to be refused and leave the ledger alone, and its preview to be refused too.
+fn refusal_of(command: Str) -> Text {
   before = read_file("ledger")
-  original = read_file(path) else panic("there's no such file")
-  edit_file(path, from, to)
   ran = run_command(command)
   expect ran.exit_code == 1 and ran.stdout == "" and read_file("ledger") == before
-  write_file(path, original)
+  if command.strip_prefix("close ") is some(rest) { expect run_command("preview {rest}") == ran }
   ran.stderr.trim_prefix("tif: ").trim_end()
+}
+
+// Spoils one input, expects the command to refuse it, and mends it.
+fn refusal(command: Str, path: Str, from: Str, to: Str) -> Text {
+  original = read_file(path) else panic("there's no such file")
+  edit_file(path, from, to)
+  message = refusal_of(command)
+  write_file(path, original)
+  message
 }
 
 fn bad_start(file: Str, from: Str, to: Str) -> Text {
