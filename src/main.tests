@@ -142,6 +142,14 @@ test "a mistake in a year's files is refused with its place" with scenarios {
   })
 }
 
+test "a totals row isn't taken for a levy" with scenarios {
+  with_example(() => {
+    close_until(2024)
+    expect bad_year(2024, "levies.csv", "Schools", "Total,40\nSchools")
+      == "levies.csv: Total looks like a total, so remove its row, or rename it if it's a levy"
+  })
+}
+
 fn edit_every_row(change: fn(Str) -> Text) {
   for (path, bytes) in example {
     if not path.ends_with(".csv") { continue }
