@@ -24,3 +24,30 @@ test "a list of levies that can't be right is refused" {
   expect total(2021, [("City", 1), ("City", 1)]) fails Refusal.repeated("City")
   expect total(2021, [("City", 999), ("County", 2)]) fails Refusal.too_high
 }
+
+// Each flag says whether the letter in its place is a capital, and they repeat as needed.
+fn with_capitals(name: Str, flags: [Bool; 6]) -> Text {
+  var written = ""
+  for at, char in name.char_list() {
+    written.add(if flags[at % 6] { "{char}".upper_ascii() } else { "{char}".lower_ascii() })
+  }
+
+  written
+}
+
+test "a row that says it's a total counts only if the rules name it" (
+  before: Name?,
+  capitals: [Bool; 6],
+  after: Name?,
+  place: u8,
+  year: Year,
+) {
+  label = Name((before else "") + with_capitals("total", capitals) + (after else ""))
+  var levies: List<Levy> = [Levy { name: "City", mills: 10 }, Levy { name: "County", mills: 5 }]
+  levies.insert(place % 3, Levy { name: label, mills: 15 })
+  expect rates(downtown, year, levies) fails
+
+  var naming_it = downtown
+  naming_it.capture[label] = 0
+  expect rates(naming_it, 2030, levies).total == Rate { mills: 30, captured: 12.5 }
+}
