@@ -11,13 +11,15 @@ pub Levy is csv.Csv { name as "levy" }
 pub data Rate { mills: Mills, captured: Mills } where captured <= mills
 pub data Rates { by_levy: Map<Name, Rate>, total: Rate }
 
-pub type Refusal = repeated(Name) | missing(Name) | too_high
+pub type Refusal = repeated(Name) | missing(Name) | totals_row(Name) | too_high
 
 pub Refusal is Shown {
   fn text(self) -> Text {
     match self {
       :repeated(name) => "levy {name} is listed twice"
       :missing(name) => "the district's rules name levy {name}, so list it, even at 0 mills"
+      :totals_row(name) =>
+        "{name} looks like a total, so remove its row, or rename it if it's a levy"
       :too_high => "the levies come to over 1,000 mills, which is more than a property's value"
     }
   }
@@ -32,7 +34,7 @@ pub fn rates(district: District, year: Year, levies: [Levy]) -> Rates {
   var by_levy = Map<Name, Rate>(), total = Rate { mills: 0, captured: 0 }
   for levy in levies {
     if by_levy.has(levy.name) { fail Refusal.repeated(levy.name) }
-    if not district.capture.has(levy.name) { names.check_new(levy.name) }
+    if not district.capture.has(levy.name) { check_uncaptured(levy.name) }
     captured = captured_mills(district, year, levy)
     by_levy[levy.name] = Rate { mills: levy.mills, captured }
     mills = Mills.of(total.mills + levy.mills) else fail Refusal.too_high
@@ -45,6 +47,12 @@ pub fn rates(district: District, year: Year, levies: [Levy]) -> Rates {
   }
 
   Rates { by_levy, total }
+}
+
+// A row that's taken for an uncaptured levy by mistake lowers the district's share of every bill.
+fn check_uncaptured(name: Name) {
+  names.check_new(name)
+  if name.lower_ascii().contains("total") { fail Refusal.totals_row(name) }
 }
 
 pub fn captured_mills(district: District, year: Year, levy: Levy) -> Mills {
