@@ -269,6 +269,39 @@ test "a name that an older ledger saved with an unseen space still matches" with
   })
 }
 
+test "an agreement in other capitals doesn't get a second cap" with scenarios {
+  with_example(() => {
+    mistake = "agreement Garage differs only in capitals from garage"
+    close_until(2024)
+    expect bad_year(2024, "agreements.csv", "facades", "Garage,Park Co,2,100000,\nfacades")
+      == "agreements.csv line 4: {mistake}"
+
+    _ = output_of("close ledger 2024 2024")
+    write_agreements(2025, "Garage,Park Co,2,100000,,,\n")
+    expect refusal_of("close ledger 2025 2025") == "agreements.csv line 2: {mistake}"
+  })
+}
+
+test "a claim in other capitals isn't paid again" with scenarios {
+  with_example(() => {
+    mistake = "claim g-1 differs only in capitals from this agreement's G-1"
+    close_until(2024)
+    expect bad_year(2024, "claims.csv", "facades,F-1", "garage,g-1")
+      == "claims.csv line 4: {mistake}"
+
+    _ = output_of("close ledger 2024 2024")
+    expect bad_year(2025, "claims.csv", "G-2", "g-1") == "claims.csv line 2: {mistake}"
+  })
+}
+
+test "a captured levy in other capitals doesn't count again" with scenarios {
+  with_example(() => {
+    close_until(2024)
+    expect bad_year(2024, "levies.csv", "Schools", "CITY,15\nSchools")
+      == "levies.csv: levy CITY differs only in capitals from City, which the rules name"
+  })
+}
+
 test "the largest total is accepted, and a cent more is refused" with scenarios {
   with_example(() => {
     close_until(2024)
