@@ -21,6 +21,8 @@
 14. No cap changes without that year's statement showing the old amount and the new.
 15. An amendment changes nothing but the lifetime cap of the agreement that it names. Its other
     terms, first tax year and claims stay, and so do earlier statements.
+16. Changing the capitals in a name never gets an agreement a second cap, or a claim a second
+    payment.
 
 ## Other rules
 - The district's own rules are the share of each levy that is captured, whether one parcel's loss

@@ -3,7 +3,7 @@ import csv
 import json { Json }
 import ./district { District }
 import ./money { Amount, Money, Percent, SignedAmount, TooLarge, show }
-import ./names { Name, Year, is_padded }
+import ./names { Name, Year, are_alike, is_padded }
 import ./projects { Revenues }
 import ./waterfall { Priority, Request, is_in_proportion }
 
@@ -102,6 +102,7 @@ pub fn register(
 ) {
   claim continues(old agreements, agreements)
   claim adds_no_padded_name(old agreements, agreements)
+  claim adds_no_alike_id(old agreements, agreements)
   claim if has_distinct_ids(old agreements) { has_distinct_ids(agreements) }
   claim if shares_fit(old agreements) { shares_fit(agreements) }
   claim new_ones_start_in(old agreements, agreements, year)
@@ -366,9 +367,24 @@ pub spec fn adds_no_padded_name(before: [Agreement], after: [Agreement]) -> Bool
   }
 }
 
+// Nor can capitals make a second agreement. A saved ledger may already have such a pair.
+pub spec fn adds_no_alike_id(before: [Agreement], after: [Agreement]) -> Bool {
+  every at in before.size..after.size {
+    every earlier in 0..at { not are_alike(after[earlier].terms.id, after[at].terms.id) }
+  }
+}
+
 pub spec fn has_counted(agreements: [Agreement], approved: Claim) -> Bool {
   any each in agreements {
     each.terms.id == approved.agreement and each.references.has(approved.reference)
+  }
+}
+
+pub spec fn has_counted_alike(agreements: [Agreement], approved: Claim) -> Bool {
+  any each in agreements {
+    each.terms.id == approved.agreement and any reference: Name {
+      each.references.has(reference) and are_alike(reference, approved.reference)
+    }
   }
 }
 

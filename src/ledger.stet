@@ -1,9 +1,9 @@
 // All that's remembered from one yearly run to the next, and the run itself.
 import json { Json }
 import ./agreements {
-  Agreement, Claim, Terms, adds_no_padded_name, claimed_since, has_counted, has_distinct_ids,
-  keeps_annual_caps, keeps_priority, leaves_anyone_short, new_ones_start_in, paid_since,
-  shares_fairly, shares_fit, total_paid,
+  Agreement, Claim, Terms, adds_no_alike_id, adds_no_padded_name, claimed_since, has_counted,
+  has_counted_alike, has_distinct_ids, keeps_annual_caps, keeps_priority, leaves_anyone_short,
+  new_ones_start_in, paid_since, shares_fairly, shares_fit, total_paid,
 }
 import ./amendments { CapChange, continues_as_amended, lists_changed_caps }
 import ./district { District }
@@ -11,7 +11,7 @@ import ./fund { Totals, receipts, total_fees, total_revenue }
 import ./inputs { Assessment, Collection, Mistake, Opening, Records, Row }
 import ./levies { Rate }
 import ./money { Amount, Money }
-import ./names { Name, Year }
+import ./names { Name, Year, are_alike }
 import ./overpayments
 import ./parcels { Change, Parcels, Transfer, base_after }
 import ./posting { is_posted, received }
@@ -222,11 +222,13 @@ pub fn Ledger.after_year(take self, year: Year, records: Records) -> Ledger {
     }
   }
 
-  // No claim counts twice, in this year or a later one (rule 2).
+  // No claim counts twice, in this year or a later one, whatever its capitals (rules 2 and 16).
   claim if succeeds {
     counts_once(old @agreements, result.agreements, records.claims)
   }
 
+  // Writing a name another way doesn't make a second one of it (rule 16).
+  claim if succeeds { adds_no_alike_id(old @agreements, result.agreements) }
   claim if succeeds { adds_no_padded_name(old @agreements, result.agreements) }
 
   // No claim is forgotten (rule 4).
@@ -530,11 +532,11 @@ spec fn keeps_claims(before: [Agreement], after: [Agreement], rows: [Row<Claim>]
 
 spec fn counts_once(before: [Agreement], after: [Agreement], rows: [Row<Claim>]) -> Bool {
   every at, row in rows {
-    not has_counted(before, row.value)
+    not has_counted_alike(before, row.value)
       and has_counted(after, row.value)
       and every earlier in 0..at {
         rows[earlier].value.agreement != row.value.agreement
-          or rows[earlier].value.reference != row.value.reference
+          or not are_alike(rows[earlier].value.reference, row.value.reference)
       }
   }
 }
@@ -605,6 +607,7 @@ fn update_agreements(
   }
 
   claim adds_no_padded_name(old payees, payees)
+  claim adds_no_alike_id(old payees, payees)
   claim if succeeds { has_listed_terms(payees, records) }
   claim if succeeds { new_ones_start_in(old payees, payees, year) }
   claim if succeeds and shares_fit(old payees) { shares_fit(payees) }

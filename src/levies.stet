@@ -2,7 +2,7 @@
 import csv
 import ./district { District }
 import ./money { Percent }
-import ./names { Name, Year }
+import ./names { Name, Year, are_alike }
 import ./tax { Mills }
 
 pub data Levy { name: Name, mills: Mills }
@@ -29,6 +29,15 @@ pub fn rates(district: District, year: Year, levies: [Levy]) -> Rates {
   claim if succeeds { result.total.mills == levies.sum(levy => levy.mills) }
   claim if succeeds {
     result.total.captured == levies.sum(levy => captured_mills(district, year, levy))
+  }
+
+  // A levy that the rules name never counts as an uncaptured one, whatever its capitals.
+  claim if succeeds {
+    every levy in levies {
+      every named, _ in district.capture {
+        if are_alike(levy.name, named) { district.capture.has(levy.name) }
+      }
+    }
   }
 
   var by_levy = Map<Name, Rate>(), total = Rate { mills: 0, captured: 0 }

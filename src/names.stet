@@ -15,6 +15,9 @@ pub fn is_padded(name: Name) -> Bool {
   [chars.first(), chars.last()].any(end => end is some(char) and "{char}".is_blank())
 }
 
+// They're the same, or differ only in capitals (A to Z).
+pub spec fn are_alike(one: Name, other: Name) -> Bool { one.lower_ascii() == other.lower_ascii() }
+
 // Trims spaces of every kind, seen or unseen.
 pub fn unpadded(text: Str) -> Text {
   chars = text.char_list().map(char => "{char}")
