@@ -79,6 +79,10 @@
 - Names are compared exactly, after spaces around them are trimmed. A new parcel, levy, project,
   agreement or reference is refused if it starts or ends with an unseen one, such as a no-break
   space.
+- An agreement, reference or captured levy that's already in a ledger goes on working, even if it
+  would be refused as a new one.
+- Two levies may differ only in capitals if the rules name both, or neither. So may two parcels or
+  two projects.
 - Extra columns are ignored, but two columns can't have the same heading. `agreements.csv` is
   refused if a heading differs from `project` or `share` only in capitals or unseen spaces around
   it, even beside the right one. Plain spaces and tabs around any heading are trimmed.

@@ -55,6 +55,12 @@ A levy with "total" anywhere in its name, in any capitals, is refused unless the
 total under another name, such as `Sum`, counts as a levy, and a missing levy is noticed only if the
 rules name it. So compare LEVIES in the preview with a real bill.
 
+Rows have to name things exactly. These are refused if they differ only in capitals (A to Z):
+
+- A new agreement, from any other in the ledger or the file.
+- A new claim's reference, from any other of that agreement's, in any year.
+- A levy that the rules don't name, from one that they do.
+
 A parcel's tax on growth is its bill less the tax on its base, as far as that has been collected.
 A raise counts only as far as it has been collected too: the bill that's used here is the lowest
 that the parcel has ever had for that tax year, or the tax collected on its present bill if that's
@@ -156,8 +162,8 @@ the proofs are on `Ledger.after_year`.
   rates.
 - **Caps (2).** No agreement is paid more than its lifetime cap, its annual cap or its claims.
   Closing a year never drops an agreement, forgets a payment to it or changes any of its terms but
-  the lifetime cap. No agreement counts two claims with exactly the same reference, in one year or
-  in several.
+  the lifetime cap. No agreement counts two claims with the same reference, in one year or in
+  several.
 - **Collected tax (3).** In any year when money is paid or released, revenue to date covers the fee
   and all that has ever gone out. Revenue is the captured levies' share of the parcels' tax on
   growth, and tax years after `last_year` give none. No parcel contributes more than it has paid, or
@@ -198,6 +204,9 @@ the proofs are on `Ledger.after_year`.
   and keeps the one that it had if it has none. Amending changes nothing else about any agreement.
   Whenever a cap changes, that year's statement has a row with the agreement, the old amount and the
   new.
+- **Capitals (16).** No agreement joins the ledger if it differs from another only in capitals (A to
+  Z), and no claim does if its reference differs only in that way from another of its agreement's.
+  A levy that the rules name never counts in capitals that they don't give.
 
 ## Where the proofs stop
 
@@ -206,7 +215,7 @@ say that valid input is accepted.
 
 They take the input as true. "Paid" and "collected" tax is what `collections.csv` lists, so a
 payment that's listed twice counts twice, up to the parcel's bill, and can be paid out. A claim
-that's listed again under another reference, even `g-1` for `G-1`, is a new claim.
+that's listed again under another reference, even `G1` for `G-1`, is a new claim.
 
 They don't cover editing the ledger's file by hand. A ledger is refused if it contradicts itself in
 certain ways, such as having an agreement twice, or one that's been paid more than its lifetime cap.

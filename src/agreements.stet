@@ -31,6 +31,7 @@ pub Amendment is csv.Csv
 pub type Refusal =
   | unknown(Name)
   | terms_differ(Name)
+  | respelled(Name, Name)
   | unknown_project(Name)
   | overpromised(Name)
   | repeated(Name)
@@ -43,6 +44,7 @@ pub Refusal is Shown {
     match self {
       :unknown(id) => "there's no agreement {id}"
       :terms_differ(id) => "agreement {id} is already in the ledger with other terms"
+      :respelled(id, known) => "agreement {id} differs only in capitals from {known}"
       :unknown_project(project) => "there's no project {project}"
       :overpromised(project) => "the shares of project {project} would come to more than 100"
       :repeated(reference) => "this agreement already has a claim {reference}"
@@ -122,6 +124,10 @@ pub fn register(
   }
 
   names.check_new(terms.id)
+  if agreements.first_where(agreement => are_alike(agreement.terms.id, terms.id)) is some(known) {
+    fail Refusal.respelled(terms.id, known.terms.id)
+  }
+
   if terms.project is some(project) and terms.share is some(share) {
     if not listed_projects.has(project) { fail Refusal.unknown_project(project) }
     if not is_free(share, project, agreements) { fail Refusal.overpromised(project) }

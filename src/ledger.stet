@@ -16,6 +16,7 @@ import ./overpayments
 import ./parcels { Change, Parcels, Transfer, base_after }
 import ./posting { is_posted, received }
 import ./projects { Members, Revenues }
+import ./references { References }
 import ./report { Figures }
 import ./roll { Roll, gains_are_collected }
 import ./tax { Formula }
@@ -628,8 +629,14 @@ fn update_agreements(
   }
 
   spec registered = payees
+  var counted = References.of(payees)
   for done, row in records.claims {
     invariant agreements.continues(registered, payees)
+    invariant counted.covers(registered)
+    invariant every earlier in records.claims[..done] {
+      counted.has(earlier.value.agreement, earlier.value.reference)
+    }
+
     invariant if has_distinct_ids(old payees) {
       has_distinct_ids(payees)
         and keeps_claims(old payees, payees, records.claims[..done])
@@ -637,6 +644,7 @@ fn update_agreements(
     }
 
     agreements.add_claim(edit payees, row.value) catch e { fail row.mistake("{e}") }
+    counted.add(row.value) catch e { fail row.mistake("{e}") }
   }
 
   agreements.update_earnings(edit payees, district, revenues)

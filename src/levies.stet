@@ -11,13 +11,20 @@ pub Levy is csv.Csv { name as "levy" }
 pub data Rate { mills: Mills, captured: Mills } where captured <= mills
 pub data Rates { by_levy: Map<Name, Rate>, total: Rate }
 
-pub type Refusal = repeated(Name) | missing(Name) | totals_row(Name) | too_high
+pub type Refusal =
+  | repeated(Name)
+  | missing(Name)
+  | respelled(Name, Name)
+  | totals_row(Name)
+  | too_high
 
 pub Refusal is Shown {
   fn text(self) -> Text {
     match self {
       :repeated(name) => "levy {name} is listed twice"
       :missing(name) => "the district's rules name levy {name}, so list it, even at 0 mills"
+      :respelled(name, named) =>
+        "levy {name} differs only in capitals from {named}, which the rules name"
       :totals_row(name) =>
         "{name} looks like a total, so remove its row, or rename it if it's a levy"
       :too_high => "the levies come to over 1,000 mills, which is more than a property's value"
@@ -33,17 +40,15 @@ pub fn rates(district: District, year: Year, levies: [Levy]) -> Rates {
 
   // A levy that the rules name never counts as an uncaptured one, whatever its capitals.
   claim if succeeds {
-    every levy in levies {
-      every named, _ in district.capture {
-        if are_alike(levy.name, named) { district.capture.has(levy.name) }
-      }
-    }
+    every levy in levies { is_named_if_alike(district, levy.name) }
   }
 
   var by_levy = Map<Name, Rate>(), total = Rate { mills: 0, captured: 0 }
-  for levy in levies {
+  for done, levy in levies {
+    invariant every earlier in levies[..done] { is_named_if_alike(district, earlier.name) }
+
     if by_levy.has(levy.name) { fail Refusal.repeated(levy.name) }
-    if not district.capture.has(levy.name) { check_uncaptured(levy.name) }
+    if not district.capture.has(levy.name) { check_uncaptured(district, levy.name) }
     captured = captured_mills(district, year, levy)
     by_levy[levy.name] = Rate { mills: levy.mills, captured }
     mills = Mills.of(total.mills + levy.mills) else fail Refusal.too_high
@@ -58,9 +63,19 @@ pub fn rates(district: District, year: Year, levies: [Levy]) -> Rates {
   Rates { by_levy, total }
 }
 
+spec fn is_named_if_alike(district: District, name: Name) -> Bool {
+  district.capture.has(name) or every named, _ in district.capture { not are_alike(name, named) }
+}
+
 // A row that's taken for an uncaptured levy by mistake lowers the district's share of every bill.
-fn check_uncaptured(name: Name) {
+fn check_uncaptured(district: District, name: Name) {
+  claim if succeeds { is_named_if_alike(district, name) }
+
   names.check_new(name)
+  for named, _ in district.capture {
+    if are_alike(name, named) { fail Refusal.respelled(name, named) }
+  }
+
   if name.lower_ascii().contains("total") { fail Refusal.totals_row(name) }
 }
 

@@ -20,7 +20,8 @@ test "only the named levies are captured, up to and including the last year" {
 }
 
 test "a list of levies that can't be right is refused" {
-  expect total(2021, [("City", 1), ("county", 1)]) fails Refusal.missing("County")
+  expect total(2021, [("City", 1), ("county", 1)]) fails Refusal.respelled("county", "County")
+  expect total(2021, [("City", 1), ("Country", 1)]) fails Refusal.missing("County")
   expect total(2021, [("City", 1), ("City", 1)]) fails Refusal.repeated("City")
   expect total(2021, [("City", 999), ("County", 2)]) fails Refusal.too_high
 }
@@ -50,4 +51,12 @@ test "a row that says it's a total counts only if the rules name it" (
   var naming_it = downtown
   naming_it.capture[label] = 0
   expect rates(naming_it, 2030, levies).total == Rate { mills: 30, captured: 12.5 }
+}
+
+test "levies may differ only in capitals if the rules name both, or neither" {
+  var naming_both = downtown
+  naming_both.capture["CITY"] = 100
+  listed: List<Name> = ["City", "CITY", "County", "Schools", "SCHOOLS"]
+  expect rates(naming_both, 2021, listed.map(name => Levy { name, mills: 2 })).total
+    == Rate { mills: 10, captured: 5 }
 }

@@ -302,6 +302,41 @@ test "a captured levy in other capitals doesn't count again" with scenarios {
   })
 }
 
+test "a row has to name an agreement exactly, and another may have the same reference"
+    with scenarios {
+  with_example(() => {
+    write_amendments(2025, "garage,100000\n")
+    close_until(2025)
+    for file in ["claims.csv", "amendments.csv"] {
+      expect bad_year(2025, file, "garage", "Garage")
+        == "{file} line 2: there's no agreement Garage"
+    }
+
+    edit_file("2025/claims.csv", "G-2", "f-1")
+    expect output_of("close ledger 2025 2025") == statement_2025.replace("G-2", "f-1")
+  })
+}
+
+test "names that an older ledger saved in two capitals still work, but a third is refused"
+    with scenarios {
+  with_example(() => {
+    close_until(2025)
+    edit_file("ledger", `"id":"facades"`, `"id":"Garage"`)
+    edit_file("ledger", `["G-1"]`, `["G-1","g-1"]`)
+    write_amendments(2025, "Garage,25000\n")
+    write_agreements(2025, "Garage,Main Street Guild,2,25000,,,\ngarage,Park Co,2,100000,,,\n")
+    edit_file("2025/claims.csv", "15000\n", "15000\nGarage,G-3,1\n")
+    expect bad_year(2025, "agreements.csv", "Garage", "GARAGE")
+      == "agreements.csv line 2: agreement GARAGE differs only in capitals from garage"
+    expect bad_year(2025, "claims.csv", "G-2", "G-1")
+      == "claims.csv line 2: this agreement already has a claim G-1"
+
+    statement = output_of("close ledger 2025 2025")
+    expect rows_of(statement, "CAP AMENDMENTS") == ["Garage 20,000.00 25,000.00"]
+    expect rows_of(statement, "NEW CLAIMS") == ["garage G-2 15,000.00", "Garage G-3 1.00"]
+  })
+}
+
 test "the largest total is accepted, and a cent more is refused" with scenarios {
   with_example(() => {
     close_until(2024)

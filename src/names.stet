@@ -16,7 +16,11 @@ pub fn is_padded(name: Name) -> Bool {
 }
 
 // They're the same, or differ only in capitals (A to Z).
-pub spec fn are_alike(one: Name, other: Name) -> Bool { one.lower_ascii() == other.lower_ascii() }
+pub fn are_alike(one: Name, other: Name) -> Bool {
+  claim result == (one.lower_ascii() == other.lower_ascii())
+
+  one.bytes.equals_no_case_ascii(other)
+}
 
 // Trims spaces of every kind, seen or unseen.
 pub fn unpadded(text: Str) -> Text {
@@ -44,3 +48,4 @@ expect is_printable("12-034 Café")
 expect not is_printable(" ") and not is_printable("two\nlines")
 expect is_padded("G-1\u{a0}") and is_padded("\u{feff}G-1") and not is_padded("G\u{a0}1")
 expect unpadded("\u{feff} G\u{a0}1\u{a0}\n") == "G\u{a0}1" and unpadded("\u{a0}") == ""
+expect are_alike("Café-1", "cAFé-1") and not are_alike("é", "É") and not are_alike("[", "\{")
