@@ -383,6 +383,23 @@ test "no optional file is passed over for its ending" with scenarios {
   })
 }
 
+test "agreements and claims that are left in the opening folder aren't passed over" with scenarios {
+  with_example(() => {
+    for file in ["agreements.csv", "claims.csv"] { rename_file("2024/{file}", "start/{file}") }
+    expect refusal_of("open ledger start")
+      == "agreements.csv is only read from a year's folder, so move it there"
+  })
+}
+
+test "new rules in a year's folder aren't passed over" with scenarios {
+  with_example(() => {
+    close_until(2024)
+    rename_file("start/district.json", "2024/district.json")
+    expect bad_year(2024, "district.json", `"admin_fee": 2`, `"admin_fee": 5`)
+      == "district.json is only read when a ledger is opened, so move it out of the year's folder"
+  })
+}
+
 test "notes and workbooks may be kept beside the input files" with scenarios {
   with_example(() => {
     for name in ["notes.txt", "appeals.xlsx", "claims.csv.bak", ".agreements.csv"] {
