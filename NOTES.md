@@ -23,6 +23,7 @@
     terms, first tax year and claims stay, and so do earlier statements.
 16. Changing the capitals in a name never gets an agreement a second cap, or a claim a second
     payment.
+17. An input file in a command's folder is either read or refused.
 
 ## Other rules
 - The district's own rules are the share of each levy that is captured, whether one parcel's loss

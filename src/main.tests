@@ -400,6 +400,18 @@ test "new rules in a year's folder aren't passed over" with scenarios {
   })
 }
 
+// No reader accepts what's in the file, so a command could only succeed by passing it over.
+test "any input or CSV file, in any command's folder, is read or refused" with scenarios {
+  with_example(() => {
+    input_names: List<Text> = inputs.Input.all.map(input => "{input.file_name}")
+    name = each(input_names + ["notes.csv", "Parcels.csv", "levies.CSV"])
+    (command, folder) = each(("open ledger", "start"), ("close ledger 2024", "2024"))
+    if folder == "2024" { close_until(2024) }
+    write_file("{folder}/{name}", `"`)
+    expect refusal_of("{command} {folder}").starts_with(name)
+  })
+}
+
 test "notes and workbooks may be kept beside the input files" with scenarios {
   with_example(() => {
     for name in ["notes.txt", "appeals.xlsx", "claims.csv.bak", ".agreements.csv"] {
