@@ -88,5 +88,6 @@
   refused if a heading differs from `project` or `share` only in capitals or unseen spaces around
   it, even beside the right one. Plain spaces and tabs around any heading are trimmed.
 - Only a wholly blank row is ignored. One that lacks a required cell is refused, in every file.
-- A CSV file with an unknown name in a year's folder is refused. So is an optional file's name with
-  another ending or none, such as `appeals.xlsx`, unless `appeals.csv` is there too.
+- A year's folder is refused if it has an optional file's name with another ending or none, such as
+  `appeals.xlsx`, unless `appeals.csv` is there too.
+- A file whose name starts with a dot is ignored, in any folder.

@@ -51,6 +51,10 @@ Each year's folder needs the first three of these, and may have the rest:
 | `agreements.csv` | `agreement,developer,priority,lifetime_cap,annual_cap` | New agreements. Priority 1 is paid first. `annual_cap` may be blank. It may also have the columns `project` and `share`. |
 | `claims.csv` | `agreement,reference,amount` | Newly approved costs, each with its own reference. A negative amount withdraws unpaid claims. |
 
+Opening needs a folder of its own. `open` refuses any CSV file but `parcels.csv`, and `close` and
+`preview` refuse `district.json` and any CSV file that isn't in this table, even an unchanged
+`parcels.csv`. Subfolders aren't read.
+
 A levy with "total" anywhere in its name, in any capitals, is refused unless the rules name it. A
 total under another name, such as `Sum`, counts as a levy, and a missing levy is noticed only if the
 rules name it. So compare LEVIES in the preview with a real bill.

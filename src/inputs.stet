@@ -10,18 +10,20 @@ import ./names { Name, Year }
 import ./parcels { Change, NewLot, Parcel, Weight }
 import ./projects { Listing }
 
-pub table Input | file_name: Str {
-  district      | "district.json"
-  parcels       | "parcels.csv"
-  levies        | "levies.csv"
-  assessments   | "assessments.csv"
-  collections   | "collections.csv"
-  changes       | "changes.csv"
-  projects      | "projects.csv"
-  appeals       | "appeals.csv"
-  amendments    | "amendments.csv"
-  agreements    | "agreements.csv"
-  claims        | "claims.csv"
+pub type Stage = opening | closing
+
+pub table Input | file_name: Str    | read_at: Stage {
+  district      | "district.json"   | :opening
+  parcels       | "parcels.csv"     | :opening
+  levies        | "levies.csv"      | :closing
+  assessments   | "assessments.csv" | :closing
+  collections   | "collections.csv" | :closing
+  changes       | "changes.csv"     | :closing
+  projects      | "projects.csv"    | :closing
+  appeals       | "appeals.csv"     | :closing
+  amendments    | "amendments.csv"  | :closing
+  agreements    | "agreements.csv"  | :closing
+  claims        | "claims.csv"      | :closing
 }
 
 table optional_columns(input: Input) -> [Str] {
@@ -49,6 +51,18 @@ pub data StrayFile { name: Text }
 pub StrayFile is Shown {
   fn text(self) -> Text {
     "{@name} isn't one of the input files, so rename it or move it away"
+  }
+}
+
+pub data Misplaced { input: Input }
+
+pub Misplaced is Shown {
+  fn text(self) -> Text {
+    name = @input.file_name
+    match @input.read_at {
+      :opening => "{name} is only read when a ledger is opened, so move it out of the year's folder"
+      :closing => "{name} is only read from a year's folder, so move it there"
+    }
   }
 }
 
@@ -82,7 +96,19 @@ pub data Records {
   claims: List<Row<Claim>>,
 }
 
+// A closed year can't be reopened, so a misnamed or misplaced file mustn't be passed over.
+fn check_folder(folder: Path, stage: Stage) {
+  for name in io.list_names(folder) {
+    if Input.all.first_where(input => input.file_name == name) is some(known) {
+      if known.read_at != stage { fail Misplaced { input: known } }
+    } else if name.lower_ascii().ends_with(".csv") and not name.starts_with(".") {
+      fail StrayFile { name }
+    }
+  }
+}
+
 pub fn read_opening(folder: Path) -> Opening {
+  check_folder(folder, :opening)
   rules = read_file(folder, :district)
   district = json.decode_strict<District>(rules) catch e {
     fail Mistake { input: :district, message: "{e}" }
@@ -107,14 +133,7 @@ fn with_trimmed_names(district: District) -> District {
 }
 
 pub fn read_records(folder: Path) -> Records {
-  // A closed year can't be reopened, so a misnamed file mustn't be passed over.
-  for name in io.list_names(folder) {
-    is_known = Input.all.any(input => input.file_name == name)
-    if name.lower_ascii().ends_with(".csv") and not name.starts_with(".") and not is_known {
-      fail StrayFile { name }
-    }
-  }
-
+  check_folder(folder, :closing)
   Records {
     levies: required<Levy>(folder, :levies),
     assessments: required<Assessment>(folder, :assessments),

@@ -412,9 +412,13 @@ test "any input or CSV file, in any command's folder, is read or refused" with s
   })
 }
 
-test "notes and workbooks may be kept beside the input files" with scenarios {
+test "notes, workbooks and subfolders may be kept beside the input files" with scenarios {
   with_example(() => {
-    for name in ["notes.txt", "appeals.xlsx", "claims.csv.bak", ".agreements.csv"] {
+    for name in [
+      "notes.txt", "appeals.xlsx", "claims.csv.bak", ".agreements.csv", "old/parcels.csv",
+      "old/claims.csv",
+    ] {
+      write_file("start/{name}", "")
       write_file("2025/{name}", "")
     }
 
