@@ -860,6 +860,15 @@ test "an amendment that can't be right is refused with its place" with scenarios
   })
 }
 
+test "an annual cap in the amendments isn't passed over" with scenarios {
+  with_example(() => {
+    close_until(2025)
+    write_file("2025/amendments.csv", "agreement,lifetime_cap,annual_cap\ngarage,100000,5000\n")
+    expect refusal_of("close ledger 2025 2025")
+      == "amendments.csv: only the lifetime cap can be amended, so remove the column annual_cap"
+  })
+}
+
 // In Wharf, the garage's cap is raised once it's paid in full, the lofts' is raised as they make a
 // new claim, and the streets' is cut. The kiosk's can't be raised, and its share goes to the pier.
 test "a new cap applies from this year's payments on" with scenarios {
