@@ -1,8 +1,10 @@
 // These tests run the real main on a simulated machine, which starts with the files in example/.
+import csv
 import server/scenarios {
   CommandResult, check_all_or_nothing, check_concurrent, read_file, run_command, start_command,
   write_file,
 }
+import ./agreements { Amendment, Terms }
 
 const example = embed "../example/"
 const statement_2024: Str = embed "../test/statements/2024.txt"
@@ -866,6 +868,30 @@ test "an annual cap in the amendments isn't passed over" with scenarios {
     write_file("2025/amendments.csv", "agreement,lifetime_cap,annual_cap\ngarage,100000,5000\n")
     expect refusal_of("close ledger 2025 2025")
       == "amendments.csv: only the lifetime cap can be amended, so remove the column annual_cap"
+  })
+}
+
+// The developer's name is the one term that no payment depends on.
+test "no term that decides a payment can seem to have been amended" with scenarios {
+  with_example(() => {
+    close_until(2025)
+    accepted = csv.column_names<Amendment>() + ["developer"]
+    term = each(csv.column_names<Terms>().filter(column => not accepted.has(column)))
+    for heading in [term, term.upper_ascii(), "\u{a0}{term}\u{200b}"] {
+      for rows in ["", "garage,,100000\n", "garage,1,100000\n"] {
+        write_file("2025/amendments.csv", "agreement, {heading}\t,lifetime_cap\n{rows}")
+        expect refusal_of("close ledger 2025 2025")
+          == "amendments.csv: only the lifetime cap can be amended, so remove the column {heading}"
+      }
+    }
+  })
+}
+
+test "other extra columns in the amendments are ignored" with scenarios {
+  with_example(() => {
+    headings = "agreement,lifetime_cap,developer,shares,note"
+    write_file("2025/amendments.csv", "{headings}\ngarage,100000,Ada,1,minuted\n")
+    expect_example_statements()
   })
 }
 
