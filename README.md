@@ -143,6 +143,9 @@ A row that gives the present cap does nothing. These are refused:
 - Raising the cap of a project agreement that has been paid all of it, since its share may have gone
   to another. So cutting a project agreement's cap to its "Paid to date" frees its share at once,
   and can't be undone.
+- A heading `priority`, `annual_cap`, `project` or `share`, whatever its capitals or the spaces
+  around it, and even over empty cells. Only the lifetime cap can be amended. Other extra columns
+  are ignored.
 
 ## Overpayments
 

@@ -248,10 +248,19 @@ fn rows_of<T: csv.Csv + Owned>(input: Input, text: Str) -> List<Row<T>> {
 // These are all that the reader trims from a heading.
 const plain_spaces = ascii_set(" \t")
 
-// A heading that's nearly an optional column's would be passed over as an extra column.
+const fixed_terms: [Str] = ["priority", "annual_cap", "project", "share"]
+
+// Refuses a heading that's meant to be read, but would be passed over as an extra column.
 fn check_heading(input: Input, written: Str) {
   heading = written.trim_chars(plain_spaces)
   column = names.unpadded(heading).lower_ascii()
+  if input is :amendments and fixed_terms.has(column) {
+    fail Mistake {
+      input,
+      message: "only the lifetime cap can be amended, so remove the column {heading}",
+    }
+  }
+
   if heading != column and optional_columns(input).has(column) {
     fail Mistake {
       input,
