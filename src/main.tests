@@ -253,6 +253,13 @@ test "an unseen space doesn't make a second name of one that's taken" with scena
   })
 }
 
+test "a levy with a no-break space after it in the rules makes no ledger" with scenarios {
+  with_example(() => {
+    expect bad_start("district.json", "City", "City\u{a0}")
+      == "district.json: City\u{a0} has an unseen space around it, so type it again"
+  })
+}
+
 test "a name that an older ledger saved with an unseen space still matches" with scenarios {
   with_example(() => {
     close_until(2025)
