@@ -11,7 +11,7 @@ import ./fund { Totals, receipts, total_fees, total_revenue }
 import ./inputs { Assessment, Collection, Mistake, Opening, Records, Row }
 import ./levies { Rate }
 import ./money { Amount, Money }
-import ./names { Name, Year, are_alike }
+import ./names { Name, Year, are_alike, is_padded }
 import ./overpayments
 import ./parcels { Change, Parcels, Transfer, base_after }
 import ./posting { is_posted, received }
@@ -68,6 +68,13 @@ pub fn Ledger.new(opening: Opening) -> Ledger {
   }
 
   claim if succeeds { identical(result.district, opening.district) }
+
+  // No name that a year's rows will have to match has an unseen space around it.
+  claim if succeeds {
+    every name: Name {
+      if result.district.capture.has(name) or result.parcels.bases.has(name) { not is_padded(name) }
+    }
+  }
 
   if opening.parcels.is_empty() {
     fail Mistake { input: :parcels, message: "there are no parcels" }
