@@ -76,6 +76,10 @@ pub fn Ledger.new(opening: Opening) -> Ledger {
     }
   }
 
+  for levy, _ in opening.district.capture {
+    names.check_new(levy) catch e { fail Mistake { input: :district, message: "{e}" } }
+  }
+
   if opening.parcels.is_empty() {
     fail Mistake { input: :parcels, message: "there are no parcels" }
   }
