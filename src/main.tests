@@ -192,6 +192,15 @@ test "a last line that holds a space is ignored" with scenarios {
   })
 }
 
+test "a blank row in quotes is ignored above the header, and below it at any width" with scenarios {
+  with_example(() => {
+    header = "parcel,tax_year,amount"
+    lines = each([`"","",""`, header], [header, `"",""`])
+    edit_file("2024/collections.csv", header, lines.join("\n"))
+    expect_example_statements()
+  })
+}
+
 test "a blank row is ignored anywhere, but counts as a line" with scenarios {
   with_example(() => {
     blank = each("", " ", "\t\r", ",", " , , ", ",,,,,,,")
