@@ -24,6 +24,7 @@
 16. Changing the capitals in a name never gets an agreement a second cap, or a claim a second
     payment.
 17. An input file in a command's folder is either read or refused.
+18. Adding a wholly blank row never changes a statement, or whether a file is accepted.
 
 ## Other rules
 - The district's own rules are the share of each levy that is captured, whether one parcel's loss
