@@ -88,7 +88,8 @@
 - Extra columns are ignored, but two columns can't have the same heading. `agreements.csv` is
   refused if a heading differs from `project` or `share` only in capitals or unseen spaces around
   it, even beside the right one. Plain spaces and tabs around any heading are trimmed.
-- Only a wholly blank row is ignored. One that lacks a required cell is refused, in every file.
+- A row whose cells are all blank is ignored, quoted or not, whatever its width or place. Line
+  numbers in messages still count it. Any other row that lacks a required cell is refused.
 - A year's folder is refused if it has an optional file's name with another ending or none, such as
   `appeals.xlsx`, unless `appeals.csv` is there too.
 - A file whose name starts with a dot is ignored, in any folder.

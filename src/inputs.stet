@@ -212,13 +212,26 @@ fn parse<T: csv.Csv + Owned>(input: Input, text: Str) -> List<Row<T>> {
   }
 }
 
-// Spreadsheets often save rows that hold only commas. The reader skips a line only if it's empty.
+// Spreadsheets often save rows of blank cells, and the reader skips a line only if it's empty.
+// Finding them takes a reader too, since a quoted cell may run over several lines.
 fn with_blank_rows_emptied(text: Str) -> Text {
-  text.trim_prefix("\u{feff}")
-    .lines()
-    .map(line => if line.bytes.all(byte => byte is ',' | ' ' | '\t') { "" } else { line })
-    .join("\n")
+  var lines = text.trim_prefix("\u{feff}").lines()
+  whole = text_of(lines)
+  var reader = csv.reader(whole, ',')
+  loop {
+    // A malformed row is left for rows_of, which reports any mistake above it first.
+    has_row = reader.next() catch _ { false }
+    if not has_row { break }
+    if not reader.row.all(cell => cell.is_blank()) { continue }
+    last_line = reader.line + reader.row.sum(cell => cell.count("\n"))
+    for line in reader.line..=last_line { lines[line - 1] = "" }
+  }
+
+  text_of(lines)
 }
+
+// The last line is ended too, so that it reads the same with or without a row below it.
+fn text_of(lines: [Str]) -> Text { lines.join("\n") + "\n" }
 
 fn rows_of<T: csv.Csv + Owned>(input: Input, text: Str) -> List<Row<T>> {
   var reader = csv.named_reader(text, ',')
@@ -236,8 +249,6 @@ fn rows_of<T: csv.Csv + Owned>(input: Input, text: Str) -> List<Row<T>> {
 
   var rows = List<Row<T>>()
   while reader.next() {
-    // A blank row's cells may be in quotes.
-    if reader.row.all(cell => cell.is_blank()) { continue }
     value = reader.decode<T>(options)
     rows.push(Row { input, line: reader.line, value })
   }
