@@ -971,6 +971,22 @@ test "an older ledger's agreements can be amended" with scenarios {
   })
 }
 
+// In Market, each draft has one slip. The files that are accepted have blank rows in quotes, and
+// two agreements whose references differ only in capitals.
+test "a slip in the input is refused, and the mended input pays the right amount" with scenarios {
+  with_districts(() => {
+    expect refusal_of("open ledger market/draft1").starts_with("district.json: City\u{a0} has")
+    expect refusal_of("open ledger market/draft2").starts_with("agreements.csv is only read")
+    expect_printed("open ledger", "market/start")
+    expect refusal_of("close ledger 2024 market/draft4").starts_with("levies.csv: Total looks")
+    expect_printed("close ledger 2024", "market/2024")
+    expect refusal_of("close ledger 2025 market/draft6")
+      == "agreements.csv line 2: agreement Garage differs only in capitals from garage"
+    expect refusal_of("close ledger 2025 market/draft7").starts_with("district.json is only read")
+    expect refusal_of("close ledger 2025 market/draft8").ends_with("remove the column annual_cap")
+  })
+}
+
 test "a preview shows the statement and saves nothing" with scenarios {
   with_example(() => {
     close_until(2025)

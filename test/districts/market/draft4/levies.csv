@@ -1,0 +1,3 @@
+levy,mills
+City,10
+Total,10

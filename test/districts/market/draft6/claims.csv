@@ -1,0 +1,2 @@
+agreement,reference,amount
+Garage,G-1,15000.00

@@ -1,0 +1,2 @@
+levy,mills
+City,10

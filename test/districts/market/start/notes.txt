@@ -1,0 +1,1 @@
+From the 2023 roll.
