@@ -43,12 +43,13 @@ pub fn rates(district: District, year: Year, levies: [Levy]) -> Rates {
     every levy in levies { is_named_if_alike(district, levy.name) }
   }
 
+  spellings = spellings_in(district)
   var by_levy = Map<Name, Rate>(), total = Rate { mills: 0, captured: 0 }
   for done, levy in levies {
     invariant every earlier in levies[..done] { is_named_if_alike(district, earlier.name) }
 
     if by_levy.has(levy.name) { fail Refusal.repeated(levy.name) }
-    if not district.capture.has(levy.name) { check_uncaptured(district, levy.name) }
+    if not district.capture.has(levy.name) { check_uncaptured(levy.name, spellings) }
     captured = captured_mills(district, year, levy)
     by_levy[levy.name] = Rate { mills: levy.mills, captured }
     mills = Mills.of(total.mills + levy.mills) else fail Refusal.too_high
@@ -67,16 +68,21 @@ spec fn is_named_if_alike(district: District, name: Name) -> Bool {
   district.capture.has(name) or every named, _ in district.capture { not are_alike(name, named) }
 }
 
+// How the rules write each levy, by its name in lower case.
+fn spellings_in(district: District) -> Map<Text, Name> {
+  claim every named, _ in district.capture { result.has(named.lower_ascii()) }
+
+  var spellings = Map<Text, Name>()
+  for named, _ in district.capture { spellings[named.lower_ascii()] = named }
+  spellings
+}
+
 // A row that's taken for an uncaptured levy by mistake lowers the district's share of every bill.
-fn check_uncaptured(district: District, name: Name) {
-  claim if succeeds { is_named_if_alike(district, name) }
-
+fn check_uncaptured(name: Name, spellings: Map<Text, Name>) {
   names.check_new(name)
-  for named, _ in district.capture {
-    if are_alike(name, named) { fail Refusal.respelled(name, named) }
-  }
-
-  if name.lower_ascii().contains("total") { fail Refusal.totals_row(name) }
+  lower = name.lower_ascii()
+  if spellings.get(lower) is some(named) { fail Refusal.respelled(name, named) }
+  if lower.contains("total") { fail Refusal.totals_row(name) }
 }
 
 pub fn captured_mills(district: District, year: Year, levy: Levy) -> Mills {
