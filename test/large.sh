@@ -18,6 +18,7 @@ cat > in/district.json <<END
 END
 table parcels.csv "$parcels" parcel,base '2000-&,100000'
 "$PROGRAM" open ledger.json in > statement
+rm in/district.json in/parcels.csv
 
 table levies.csv 1 levy,mills City,10
 table collections.csv 0 parcel,tax_year,amount ''
@@ -50,3 +51,14 @@ grep -q "^Total  *$((parcels * 100000)).00 " plain
 
 # Every agreement has a row with its old cap and its new one.
 [ "$(grep -c "^[ab][0-9]*  *$((cap - 2)).00  *$((cap - 1)).00$" plain)" -eq 2000 ]
+
+# One agreement's many claims are all taken, and a last one in other capitals is still noticed.
+year=$((year + 1))
+rm in/changes.csv in/agreements.csv
+table assessments.csv "$parcels" parcel,tax_year,value "$((year - 1))-&,$year,300000"
+table claims.csv 200000 agreement,reference,amount 'a1,G-&,1'
+"$PROGRAM" preview ledger.json "$year" in > statement
+[ "$(grep -c '^a1  *G-' statement)" -eq 200000 ]
+echo a1,g-1,1 >> in/claims.csv
+if "$PROGRAM" close ledger.json "$year" in 2> refusal; then exit 1; fi
+grep -q '^tif: claims.csv line 200002: claim g-1 differs only in capitals' refusal
