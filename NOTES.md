@@ -1,5 +1,12 @@
 # Notes
 
+## Open questions
+- Should two levies that the rules don't name be refused if they differ only in capitals? `SCHOOLS`
+  beside `Schools` counts as another levy, and lowers the revenue. Naming Schools in the rules, at
+  0%, prevents that.
+- Should a misplaced file be refused if it isn't a CSV file and its name isn't exact? An
+  `agreements.xlsx` in the folder for `open` is ignored, and so is a `District.json` in a year's.
+
 ## Rules that must always hold
 1. Splitting or merging parcels preserves their total starting value exactly.
 2. No agreement receives more than its cap, or more than it has claimed.
@@ -78,16 +85,17 @@
   and share are terms too, its lifetime cap is the amended one, and it keeps its first tax year.
 - Years after `last_year` close as usual, so that late tax, appeals and unpaid claims are settled.
 - Every levy that the rules name has to be listed each year, even at 0 mills.
-- Names are compared exactly, after spaces around them are trimmed. A new parcel, levy, project,
-  agreement or reference is refused if it starts or ends with an unseen one, such as a no-break
-  space.
+- Plain spaces around a name are trimmed. A new parcel, levy, project, agreement or reference is
+  refused if it starts or ends with an unseen one, such as a no-break space. That includes a levy in
+  `district.json`.
 - An agreement, reference or captured levy that's already in a ledger goes on working, even if it
   would be refused as a new one.
 - Two levies may differ only in capitals if the rules name both, or neither. So may two parcels or
   two projects.
-- Extra columns are ignored, but two columns can't have the same heading. `agreements.csv` is
-  refused if a heading differs from `project` or `share` only in capitals or unseen spaces around
-  it, even beside the right one. Plain spaces and tabs around any heading are trimmed.
+- Extra columns are ignored, apart from the four that README.md lists for `amendments.csv`, but two
+  columns can't have the same heading. `agreements.csv` is refused if a heading differs from
+  `project` or `share` only in capitals or unseen spaces around it, even beside the right one. Plain
+  spaces and tabs around any heading are trimmed.
 - A row whose cells are all blank is ignored, quoted or not, whatever its width or place. Line
   numbers in messages still count it. Any other row that lacks a required cell is refused.
 - A year's folder is refused if it has an optional file's name with another ending or none, such as

@@ -245,6 +245,8 @@ These are only tested, by examples or by comparing generated six-year histories 
 - The fund's "To date" column, the Developer, Priority and Cap that AGREEMENTS shows, a statement's
   other tables, and how amounts and columns are printed.
 - Reading the input, which includes gathering the rows of `changes.csv` into splits and mergers.
+- That an input file in a command's folder is read or refused (17), that a blank row changes nothing
+  (18), and that a totals row or a heading for a term that can't be amended is refused.
 - Printing and saving, and that a year is closed wholly or not at all under crashes, power cuts and
   two runs at once.
 
