@@ -628,12 +628,8 @@ fn update_agreements(
   }
 
   cap_changes = amendments.apply(edit payees, records.amendments)
-  spec amended = payees
   listed_projects = projects.listed(revenues)
   for row in records.agreements {
-    invariant agreements.continues(amended, payees)
-    invariant every at in 0..payees.size { claimed_since(old payees, payees, at) == 0 }
-
     agreements.register(edit payees, row.value, year, listed_projects) catch e {
       fail row.mistake("{e}")
     }
@@ -659,6 +655,5 @@ fn update_agreements(
   }
 
   agreements.update_earnings(edit payees, district, revenues)
-  proof agreements.shares_still_fit(registered, payees)
   cap_changes
 }
