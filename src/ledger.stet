@@ -197,6 +197,10 @@ pub fn Ledger.after_year(take self, year: Year, records: Records) -> Ledger {
         == records.levies.sum(row => levies.captured_mills(result.district, year, row.value))
   }
 
+  claim if succeeds {
+    every row in records.levies { levies.is_named_if_alike(result.district, row.value.name) }
+  }
+
   // Agreements keep their payments, and their terms but for the amended caps (rules 2 and 15).
   claim if succeeds {
     continues_as_amended(old @agreements, result.agreements, records.amendments)

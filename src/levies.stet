@@ -64,7 +64,7 @@ pub fn rates(district: District, year: Year, levies: [Levy]) -> Rates {
   Rates { by_levy, total }
 }
 
-spec fn is_named_if_alike(district: District, name: Name) -> Bool {
+pub spec fn is_named_if_alike(district: District, name: Name) -> Bool {
   district.capture.has(name) or every named, _ in district.capture { not are_alike(name, named) }
 }
 
