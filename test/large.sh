@@ -60,5 +60,5 @@ table claims.csv 200000 agreement,reference,amount 'a1,G-&,1'
 "$PROGRAM" preview ledger.json "$year" in > statement
 [ "$(grep -c '^a1  *G-' statement)" -eq 200000 ]
 echo a1,g-1,1 >> in/claims.csv
-if "$PROGRAM" close ledger.json "$year" in 2> refusal; then exit 1; fi
+if "$PROGRAM" close ledger.json "$year" in > statement 2> refusal; then exit 1; fi
 grep -q '^tif: claims.csv line 200002: claim g-1 differs only in capitals' refusal
