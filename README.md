@@ -25,7 +25,8 @@ pipe goes away, as after `| head`, it's 141, and the command was carried out the
 ## Input files
 
 Amounts are plain dollars, such as `1250.50`, and neither one nor a total may pass 10^15. `open`
-reads `parcels.csv` (`parcel,base`) and the district's rules, in `district.json`:
+reads `parcels.csv` (`parcel,base`) and the district's rules, in `district.json`, which are fixed
+from then on:
 
 | Rule | Meaning |
 |-|-|
@@ -53,7 +54,8 @@ Each year's folder needs the first three of these, and may have the rest:
 
 Opening needs a folder of its own. `open` refuses any CSV file but `parcels.csv`, and `close` and
 `preview` refuse `district.json` and any CSV file that isn't in this table, even an unchanged
-`parcels.csv`. Subfolders aren't read.
+`parcels.csv`. Subfolders aren't read. An `agreements.xlsx` in the folder for `open` is ignored, and
+so is a `District.json` in a year's.
 
 A levy with "total" anywhere in its name, in any capitals, is refused unless the rules name it. A
 total under another name, such as `Sum`, counts as a levy, and a missing levy is noticed only if the
@@ -64,6 +66,10 @@ Rows have to name things exactly. These are refused if they differ only in capit
 - A new agreement, from any other in the ledger or the file.
 - A new claim's reference, from any other of that agreement's, in any year.
 - A levy that the rules don't name, from one that they do.
+
+If the rules name neither, `SCHOOLS` beside `Schools` counts as another levy, and lowers the
+revenue. Naming Schools in the rules, at 0%, prevents that. Two levies that the rules both name may
+differ only in capitals too, and so may two parcels or two projects.
 
 A parcel's tax on growth is its bill less the tax on its base, as far as that has been collected.
 A raise counts only as far as it has been collected too: the bill that's used here is the lowest
@@ -91,8 +97,8 @@ One that has neither, like the streets, is paid from the whole district's growth
     streets,Public Works,2,200000.00,30000.00,,
 
 A heading that differs from those two only in capitals or unseen spaces around it, such as
-`Project`, is refused. Other extra columns are ignored, so look for the agreement under PROJECT
-AGREEMENTS in the preview.
+`Project`, is refused, even beside the right one. Other extra columns are ignored, so look for the
+agreement under PROJECT AGREEMENTS in the preview.
 
 A share is a percentage above 0, with up to four decimals. Together with those of the project's
 earlier agreements that haven't been paid their lifetime caps, it may not pass 100.
@@ -137,12 +143,12 @@ and which are Over cap, as in [this statement](test/districts/wharf/2025/printed
 
 A row that gives the present cap does nothing. These are refused:
 
-- An agreement that isn't from an earlier year, or that has two rows.
+- An agreement that isn't from an earlier year, or that has two rows, even if they agree.
 - A cap below what the agreement has already been paid, since nothing is given back. To stop its
   payments, give its "Paid to date".
-- Raising the cap of a project agreement that has been paid all of it, since its share may have gone
-  to another. So cutting a project agreement's cap to its "Paid to date" frees its share at once,
-  and can't be undone.
+- Raising the cap of a project agreement that has been paid all of it, even a cap of 0, and even if
+  its share is still free. So cutting a project agreement's cap to its "Paid to date" frees its
+  share at once, and can't be undone.
 - A heading `priority`, `annual_cap`, `project` or `share`, whatever its capitals or the spaces
   around it, and even over empty cells. Only the lifetime cap can be amended. Other extra columns
   are ignored.
@@ -192,26 +198,26 @@ the proofs are on `Ledger.after_year`.
   up to its new one. Every agreement has a row, and what they're paid now adds up to the fund's
   "Paid to agreements". Those rows go by priority, with equals in the ledger's order. NEW CLAIMS has
   just the claims that were read, in order, each with its own amount, so a withdrawal is negative.
-- **Raised bills (8 and 9).** A parcel's tax on growth for a closed year never goes up by more than
+- **Raised bills (8).** A parcel's tax on growth for a closed year never goes up by more than
   the tax collected from it does, whether by one appeal, one payment or a whole run. A run's appeals
   add nothing to it unless the owner has paid more than the old bill. A bill that's paid in full
   counts in full, whatever it was before.
-- **Overpayments (10 and 11).** Whenever a run changes what a parcel has overpaid for a closed year,
+- **Overpayments (9 and 10).** Whenever a run changes what a parcel has overpaid for a closed year,
   its statement has a row with that tax year and parcel, the bill, the old amount and the new. A
   parcel that has overpaid contributes just what it would by paying its bill exactly.
-- **Project agreements (12).** What each has earned is worked out as "Projects" says, after this
+- **Project agreements (11).** What each has earned is worked out as "Projects" says, after this
   year's collections and appeals, and no payment takes it past that. In a year when it's paid, its
   "Paid to date" is within its share of the tax collected from its project's parcels. Its first tax
   year is the one in which it joined the ledger, and never changes. A project's shares never come to
   more than 100, leaving out agreements that have been paid their lifetime caps.
-- **Projects' parcels (13).** A parcel has one project at most for a tax year, and that never
+- **Projects' parcels (12).** A parcel has one project at most for a tax year, and that never
   changes once the year is closed. A listed parcel is in the project that its row names, and one
   that no change or listing names is where it was last year.
-- **Amendments (14 and 15).** An earlier year's agreement gets the lifetime cap in its amendment,
+- **Amendments (13).** An earlier year's agreement gets the lifetime cap in its amendment,
   and keeps the one that it had if it has none. Amending changes nothing else about any agreement.
   Whenever a cap changes, that year's statement has a row with the agreement, the old amount and the
   new.
-- **Capitals (16).** No agreement joins the ledger if it differs from another only in capitals (A to
+- **Capitals (2).** No agreement joins the ledger if it differs from another only in capitals (A to
   Z), and no claim does if its reference differs only in that way from another of its agreement's.
   A levy that the rules name never counts in capitals that they don't give.
 
@@ -221,8 +227,9 @@ They start from the rows that were read, and end at the cells of a statement's t
 say that valid input is accepted.
 
 They take the input as true. "Paid" and "collected" tax is what `collections.csv` lists, so a
-payment that's listed twice counts twice, up to the parcel's bill, and can be paid out. A claim
-that's listed again under another reference, even `G1` for `G-1`, is a new claim.
+payment that's listed twice counts twice, up to the parcel's bill, and can be paid out. A
+reversal in a later year corrects it. A claim that's listed again under another reference, even `G1`
+for `G-1`, is a new claim.
 
 They don't cover editing the ledger's file by hand. A ledger is refused if it contradicts itself in
 certain ways, such as having an agreement twice, or one that's been paid more than its lifetime cap.
@@ -245,8 +252,8 @@ These are only tested, by examples or by comparing generated six-year histories 
 - The fund's "To date" column, the Developer, Priority and Cap that AGREEMENTS shows, a statement's
   other tables, and how amounts and columns are printed.
 - Reading the input, which includes gathering the rows of `changes.csv` into splits and mergers.
-- That an input file in a command's folder is read or refused (17), that a blank row changes nothing
-  (18), and that a totals row or a heading for a term that can't be amended is refused.
+- That an input file in a command's folder is read or refused (14), that a blank row changes nothing
+  (15), and that a totals row or a heading for a term that can't be amended is refused.
 - Printing and saving, and that a year is closed wholly or not at all under crashes, power cuts and
   two runs at once.
 

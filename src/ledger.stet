@@ -169,7 +169,7 @@ pub fn Ledger.after_year(take self, year: Year, records: Records) -> Ledger {
     }
   }
 
-  // No cap changes without the statement showing the old amount and the new (rule 14).
+  // No cap changes without the statement showing the old amount and the new (rule 13).
   claim if succeeds {
     text = result.statements[old @statements.size]
     report.has_changed_caps(text, old @agreements, result.agreements)
@@ -201,7 +201,7 @@ pub fn Ledger.after_year(take self, year: Year, records: Records) -> Ledger {
     every row in records.levies { levies.is_named_if_alike(result.district, row.value.name) }
   }
 
-  // Agreements keep their payments, and their terms but for the amended caps (rules 2 and 15).
+  // Agreements keep their payments, and their terms but for the amended caps (rules 2 and 13).
   claim if succeeds {
     continues_as_amended(old @agreements, result.agreements, records.amendments)
   }
@@ -219,7 +219,7 @@ pub fn Ledger.after_year(take self, year: Year, records: Records) -> Ledger {
     every payee in result.agreements { has_earned(payee, result.district, result.rolls) }
   }
 
-  // No payment takes it past that (rule 12).
+  // No payment takes it past that (rule 11).
   claim if succeeds {
     every at, payee in result.agreements {
       if payee.earnings is some(earnings)
@@ -229,7 +229,7 @@ pub fn Ledger.after_year(take self, year: Year, records: Records) -> Ledger {
     }
   }
 
-  // So no developer is paid out of the neighbors' tax, or out of tax that hasn't come in (rule 12).
+  // So no developer is paid out of the neighbors' tax, or out of tax that hasn't come in (rule 11).
   claim if succeeds {
     every at, payee in result.agreements {
       if paid_since(old @agreements, result.agreements, at) > 0 {
@@ -238,12 +238,12 @@ pub fn Ledger.after_year(take self, year: Year, records: Records) -> Ledger {
     }
   }
 
-  // No claim counts twice, in this year or a later one, whatever its capitals (rules 2 and 16).
+  // No claim counts twice, in this year or a later one, whatever its capitals (rule 2).
   claim if succeeds {
     counts_once(old @agreements, result.agreements, records.claims)
   }
 
-  // Writing a name another way doesn't make a second one of it (rule 16).
+  // Writing a name another way doesn't make a second one of it (rule 2).
   claim if succeeds { adds_no_alike_id(old @agreements, result.agreements) }
   claim if succeeds { adds_no_padded_name(old @agreements, result.agreements) }
 
@@ -281,14 +281,14 @@ pub fn Ledger.after_year(take self, year: Year, records: Records) -> Ledger {
 
   claim if succeeds { result.released >= old @released }
 
-  // A closed year keeps its rates and bases, and gains only what's collected (rules 8 and 9).
+  // A closed year keeps its rates and bases, and gains only what's collected (rule 8).
   claim if succeeds {
     every at, before in old @rolls {
       roll.continues(before, result.rolls[at]) and gains_are_collected(before, result.rolls[at])
     }
   }
 
-  // A closed year's parcels stay in the projects that they were in (rule 13).
+  // A closed year's parcels stay in the projects that they were in (rule 12).
   claim if succeeds {
     every at, before in old @rolls {
       every id, was in before.accounts { result.rolls[at].project_of(id) == was.project }
