@@ -25,8 +25,16 @@ fn output_of(command: Str) -> Text {
   ran.stdout
 }
 
-fn refused(message: Str, exit_code: u8 = 1) -> CommandResult {
-  CommandResult { exit_code, stderr: "tif: {message}\n" }
+// Expects the command to be refused and leave the ledger alone, and its preview to be refused too.
+// Returns the message.
+fn refusal_of(command: Str, exit_code: u8 = 1) -> Text {
+  before = read_file("ledger")
+  ran = run_command(command)
+  message = ran.stderr.trim_prefix("tif: ").trim_suffix("\n")
+  expect ran == CommandResult { exit_code, stderr: "tif: {message}\n" }
+  if command.strip_prefix("close ") is some(rest) { expect run_command("preview {rest}") == ran }
+  expect read_file("ledger") == before
+  message
 }
 
 fn edit_file(path: Str, from: Str, to: Str) {
@@ -48,22 +56,13 @@ test "a new ledger lists its parcels, and is never overwritten" with scenarios {
       """
     expect output_of("open ledger start") == listed
     edit_file("start/parcels.csv", "400000", "1")
-    expect run_command("open ledger start") == refused(`"ledger": it already exists`, 2)
+    expect refusal_of("open ledger start", exit_code: 2) == `"ledger": it already exists`
     expect output_of("parcels ledger") == listed
   })
 }
 
-// Expects the command to be refused and leave the ledger alone, and its preview to be refused too.
-fn refusal_of(command: Str) -> Text {
-  before = read_file("ledger")
-  ran = run_command(command)
-  expect ran.exit_code == 1 and ran.stdout == "" and read_file("ledger") == before
-  if command.strip_prefix("close ") is some(rest) { expect run_command("preview {rest}") == ran }
-  ran.stderr.trim_prefix("tif: ").trim_end()
-}
-
 // Spoils one input, expects the command to refuse it, and mends it.
-fn refusal(command: Str, path: Str, from: Str, to: Str) -> Text {
+fn refusal_after_edit(command: Str, path: Str, from: Str, to: Str) -> Text {
   original = read_file(path) else panic("there's no such file")
   edit_file(path, from, to)
   message = refusal_of(command)
@@ -72,7 +71,7 @@ fn refusal(command: Str, path: Str, from: Str, to: Str) -> Text {
 }
 
 fn bad_start(file: Str, from: Str, to: Str) -> Text {
-  refusal("open ledger start", "start/{file}", from, to)
+  refusal_after_edit("open ledger start", "start/{file}", from, to)
 }
 
 test "a mistake in the opening files makes no ledger" with scenarios {
@@ -100,27 +99,27 @@ fn close_until(year: Year) {
 }
 
 fn bad_year(year: Year, file: Str, from: Str, to: Str) -> Text {
-  refusal("close ledger {year} {year}", "{year}/{file}", from, to)
+  refusal_after_edit("close ledger {year} {year}", "{year}/{file}", from, to)
 }
 
 test "a year is closed once, in its turn, and its statement is kept" with scenarios {
   with_example(() => {
     close_until(2024)
-    expect run_command("close ledger 2025 2024") == refused("the next year to close is 2024")
+    expect refusal_of("close ledger 2025 2024") == "the next year to close is 2024"
     expect output_of("close ledger 2024 2024") == statement_2024
-    expect run_command("close ledger 2024 2024") == refused("2024 is already closed")
+    expect refusal_of("close ledger 2024 2024") == "2024 is already closed"
     expect output_of("statement ledger 2024") == statement_2024
     year = each(2023, 2025)
-    expect run_command("statement ledger {year}")
-      == refused("{year} isn't a closed year, so it has no statement")
+    expect refusal_of("statement ledger {year}")
+      == "{year} isn't a closed year, so it has no statement"
   })
 }
 
 test "last year's folder can't be used again" with scenarios {
   with_example(() => {
     close_until(2025)
-    expect run_command("close ledger 2025 2024")
-      == refused("assessments.csv line 2: the tax year has to be 2025")
+    expect refusal_of("close ledger 2025 2024")
+      == "assessments.csv line 2: the tax year has to be 2025"
   })
 }
 
@@ -215,8 +214,8 @@ test "a blank row is ignored anywhere, but counts as a line" with scenarios {
 test "a collection that names no parcel is refused" with scenarios {
   with_districts(() => {
     expect_statements("foundry", 2024)
-    expect run_command("close ledger 2025 foundry/draft")
-      == refused("collections.csv line 3: parcel: can't be blank or hold control characters")
+    expect refusal_of("close ledger 2025 foundry/draft")
+      == "collections.csv line 3: parcel: can't be blank or hold control characters"
     expect_printed("close ledger 2025", "foundry/2025")
   })
 }
@@ -239,7 +238,8 @@ test "a row that lacks a required cell is refused, whatever else it lacks, in ev
       first_blank = row.find("") else continue
       column = columns[first_blank]
       if column is "weight" | "annual_cap" { continue }  // These come last, and may be blank.
-      expect refusal(command, path, lines[1], row.join(",")).starts_with("{file} line 2: {column}:")
+      expect refusal_after_edit(command, path, lines[1], row.join(","))
+        .starts_with("{file} line 2: {column}:")
     }
   })
 }
@@ -365,8 +365,8 @@ test "the largest total is accepted, and a cent more is refused" with scenarios 
   })
 }
 
-fn stray(name: Str) -> CommandResult {
-  refused("{name} isn't one of the input files, so rename it or move it away")
+fn stray(name: Str) -> Text {
+  "{name} isn't one of the input files, so rename it or move it away"
 }
 
 fn rename_file(from: Str, to: Str) {
@@ -378,7 +378,7 @@ test "a misnamed file is refused" with scenarios {
   with_example(() => {
     close_until(2024)
     write_file("2024/claim.CSV", "")
-    expect run_command("close ledger 2024 2024") == stray("claim.CSV")
+    expect refusal_of("close ledger 2024 2024") == stray("claim.CSV")
   })
 }
 
@@ -386,7 +386,7 @@ test "appeals that an editor saved as a text file aren't passed over" with scena
   with_example(() => {
     close_until(2025)
     rename_file("2025/appeals.csv", "2025/appeals.csv.txt")
-    expect run_command("close ledger 2025 2025") == stray("appeals.csv.txt")
+    expect refusal_of("close ledger 2025 2025") == stray("appeals.csv.txt")
   })
 }
 
@@ -397,7 +397,7 @@ test "no optional file is passed over for its ending" with scenarios {
     name = each(stem, stem.upper_ascii()) + each("", ".csv ", ".cvs", ".xlsx", ".csv.txt")
     close_until(year)
     rename_file("{year}/{stem}.csv", "{year}/{name}")
-    expect run_command("close ledger {year} {year}") == stray(name)
+    expect refusal_of("close ledger {year} {year}") == stray(name)
   })
 }
 
@@ -446,11 +446,11 @@ test "notes, workbooks and subfolders may be kept beside the input files" with s
 
 test "a ledger that's missing, or that breaks a rule, isn't used" with scenarios {
   with_example(() => {
-    expect run_command("close ledger 2024 2024") == refused(`"ledger": no such file or folder`, 2)
+    expect refusal_of("close ledger 2024 2024", exit_code: 2) == `"ledger": no such file or folder`
     close_until(2025)
     edit_file("ledger", `"paid":30000.00`, `"paid":70000.01`)
-    ran = run_command("statement ledger 2024")
-    expect ran.exit_code == 2 and ran.stderr.starts_with("tif: the ledger can't be read:")
+    expect refusal_of("statement ledger 2024", exit_code: 2)
+      .starts_with("the ledger can't be read:")
   })
 }
 
@@ -458,8 +458,8 @@ test "a ledger that has an agreement twice isn't used" with scenarios {
   with_example(() => {
     close_until(2025)
     edit_file("ledger", `"id":"facades"`, `"id":"mill-lofts"`)
-    ran = run_command("close ledger 2025 2025")
-    expect ran.exit_code == 2 and ran.stderr.starts_with("tif: the ledger can't be read:")
+    expect refusal_of("close ledger 2025 2025", exit_code: 2)
+      .starts_with("the ledger can't be read:")
   })
 }
 
@@ -728,7 +728,7 @@ test "a listing that can't be right is refused with its place" with scenarios {
     }
 
     rename_file("2025/projects.csv", "2025/projects.xlsx")
-    expect run_command("close ledger 2025 2025") == stray("projects.xlsx")
+    expect refusal_of("close ledger 2025 2025") == stray("projects.xlsx")
   })
 }
 
@@ -805,14 +805,14 @@ test "plain spaces around a heading are trimmed, and other extra columns are ign
 test "an agreement is paid a share of its own project's growth" with scenarios {
   with_districts(() => {
     expect_statements("quay", 2024)
-    expect run_command("close ledger 2025 quay/draft3")
-      == refused("projects.csv line 2: parcel L2 is already in project mill")
-    expect run_command("close ledger 2025 quay/draft4")
-      == refused("agreements.csv line 2: the shares of project mill would come to more than 100")
+    expect refusal_of("close ledger 2025 quay/draft3")
+      == "projects.csv line 2: parcel L2 is already in project mill"
+    expect refusal_of("close ledger 2025 quay/draft4")
+      == "agreements.csv line 2: the shares of project mill would come to more than 100"
     expect_printed("close ledger 2025", "quay/2025")
     expect_printed("close ledger 2026", "quay/2026")
-    expect run_command("close ledger 2027 quay/draft7")
-      == refused("agreements.csv line 2: give both a project and a share, or neither")
+    expect refusal_of("close ledger 2027 quay/draft7")
+      == "agreements.csv line 2: give both a project and a share, or neither"
     expect_printed("close ledger 2027", "quay/2027")
   })
 }
@@ -821,8 +821,8 @@ test "a ledger whose agreement starts in a year that isn't closed isn't used" wi
   with_districts(() => {
     expect_statements("quay", 2024)
     edit_file("ledger", `"since":2024`, each(`"since":2023`, `"since":2025`))
-    ran = run_command("close ledger 2025 quay/2025")
-    expect ran.exit_code == 2 and ran.stderr.starts_with("tif: the ledger can't be read:")
+    expect refusal_of("close ledger 2025 quay/2025", exit_code: 2)
+      .starts_with("the ledger can't be read:")
   })
 }
 
@@ -874,7 +874,7 @@ test "an amendment that can't be right is refused with its place" with scenarios
     expect bad_year(2025, "amendments.csv", "lifetime_cap", "cap")
       == "amendments.csv: there's no column lifetime_cap"
     rename_file("2025/amendments.csv", "2025/amendments.xlsx")
-    expect run_command("close ledger 2025 2025") == stray("amendments.xlsx")
+    expect refusal_of("close ledger 2025 2025") == stray("amendments.xlsx")
   })
 }
 
@@ -916,19 +916,16 @@ test "other extra columns in the amendments are ignored" with scenarios {
 test "a new cap applies from this year's payments on" with scenarios {
   with_districts(() => {
     expect_statements("wharf", 2024)
-    expect run_command("close ledger 2025 wharf/draft3") == refused(
-      "amendments.csv line 2: "
+    expect refusal_of("close ledger 2025 wharf/draft3")
+      == "amendments.csv line 2: "
         + "project agreement kiosk has been paid all of its cap, so that can't be raised"
-    )
-    expect run_command("close ledger 2025 wharf/draft4")
-      == refused("amendments.csv line 3: agreement garage is listed twice")
+    expect refusal_of("close ledger 2025 wharf/draft4")
+      == "amendments.csv line 3: agreement garage is listed twice"
     expect_printed("close ledger 2025", "wharf/2025")
-    expect run_command("close ledger 2026 wharf/draft6") == refused(
-      "agreements.csv line 2: agreement garage is already in the ledger with other terms"
-    )
-    expect run_command("close ledger 2026 wharf/draft7") == refused(
-      "agreements.csv: the heading Project has to be project, with no capitals or unseen spaces"
-    )
+    expect refusal_of("close ledger 2026 wharf/draft6")
+      == "agreements.csv line 2: agreement garage is already in the ledger with other terms"
+    expect refusal_of("close ledger 2026 wharf/draft7")
+      == "agreements.csv: the heading Project has to be project, with no capitals or unseen spaces"
     expect_printed("close ledger 2026", "wharf/2026")
     expect output_of("statement ledger 2024") == read_file("wharf/2024/printed.txt")
   })
@@ -940,7 +937,7 @@ test "a share that a cut frees can go to one of that year's new agreements" with
     edit_file("wharf/2026/agreements.csv", "quay,50", "mill,100")
     edit_file("wharf/2026/amendments.csv", "garage,30000.00", "lofts,24000")
     command = "close ledger 2026 wharf/2026"
-    expect refusal(command, "wharf/2026/amendments.csv", "24000", "24000.01")
+    expect refusal_after_edit(command, "wharf/2026/amendments.csv", "24000", "24000.01")
       == "agreements.csv line 2: the shares of project mill would come to more than 100"
     expect rows_of(output_of(command), "PROJECT AGREEMENTS")[1..] == [
       "lofts mill 80 2024 36,000.00 24,000.00 12,000.00",
