@@ -7,6 +7,7 @@ import ./model { Deal, Lot, Model, Rules, Stake, TaxYear, apportion }
 import ./money { Money }
 import ./parcels { NewLot, Parcel }
 import ./projects { Listing }
+import ./statements { Line, amounts_of, parsed_rows_of }
 import ./tax { Mills }
 
 fn row<T>(take value: T) -> Row<T> { Row { input: :parcels, line: 1, value } }
@@ -20,9 +21,6 @@ type History {
   names_used: Int = 0,
   adjustments: List<Line> = [],  // What this year's statement should list.
 }
-
-// A statement's line: its words that aren't amounts, and its amounts in cents.
-data Line { words: Text, amounts: List<Int> }
 
 fn History.new(rules: Rules, seed: u64) -> History {
   var history = History { model: Model { rules, lots: [], deals: [] }, rng: random.new(seed) }
@@ -238,28 +236,6 @@ fn History.appeals(edit self) -> List<Row<Appeal>> {
   })
 }
 
-// The amounts on the first line that starts with the label, in cents.
-fn amounts(statement: Str, label: Str) -> List<Int> {
-  line = statement.lines().first_where(each => each.trim().starts_with(label))
-    else panic("there's no such line")
-  Line.parse(line).amounts
-}
-
-fn Line.parse(line: Str) -> Line {
-  Line {
-    words: line.words().filter(word => not word.contains(".")).join(" "),
-    amounts: line.words().filter(word => word.contains(".")).map(word => {
-      word.replace(",", "").replace(".", "").to_int() else panic("that isn't an amount")
-    }),
-  }
-}
-
-// The lines below a section's header, or none if the statement doesn't have that section.
-fn section_lines(statement: Str, title: Str) -> List<Line> {
-  rest = statement.cut_text("\n{title}\n").1 else return []
-  rest.cut_text("\n\n").0.lines()[1..].map(line => Line.parse(line))
-}
-
 fn expect_roll(statement: Str, model: Model) {
   year = model.years[model.years.size - 1]
   var lines = year.lots.sorted_by(lot => lot.id[..]).map(lot => {
@@ -274,7 +250,7 @@ fn expect_roll(statement: Str, model: Model) {
 
   totals = List.filled_by(6, column => lines.sum(line => line.amounts[column]))
   lines.push(Line { words: "Total", amounts: totals })
-  expect section_lines(statement, "TAX BY PARCEL") == lines
+  expect parsed_rows_of(statement, "TAX BY PARCEL") == lines
 }
 
 fn expect_project_agreements(statement: Str, model: Model) {
@@ -290,7 +266,7 @@ fn expect_project_agreements(statement: Str, model: Model) {
     }
   }
 
-  expect section_lines(statement, "PROJECT AGREEMENTS") == lines
+  expect parsed_rows_of(statement, "PROJECT AGREEMENTS") == lines
 }
 
 fn expect_projects(statement: Str, before: Model, after: Model) {
@@ -301,7 +277,7 @@ fn expect_projects(statement: Str, before: Model, after: Model) {
     Line { words: project, amounts: [this_year, to_date - this_year - earlier, to_date] }
   })
 
-  expect section_lines(statement, "PROJECTS") == lines
+  expect parsed_rows_of(statement, "PROJECTS") == lines
 }
 
 fn expect_project_parcels(statement: Str, model: Model) {
@@ -311,7 +287,7 @@ fn expect_project_parcels(statement: Str, model: Model) {
     amounts: [model.growth_of(year, lot)],
   })
 
-  expect section_lines(statement, "PROJECT PARCELS") == lines.sorted_by(line => line.words[..])
+  expect parsed_rows_of(statement, "PROJECT PARCELS") == lines.sorted_by(line => line.words[..])
 }
 
 fn expect_agreement_order(statement: Str, model: Model) {
@@ -322,7 +298,7 @@ fn expect_agreement_order(statement: Str, model: Model) {
     }
   }
 
-  expect section_lines(statement, "AGREEMENTS").map(line => line.words) == expected
+  expect parsed_rows_of(statement, "AGREEMENTS").map(line => line.words) == expected
 }
 
 fn expect_cap_changes(statement: Str, before: Model, rows: [Row<Amendment>]) {
@@ -336,7 +312,7 @@ fn expect_cap_changes(statement: Str, before: Model, rows: [Row<Amendment>]) {
     }
   }
 
-  expect section_lines(statement, "CAP AMENDMENTS") == lines
+  expect parsed_rows_of(statement, "CAP AMENDMENTS") == lines
 }
 
 fn expect_claims(statement: Str, rows: [Row<Claim>]) {
@@ -345,7 +321,7 @@ fn expect_claims(statement: Str, rows: [Row<Claim>]) {
     amounts: [each.value.amount.units],
   })
 
-  expect section_lines(statement, "NEW CLAIMS") == lines
+  expect parsed_rows_of(statement, "NEW CLAIMS") == lines
 }
 
 fn expect_overpayments(statement: Str, before: Model, after: Model) {
@@ -361,24 +337,24 @@ fn expect_overpayments(statement: Str, before: Model, after: Model) {
   }
 
   lines.sort_by(line => line.words[..])
-  expect section_lines(statement, "OVERPAID FOR CLOSED YEARS") == lines
+  expect parsed_rows_of(statement, "OVERPAID FOR CLOSED YEARS") == lines
 }
 
 fn expect_payout(statement: Str, before: Model, after: Model) {
   paid_before = before.deals.sum(deal => deal.paid)
   paid = after.deals.sum(deal => deal.paid)
   revenue = after.revenue_booked
-  expect amounts(statement, "Brought forward") == [before.cash]
-  expect amounts(statement, "Revenue") == [revenue - before.revenue_booked, revenue]
-  expect amounts(statement, "Administration fee") == [before.fees - after.fees, -after.fees]
-  expect amounts(statement, "Paid to agreements") == [paid_before - paid, -paid]
-  expect amounts(statement, "Released") == [before.released - after.released, -after.released]
-  expect amounts(statement, "Carried forward") == [after.cash, after.cash]
+  expect amounts_of(statement, "Brought forward") == [before.cash]
+  expect amounts_of(statement, "Revenue") == [revenue - before.revenue_booked, revenue]
+  expect amounts_of(statement, "Administration fee") == [before.fees - after.fees, -after.fees]
+  expect amounts_of(statement, "Paid to agreements") == [paid_before - paid, -paid]
+  expect amounts_of(statement, "Released") == [before.released - after.released, -after.released]
+  expect amounts_of(statement, "Carried forward") == [after.cash, after.cash]
   for at, deal in after.deals {
     paid_now = deal.paid - (before.deals.get(at)?.paid else 0)
     over_cap = max(deal.claimed - deal.cap, 0)
     unpaid = deal.claimed - over_cap - deal.paid
-    expect amounts(statement, "deal{at} ") == [deal.cap, paid_now, deal.paid, unpaid, over_cap]
+    expect amounts_of(statement, "deal{at} ") == [deal.cap, paid_now, deal.paid, unpaid, over_cap]
   }
 }
 
@@ -397,10 +373,10 @@ test "six years of statements match a simple model" (rules: Rules, seed: u64) {
     closed = json.decode_saved<Ledger>(saved).after_year(year, records)
     saved = json.encode(closed)
     statement = closed.statement(year)
-    expect amounts(statement, "Tax growth") == [after.revenue_booked - after.closed_revenue()]
-    expect amounts(statement, "Collections for") == [before_appeals - before.revenue_booked]
-    expect amounts(statement, "Appeals of") == [after.closed_revenue() - before_appeals]
-    expect section_lines(statement, "ADJUSTMENTS FOR CLOSED YEARS") == history.adjustments
+    expect amounts_of(statement, "Tax growth") == [after.revenue_booked - after.closed_revenue()]
+    expect amounts_of(statement, "Collections for") == [before_appeals - before.revenue_booked]
+    expect amounts_of(statement, "Appeals of") == [after.closed_revenue() - before_appeals]
+    expect parsed_rows_of(statement, "ADJUSTMENTS FOR CLOSED YEARS") == history.adjustments
     expect_agreement_order(statement, after)
     expect_cap_changes(statement, before, records.amendments)
     expect_claims(statement, records.claims)
@@ -441,8 +417,8 @@ test "late payments may come to the largest total, and no more" {
 
   if closed_years == 1 {
     statement = ledger.after_year(year, records).statement(year)
-    expect amounts(statement, "Collections for") == [money.largest.units]
-    expect amounts(statement, "Appeals of") == [-money.largest.units]
+    expect amounts_of(statement, "Collections for") == [money.largest.units]
+    expect amounts_of(statement, "Appeals of") == [-money.largest.units]
   } else {
     expect ledger.after_year(year, records) fails money.TooLarge {}
   }

@@ -5,6 +5,7 @@ import server/scenarios {
   write_file,
 }
 import ./agreements { Amendment, Terms }
+import ./statements { line_of, rows_of }
 
 const example = embed "../example/"
 const statement_2024: Str = embed "../test/statements/2024.txt"
@@ -515,13 +516,6 @@ test "a change that's unclear is refused" with scenarios {
   })
 }
 
-// The words of the statement's first line that starts with this label, after the label.
-fn line_of(statement: Str, label: Str) -> Text {
-  line = statement.lines().first_where(each => each.trim().starts_with(label))
-    else panic("there's no such line")
-  line.trim().trim_prefix(label).words().list().join(" ")
-}
-
 test "an appeal adjusts this year, and leaves the earlier statement untouched" with scenarios {
   with_example(() => {
     close_until(2025)
@@ -684,20 +678,13 @@ test "agreements are shown by priority, and equals as they were first listed" wi
         """,
     )
     statement = output_of("close ledger 2025 2025")
-    rest = statement.cut_text("\nAGREEMENTS\n").1 else panic("there's no such section")
-    expect rest.cut_text("\n\n").0.lines()[1..].map(line => line.cut(' ').0).join(" ")
+    expect rows_of(statement, "AGREEMENTS").map(row => row.cut(' ').0).join(" ")
       == "mill-lofts depot garage facades wharf bridge arcade"
   })
 }
 
 fn write_projects(year: Year, rows: Str) {
   write_file("{year}/projects.csv", "project,parcel\n{rows}")
-}
-
-// The rows below a section's header, with one space between their words.
-fn rows_of(statement: Str, title: Str) -> List<Text> {
-  rest = statement.cut_text("\n{title}\n").1 else panic("there's no such section")
-  rest.cut_text("\n\n").0.lines()[1..].map(line => line.words().list().join(" "))
 }
 
 test "parcels are listed in projects after the year's changes" with scenarios {
