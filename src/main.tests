@@ -215,7 +215,7 @@ test "a blank row is ignored anywhere, but counts as a line" with scenarios {
 test "a collection that names no parcel is refused" with scenarios {
   with_districts(() => {
     expect_statements("foundry", 2024)
-    expect refusal_of("close ledger 2025 foundry/draft")
+    expect refusal_of("close ledger 2025 foundry/blank-parcel")
       == "collections.csv line 3: parcel: can't be blank or hold control characters"
     expect_printed("close ledger 2025", "foundry/2025")
   })
@@ -792,13 +792,13 @@ test "plain spaces around a heading are trimmed, and other extra columns are ign
 test "an agreement is paid a share of its own project's growth" with scenarios {
   with_districts(() => {
     expect_statements("quay", 2024)
-    expect refusal_of("close ledger 2025 quay/draft3")
+    expect refusal_of("close ledger 2025 quay/parcel-in-two-projects")
       == "projects.csv line 2: parcel L2 is already in project mill"
-    expect refusal_of("close ledger 2025 quay/draft4")
+    expect refusal_of("close ledger 2025 quay/shares-over-100")
       == "agreements.csv line 2: the shares of project mill would come to more than 100"
     expect_printed("close ledger 2025", "quay/2025")
     expect_printed("close ledger 2026", "quay/2026")
-    expect refusal_of("close ledger 2027 quay/draft7")
+    expect refusal_of("close ledger 2027 quay/project-without-share")
       == "agreements.csv line 2: give both a project and a share, or neither"
     expect_printed("close ledger 2027", "quay/2027")
   })
@@ -903,15 +903,15 @@ test "other extra columns in the amendments are ignored" with scenarios {
 test "a new cap applies from this year's payments on" with scenarios {
   with_districts(() => {
     expect_statements("wharf", 2024)
-    expect refusal_of("close ledger 2025 wharf/draft3")
+    expect refusal_of("close ledger 2025 wharf/paid-up-cap-raised")
       == "amendments.csv line 2: "
         + "project agreement kiosk has been paid all of its cap, so that can't be raised"
-    expect refusal_of("close ledger 2025 wharf/draft4")
+    expect refusal_of("close ledger 2025 wharf/amended-twice")
       == "amendments.csv line 3: agreement garage is listed twice"
     expect_printed("close ledger 2025", "wharf/2025")
-    expect refusal_of("close ledger 2026 wharf/draft6")
+    expect refusal_of("close ledger 2026 wharf/relisted-with-old-cap")
       == "agreements.csv line 2: agreement garage is already in the ledger with other terms"
-    expect refusal_of("close ledger 2026 wharf/draft7")
+    expect refusal_of("close ledger 2026 wharf/heading-in-capitals")
       == "agreements.csv: the heading Project has to be project, with no capitals or unseen spaces"
     expect_printed("close ledger 2026", "wharf/2026")
     expect output_of("statement ledger 2024") == read_file("wharf/2024/printed.txt")
@@ -955,19 +955,23 @@ test "an older ledger's agreements can be amended" with scenarios {
   })
 }
 
-// In Market, each draft has one slip. The files that are accepted have blank rows in quotes, and
+// In Market, each refused folder has one slip. The accepted files have blank rows in quotes, and
 // two agreements whose references differ only in capitals.
 test "a slip in the input is refused, and the mended input pays the right amount" with scenarios {
   with_districts(() => {
-    expect refusal_of("open ledger market/draft1").starts_with("district.json: City\u{a0} has")
-    expect refusal_of("open ledger market/draft2").starts_with("agreements.csv is only read")
+    expect refusal_of("open ledger market/unseen-space-in-levy")
+      .starts_with("district.json: City\u{a0} has")
+    expect refusal_of("open ledger market/agreements-at-opening")
+      .starts_with("agreements.csv is only read")
     expect_printed("open ledger", "market/start")
-    expect refusal_of("close ledger 2024 market/draft4").starts_with("levies.csv: Total looks")
+    expect refusal_of("close ledger 2024 market/totals-row").starts_with("levies.csv: Total looks")
     expect_printed("close ledger 2024", "market/2024")
-    expect refusal_of("close ledger 2025 market/draft6")
+    expect refusal_of("close ledger 2025 market/agreement-in-capitals")
       == "agreements.csv line 2: agreement Garage differs only in capitals from garage"
-    expect refusal_of("close ledger 2025 market/draft7").starts_with("district.json is only read")
-    expect refusal_of("close ledger 2025 market/draft8").ends_with("remove the column annual_cap")
+    expect refusal_of("close ledger 2025 market/rules-in-a-year")
+      .starts_with("district.json is only read")
+    expect refusal_of("close ledger 2025 market/amended-annual-cap")
+      .ends_with("remove the column annual_cap")
   })
 }
 
