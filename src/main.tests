@@ -1,47 +1,21 @@
-// These tests run the real main on a simulated machine, which starts with the files in example/.
+// These tests run the real main on a simulated machine. They're about the commands themselves, and
+// those in command/ are about what the commands read and work out.
 import csv
 import server/scenarios {
-  CommandResult, check_all_or_nothing, check_concurrent, read_file, run_command, start_command,
-  write_file,
+  check_all_or_nothing, check_concurrent, read_file, start_command, write_file,
 }
 import ./agreements { Amendment, Terms }
+import ./command/helpers {
+  bad_start, bad_year, close_until, edit_every_row, edit_file, example, expect_example_statements,
+  expect_printed, expect_statements, older_ledger, output_of, refusal_after_edit, refusal_of,
+  rename_file, statement_2024, statement_2025, stray, with_districts, with_example,
+  write_agreements, write_amendments, write_projects, write_year,
+}
 import ./statements { line_of, rows_of }
 
-const example = embed "../example/"
-const statement_2024: Str = embed "../test/statements/2024.txt"
-const statement_2025: Str = embed "../test/statements/2025.txt"
-
-// Each folder of these districts has a command's input files, and any output in printed.txt.
-const districts = embed "../test/districts/"
-
-// An earlier version saved this. It's the example, and a 2026 that counted two unpaid raises for
-// 2024 as revenue: 10-100 to 2,400,000 and 10-400 to 300,000.
-const older_ledger: Str = embed "../test/ledgers/without-lowest-bills.json"
-
-fn with_example(scene: fn()) { scenarios.run(main, autostart: false, files: example, scene) }
-
-fn output_of(command: Str) -> Text {
-  ran = run_command(command)
-  expect ran.stderr == "" and ran.exit_code == 0
-  ran.stdout
-}
-
-// Expects the command to be refused and leave the ledger alone, and its preview to be refused too.
-// Returns the message.
-fn refusal_of(command: Str, exit_code: u8 = 1) -> Text {
-  before = read_file("ledger")
-  ran = run_command(command)
-  message = ran.stderr.trim_prefix("tif: ").trim_suffix("\n")
-  expect ran == CommandResult { exit_code, stderr: "tif: {message}\n" }
-  if command.strip_prefix("close ") is some(rest) { expect run_command("preview {rest}") == ran }
-  expect read_file("ledger") == before
-  message
-}
-
-fn edit_file(path: Str, from: Str, to: Str) {
-  text = read_file(path) else panic("there's no such file")
-  expect text.contains(from)
-  write_file(path, text.replace(from, to))
+// Only this file can name main.
+pub fn with_files(files: [(Str, [u8])], scene: fn()) {
+  scenarios.run(main, autostart: false, files: files, scene)
 }
 
 test "a new ledger lists its parcels, and is never overwritten" with scenarios {
@@ -62,19 +36,6 @@ test "a new ledger lists its parcels, and is never overwritten" with scenarios {
   })
 }
 
-// Spoils one input, expects the command to refuse it, and mends it.
-fn refusal_after_edit(command: Str, path: Str, from: Str, to: Str) -> Text {
-  original = read_file(path) else panic("there's no such file")
-  edit_file(path, from, to)
-  message = refusal_of(command)
-  write_file(path, original)
-  message
-}
-
-fn bad_start(file: Str, from: Str, to: Str) -> Text {
-  refusal_after_edit("open ledger start", "start/{file}", from, to)
-}
-
 test "a mistake in the opening files makes no ledger" with scenarios {
   with_example(() => {
     expect bad_start("parcels.csv", "10-200", "10-100")
@@ -91,16 +52,6 @@ test "a mistake in the opening files makes no ledger" with scenarios {
       == "district.json: levy City is listed twice"
     expect bad_start("district.json", "100", "101").contains("must be 0 to 100")
   })
-}
-
-// Opens the example's ledger and closes the years before this one.
-fn close_until(year: Year) {
-  _ = output_of("open ledger start")
-  for earlier in 2024..year { _ = output_of("close ledger {earlier} {earlier}") }
-}
-
-fn bad_year(year: Year, file: Str, from: Str, to: Str) -> Text {
-  refusal_after_edit("close ledger {year} {year}", "{year}/{file}", from, to)
 }
 
 test "a year is closed once, in its turn, and its statement is kept" with scenarios {
@@ -150,19 +101,6 @@ test "a totals row isn't taken for a levy" with scenarios {
     expect bad_year(2024, "levies.csv", "Schools", "Total,40\nSchools")
       == "levies.csv: Total looks like a total, so remove its row, or rename it if it's a levy"
   })
-}
-
-fn edit_every_row(change: fn(Str) -> Text) {
-  for (path, bytes) in example {
-    if not path.ends_with(".csv") { continue }
-    write_file(path, bytes.utf8_lossy().lines().map(row => change(row) + "\n").join(""))
-  }
-}
-
-fn expect_example_statements() {
-  close_until(2024)
-  expect output_of("close ledger 2024 2024") == statement_2024
-  expect output_of("close ledger 2025 2025") == statement_2025
 }
 
 test "a space around a levy's name in the rules is ignored" with scenarios {
@@ -366,15 +304,6 @@ test "the largest total is accepted, and a cent more is refused" with scenarios 
   })
 }
 
-fn stray(name: Str) -> Text {
-  "{name} isn't one of the input files, so rename it or move it away"
-}
-
-fn rename_file(from: Str, to: Str) {
-  write_file(to, read_file(from) else panic("there's no such file"))
-  scenarios.remove_file(from)
-}
-
 test "a misnamed file is refused" with scenarios {
   with_example(() => {
     close_until(2024)
@@ -532,15 +461,6 @@ test "an appeal reaches a parcel that has since been split" with scenarios {
   })
 }
 
-// Gives the example a later year, which levies no tax of its own.
-fn write_year(year: Year, collections: Str = "", appeals: Str = "") {
-  write_file("{year}/levies.csv", "levy,mills\nCity,0\nCounty,0\n")
-  write_file("{year}/collections.csv", "parcel,tax_year,amount\n{collections}")
-  write_file("{year}/appeals.csv", "parcel,tax_year,new_value\n{appeals}")
-  assessments = read_file("2025/assessments.csv") else panic("the example has that file")
-  write_file("{year}/assessments.csv", assessments.replace(",2025,", ",{year},"))
-}
-
 test "an appeal that outweighs the year's tax stops payments until it's made up" with scenarios {
   with_example(() => {
     close_until(2025)
@@ -569,19 +489,6 @@ test "raised assessments pay nobody while no money has come in" with scenarios {
       == "appeal from 175,000.00 to 300,000.00, 0.00 refunded 0.00"
     expect line_of(raised, "Paid to agreements") == "0.00 -92,218.00"
   })
-}
-
-fn with_districts(scene: fn()) {
-  scenarios.run(main, autostart: false, files: districts, scene)
-}
-
-fn expect_printed(command: Str, folder: Str) {
-  expect output_of("{command} {folder}") == read_file("{folder}/printed.txt")
-}
-
-fn expect_statements(district: Str, last_year: Int) {
-  expect_printed("open ledger", "{district}/start")
-  for year in 2024..=last_year { expect_printed("close ledger {year}", "{district}/{year}") }
 }
 
 // Depot offsets its losses, and Canal ignores them. Between them, they raise bills that were partly
@@ -683,10 +590,6 @@ test "agreements are shown by priority, and equals as they were first listed" wi
   })
 }
 
-fn write_projects(year: Year, rows: Str) {
-  write_file("{year}/projects.csv", "project,parcel\n{rows}")
-}
-
 test "parcels are listed in projects after the year's changes" with scenarios {
   with_example(() => {
     write_projects(2024, "mill,10-200\n,\n mill , 10-200 \n")
@@ -717,11 +620,6 @@ test "a listing that can't be right is refused with its place" with scenarios {
     rename_file("2025/projects.csv", "2025/projects.xlsx")
     expect refusal_of("close ledger 2025 2025") == stray("projects.xlsx")
   })
-}
-
-fn write_agreements(year: Year, rows: Str) {
-  header = "agreement,developer,priority,lifetime_cap,annual_cap,project,share"
-  write_file("{year}/agreements.csv", "{header}\n{rows}")
 }
 
 test "a project agreement that can't be right is refused with its place" with scenarios {
@@ -827,10 +725,6 @@ test "an older ledger can be given projects, which get nothing from its closed y
     expect rows_of(statement, "PROJECTS") == ["inn 16,000.00 0.00 16,000.00"]
     expect rows_of(statement, "PROJECT AGREEMENTS") == ["hotel inn 50 2027 7,840.00 7,840.00 0.00"]
   })
-}
-
-fn write_amendments(year: Year, rows: Str) {
-  write_file("{year}/amendments.csv", "agreement,lifetime_cap\n{rows}")
 }
 
 test "an amendment that can't be right is refused with its place" with scenarios {
