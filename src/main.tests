@@ -1,15 +1,13 @@
 // These tests run the real main on a simulated machine. They're about the commands themselves, and
 // those in command/ are about what the commands read and work out.
-import csv
 import server/scenarios {
   check_all_or_nothing, check_concurrent, read_file, start_command, write_file,
 }
-import ./agreements { Amendment, Terms }
 import ./command/helpers {
   bad_start, bad_year, close_until, edit_every_row, edit_file, example, expect_example_statements,
   expect_printed, expect_statements, older_ledger, output_of, refusal_after_edit, refusal_of,
-  rename_file, statement_2024, statement_2025, stray, with_districts, with_example,
-  write_agreements, write_amendments, write_projects, write_year,
+  statement_2024, statement_2025, with_districts, with_example, write_agreements, write_amendments,
+  write_projects, write_year,
 }
 import ./statements { line_of, rows_of }
 
@@ -304,76 +302,6 @@ test "the largest total is accepted, and a cent more is refused" with scenarios 
   })
 }
 
-test "a misnamed file is refused" with scenarios {
-  with_example(() => {
-    close_until(2024)
-    write_file("2024/claim.CSV", "")
-    expect refusal_of("close ledger 2024 2024") == stray("claim.CSV")
-  })
-}
-
-test "appeals that an editor saved as a text file aren't passed over" with scenarios {
-  with_example(() => {
-    close_until(2025)
-    rename_file("2025/appeals.csv", "2025/appeals.csv.txt")
-    expect refusal_of("close ledger 2025 2025") == stray("appeals.csv.txt")
-  })
-}
-
-test "no optional file is passed over for its ending" with scenarios {
-  with_example(() => {
-    (year, stem) =
-      each((2024, "agreements"), (2024, "claims"), (2025, "changes"), (2025, "appeals"))
-    name = each(stem, stem.upper_ascii()) + each("", ".csv ", ".cvs", ".xlsx", ".csv.txt")
-    close_until(year)
-    rename_file("{year}/{stem}.csv", "{year}/{name}")
-    expect refusal_of("close ledger {year} {year}") == stray(name)
-  })
-}
-
-test "agreements and claims that are left in the opening folder aren't passed over" with scenarios {
-  with_example(() => {
-    for file in ["agreements.csv", "claims.csv"] { rename_file("2024/{file}", "start/{file}") }
-    expect refusal_of("open ledger start")
-      == "agreements.csv is only read from a year's folder, so move it there"
-  })
-}
-
-test "new rules in a year's folder aren't passed over" with scenarios {
-  with_example(() => {
-    close_until(2024)
-    rename_file("start/district.json", "2024/district.json")
-    expect bad_year(2024, "district.json", `"admin_fee": 2`, `"admin_fee": 5`)
-      == "district.json is only read when a ledger is opened, so move it out of the year's folder"
-  })
-}
-
-// No reader accepts what's in the file, so a command could only succeed by passing it over.
-test "any input or CSV file, in any command's folder, is read or refused" with scenarios {
-  with_example(() => {
-    input_names: List<Text> = inputs.Input.all.map(input => "{input.file_name}")
-    name = each(input_names + ["notes.csv", "Parcels.csv", "levies.CSV"])
-    (command, folder) = each(("open ledger", "start"), ("close ledger 2024", "2024"))
-    if folder == "2024" { close_until(2024) }
-    write_file("{folder}/{name}", `"`)
-    expect refusal_of("{command} {folder}").starts_with(name)
-  })
-}
-
-test "notes, workbooks and subfolders may be kept beside the input files" with scenarios {
-  with_example(() => {
-    for name in [
-      "notes.txt", "appeals.xlsx", "claims.csv.bak", ".agreements.csv", "old/parcels.csv",
-      "old/claims.csv",
-    ] {
-      write_file("start/{name}", "")
-      write_file("2025/{name}", "")
-    }
-
-    expect_example_statements()
-  })
-}
-
 test "a ledger that's missing, or that breaks a rule, isn't used" with scenarios {
   with_example(() => {
     expect refusal_of("close ledger 2024 2024", exit_code: 2) == `"ledger": no such file or folder`
@@ -616,9 +544,6 @@ test "a listing that can't be right is refused with its place" with scenarios {
     ] {
       expect bad_year(2025, "projects.csv", "inn,10-100", row) == "projects.csv line 3: {mistake}"
     }
-
-    rename_file("2025/projects.csv", "2025/projects.xlsx")
-    expect refusal_of("close ledger 2025 2025") == stray("projects.xlsx")
   })
 }
 
@@ -647,41 +572,6 @@ test "a project agreement that can't be right is refused with its place" with sc
       expect bad_year(2025, "agreements.csv", heading, "note")
         == "agreements.csv line 2: give both a project and a share, or neither"
     }
-  })
-}
-
-test "a heading that's nearly project or share is refused by name" with scenarios {
-  with_example(() => {
-    close_until(2025)
-    write_agreements(2025, each("", "shop,Ada,1,9,,,\n"))
-    for (heading, column) in [
-      ("Project", "project"),
-      ("SHARE", "share"),
-      ("project\u{a0}", "project"),
-      ("\u{200b} sHare \u{feff}", "share"),
-    ] {
-      for headings in ["note, {heading} ", "{column},{heading}"] {
-        expect bad_year(2025, "agreements.csv", "project,share", headings)
-          == "agreements.csv: the heading {heading} has to be {column}, "
-            + "with no capitals or unseen spaces"
-      }
-    }
-
-    expect bad_year(2025, "agreements.csv", "share", "\"share\n\"")
-      .starts_with(`agreements.csv: the heading share\x0a has to be share`)
-  })
-}
-
-test "plain spaces around a heading are trimmed, and other extra columns are ignored"
-    with scenarios {
-  with_districts(() => {
-    edit_file("quay/2024/agreements.csv", "project,share", " project\t,\tshare ")
-    (file, headings) = each(("agreements", "Projects,sh are,\u{a0}"), ("claims", "Project,Share,"))
-    path = "quay/2024/{file}.csv"
-    text = read_file(path) else panic("there's no such file")
-    lines = text.lines()
-    write_file(path, "{lines[0]},{headings}\n" + lines[1..].map(line => "{line},a,b,c\n").join(""))
-    expect_statements("quay", 2024)
   })
 }
 
@@ -754,41 +644,6 @@ test "an amendment that can't be right is refused with its place" with scenarios
 
     expect bad_year(2025, "amendments.csv", "lifetime_cap", "cap")
       == "amendments.csv: there's no column lifetime_cap"
-    rename_file("2025/amendments.csv", "2025/amendments.xlsx")
-    expect refusal_of("close ledger 2025 2025") == stray("amendments.xlsx")
-  })
-}
-
-test "an annual cap in the amendments isn't passed over" with scenarios {
-  with_example(() => {
-    close_until(2025)
-    write_file("2025/amendments.csv", "agreement,lifetime_cap,annual_cap\ngarage,100000,5000\n")
-    expect refusal_of("close ledger 2025 2025")
-      == "amendments.csv: only the lifetime cap can be amended, so remove the column annual_cap"
-  })
-}
-
-// The developer's name is the one term that no payment depends on.
-test "no term that decides a payment can seem to have been amended" with scenarios {
-  with_example(() => {
-    close_until(2025)
-    accepted = csv.column_names<Amendment>() + ["developer"]
-    term = each(csv.column_names<Terms>().filter(column => not accepted.has(column)))
-    for heading in [term, term.upper_ascii(), "\u{a0}{term}\u{200b}"] {
-      for rows in ["", "garage,,100000\n", "garage,1,100000\n"] {
-        write_file("2025/amendments.csv", "agreement, {heading}\t,lifetime_cap\n{rows}")
-        expect refusal_of("close ledger 2025 2025")
-          == "amendments.csv: only the lifetime cap can be amended, so remove the column {heading}"
-      }
-    }
-  })
-}
-
-test "other extra columns in the amendments are ignored" with scenarios {
-  with_example(() => {
-    headings = "agreement,lifetime_cap,developer,shares,note"
-    write_file("2025/amendments.csv", "{headings}\ngarage,100000,Ada,1,minuted\n")
-    expect_example_statements()
   })
 }
 

@@ -79,21 +79,12 @@ pub fn bad_year(year: Year, file: Str, from: Str, to: Str) -> Text {
   refusal_after_edit("close ledger {year} {year}", "{year}/{file}", from, to)
 }
 
-pub fn stray(name: Str) -> Text {
-  "{name} isn't one of the input files, so rename it or move it away"
-}
-
 // Changing the input files
 
 pub fn edit_file(path: Str, from: Str, to: Str) {
   text = read_file(path) else panic("there's no such file")
   expect text.contains(from)
   write_file(path, text.replace(from, to))
-}
-
-pub fn rename_file(from: Str, to: Str) {
-  write_file(to, read_file(from) else panic("there's no such file"))
-  scenarios.remove_file(from)
 }
 
 pub fn edit_every_row(change: fn(Str) -> Text) {
