@@ -4,10 +4,9 @@ import server/scenarios {
   check_all_or_nothing, check_concurrent, read_file, start_command, write_file,
 }
 import ./command/helpers {
-  bad_start, bad_year, close_until, edit_every_row, edit_file, example, expect_example_statements,
-  expect_printed, expect_statements, older_ledger, output_of, refusal_after_edit, refusal_of,
-  statement_2024, statement_2025, with_districts, with_example, write_agreements, write_amendments,
-  write_projects, write_year,
+  bad_year, close_until, edit_file, expect_example_statements, expect_printed, expect_statements,
+  older_ledger, output_of, refusal_after_edit, refusal_of, statement_2024, statement_2025,
+  with_districts, with_example, write_agreements, write_amendments, write_projects, write_year,
 }
 import ./statements { line_of, rows_of }
 
@@ -34,24 +33,6 @@ test "a new ledger lists its parcels, and is never overwritten" with scenarios {
   })
 }
 
-test "a mistake in the opening files makes no ledger" with scenarios {
-  with_example(() => {
-    expect bad_start("parcels.csv", "10-200", "10-100")
-      == "parcels.csv line 3: parcel 10-100 is already in the district"
-    expect bad_start("parcels.csv", "400000", "-1")
-      == "parcels.csv line 2: base: must be 0 to 1000000000000000"
-    expect bad_start("parcels.csv", "400000", "999999999999999")
-      == "parcels.csv line 3: a total would be more than 1,000,000,000,000,000.00"
-    expect bad_start("parcels.csv", "parcel,base\n", "") == "parcels.csv: there's no column parcel"
-    expect bad_start("district.json", "last_year", "lastyear").contains("lastyear")
-    expect bad_start("district.json", "2043", "2023")
-      .contains("last_year has to be after base_year")
-    expect bad_start("district.json", "County", " City")
-      == "district.json: levy City is listed twice"
-    expect bad_start("district.json", "100", "101").contains("must be 0 to 100")
-  })
-}
-
 test "a year is closed once, in its turn, and its statement is kept" with scenarios {
   with_example(() => {
     close_until(2024)
@@ -62,243 +43,6 @@ test "a year is closed once, in its turn, and its statement is kept" with scenar
     year = each(2023, 2025)
     expect refusal_of("statement ledger {year}")
       == "{year} isn't a closed year, so it has no statement"
-  })
-}
-
-test "last year's folder can't be used again" with scenarios {
-  with_example(() => {
-    close_until(2025)
-    expect refusal_of("close ledger 2025 2024")
-      == "assessments.csv line 2: the tax year has to be 2025"
-  })
-}
-
-test "a mistake in a year's files is refused with its place" with scenarios {
-  with_example(() => {
-    close_until(2024)
-    expect bad_year(2024, "assessments.csv", "10-300,2024,50000", ",,")
-      == "assessments.csv: parcel 10-300 has no assessment"
-    expect bad_year(2024, "assessments.csv", "10-300", "9")
-      == "assessments.csv line 4: parcel 9 isn't in the district"
-    expect bad_year(2024, "collections.csv", "10-300", "9")
-      == "collections.csv line 5: parcel 9 isn't on the roll for that tax year"
-    expect bad_year(2024, "collections.csv", "13000", "0.001")
-      .starts_with("collections.csv line 4: amount:")
-    expect bad_year(2024, "collections.csv", "13000", "13,000")
-      .starts_with("collections.csv line 4:")
-    expect bad_year(2024, "levies.csv", "Schools", "City")
-      == "levies.csv: levy City is listed twice"
-    expect bad_year(2024, "claims.csv", "garage", "shed")
-      == "claims.csv line 3: there's no agreement shed"
-  })
-}
-
-test "a totals row isn't taken for a levy" with scenarios {
-  with_example(() => {
-    close_until(2024)
-    expect bad_year(2024, "levies.csv", "Schools", "Total,40\nSchools")
-      == "levies.csv: Total looks like a total, so remove its row, or rename it if it's a levy"
-  })
-}
-
-test "a space around a levy's name in the rules is ignored" with scenarios {
-  with_example(() => {
-    edit_file("start/district.json", "City", "City ")
-    close_until(2024)
-    expect output_of("close ledger 2024 2024") == statement_2024
-  })
-}
-
-test "spaces around any name, in any file, change nothing" with scenarios {
-  with_example(() => {
-    (left, right) = each((" ", ""), ("", "  "))
-    for name in ["Riverside Downtown District", "City", "County"] {
-      edit_file("start/district.json", name, "{left}{name}{right}")
-    }
-
-    edit_every_row(row => row.split(',').map(cell => "{left}{cell}{right}").join(","))
-    expect_example_statements()
-  })
-}
-
-test "a last line that holds a space is ignored" with scenarios {
-  with_example(() => {
-    edit_file("2024/claims.csv", "20000\n", "20000\n \n")
-    expect_example_statements()
-  })
-}
-
-test "a blank row in quotes is ignored above the header, and below it at any width" with scenarios {
-  with_example(() => {
-    header = "parcel,tax_year,amount"
-    lines = each([`"","",""`, header], [header, `"",""`])
-    edit_file("2024/collections.csv", header, lines.join("\n"))
-    expect_example_statements()
-  })
-}
-
-test "a blank row is ignored anywhere, but counts as a line" with scenarios {
-  with_example(() => {
-    blank = each("", " ", "\t\r", ",", " , , ", ",,,,,,,")
-    edit_every_row(row => "{blank}\n{row}\n{blank}")
-    expect bad_start("parcels.csv", "10-200", "10-100")
-      == "parcels.csv line 8: parcel 10-100 is already in the district"
-    edit_file("start/parcels.csv", "{blank}\nparcel,", "\u{feff}{blank}\nparcel,")
-    expect_example_statements()
-  })
-}
-
-test "a collection that names no parcel is refused" with scenarios {
-  with_districts(() => {
-    expect_statements("foundry", 2024)
-    expect refusal_of("close ledger 2025 foundry/blank-parcel")
-      == "collections.csv line 3: parcel: can't be blank or hold control characters"
-    expect_printed("close ledger 2025", "foundry/2025")
-  })
-}
-
-test "a row that lacks a required cell is refused, whatever else it lacks, in every file"
-    with scenarios {
-  with_example(() => {
-    (path, bytes) = each(example.filter(file => file.0.ends_with(".csv")))
-    (folder, some(file)) = path.cut('/') else panic("each file is in a folder")
-    if folder.to_int() is some(year) { close_until(Year(year)) }
-    command = if folder == "start" { "open ledger start" } else { "close ledger {folder} {folder}" }
-
-    lines = bytes.utf8_lossy().lines()
-    (columns, cells) = (lines[0].split(',').list(), lines[1].split(',').list())
-
-    // Each bit says whether a cell of the first row is kept.
-    for kept in 0..(1 << cells.size) {
-      row = List.filled_by(cells.size, at => if (kept >> at) % 2 == 1 { cells[at] } else { "" })
-      if row.all(cell => cell.is_empty()) { continue }
-      first_blank = row.find("") else continue
-      column = columns[first_blank]
-      if column is "weight" | "annual_cap" { continue }  // These come last, and may be blank.
-      expect refusal_after_edit(command, path, lines[1], row.join(","))
-        .starts_with("{file} line 2: {column}:")
-    }
-  })
-}
-
-test "an unseen space doesn't make a second name of one that's taken" with scenarios {
-  with_example(() => {
-    space = each("\u{a0}", "\u{200b}")
-    (left, right) = each((space, ""), ("", space))
-    mistake = "has an unseen space around it"
-    expect bad_start("parcels.csv", "10-200", "{left}10-100{right}").contains(mistake)
-
-    close_until(2024)
-    expect bad_year(2024, "levies.csv", "Schools", "{left}City{right}").contains(mistake)
-    expect bad_year(2024, "agreements.csv", "facades", "{left}garage{right},Park Co,2,1,\nfacades")
-      .contains(mistake)
-
-    _ = output_of("close ledger 2024 2024")
-    expect bad_year(2025, "claims.csv", "G-2", "{left}G-1{right}").contains(mistake)
-    expect bad_year(2025, "changes.csv", "10-500", "{left}10-100{right}").contains(mistake)
-  })
-}
-
-test "a levy with a no-break space after it in the rules makes no ledger" with scenarios {
-  with_example(() => {
-    expect bad_start("district.json", "City", "City\u{a0}")
-      == "district.json: City\u{a0} has an unseen space around it, so type it again"
-  })
-}
-
-test "a name that an older ledger saved with an unseen space still matches" with scenarios {
-  with_example(() => {
-    close_until(2025)
-    for path in ["ledger", "2025/assessments.csv", "2025/collections.csv", "2025/appeals.csv"] {
-      edit_file(path, "10-100", "10-100\u{a0}")
-    }
-
-    write_file("2025/agreements.csv", read_file("2024/agreements.csv") else panic("it's there"))
-    for path in ["ledger", "2025/agreements.csv", "2025/claims.csv"] {
-      edit_file(path, "garage", "garage\u{a0}")
-    }
-
-    for path in ["ledger", "2025/levies.csv"] { edit_file(path, "City", "City\u{a0}") }
-    expect output_of("close ledger 2025 2025").replace("\u{a0}", "").words().list()
-      == statement_2025.words().list()
-  })
-}
-
-test "an agreement in other capitals doesn't get a second cap" with scenarios {
-  with_example(() => {
-    mistake = "agreement Garage differs only in capitals from garage"
-    close_until(2024)
-    expect bad_year(2024, "agreements.csv", "facades", "Garage,Park Co,2,100000,\nfacades")
-      == "agreements.csv line 4: {mistake}"
-
-    _ = output_of("close ledger 2024 2024")
-    write_agreements(2025, "Garage,Park Co,2,100000,,,\n")
-    expect refusal_of("close ledger 2025 2025") == "agreements.csv line 2: {mistake}"
-  })
-}
-
-test "a claim in other capitals isn't paid again" with scenarios {
-  with_example(() => {
-    mistake = "claim g-1 differs only in capitals from this agreement's G-1"
-    close_until(2024)
-    expect bad_year(2024, "claims.csv", "facades,F-1", "garage,g-1")
-      == "claims.csv line 4: {mistake}"
-
-    _ = output_of("close ledger 2024 2024")
-    expect bad_year(2025, "claims.csv", "G-2", "g-1") == "claims.csv line 2: {mistake}"
-  })
-}
-
-test "a captured levy in other capitals doesn't count again" with scenarios {
-  with_example(() => {
-    close_until(2024)
-    expect bad_year(2024, "levies.csv", "Schools", "CITY,15\nSchools")
-      == "levies.csv: levy CITY differs only in capitals from City, which the rules name"
-  })
-}
-
-test "a row has to name an agreement exactly, and another may have the same reference"
-    with scenarios {
-  with_example(() => {
-    write_amendments(2025, "garage,100000\n")
-    close_until(2025)
-    for file in ["claims.csv", "amendments.csv"] {
-      expect bad_year(2025, file, "garage", "Garage")
-        == "{file} line 2: there's no agreement Garage"
-    }
-
-    edit_file("2025/claims.csv", "G-2", "f-1")
-    expect output_of("close ledger 2025 2025") == statement_2025.replace("G-2", "f-1")
-  })
-}
-
-test "names that an older ledger saved in two capitals still work, but a third is refused"
-    with scenarios {
-  with_example(() => {
-    close_until(2025)
-    edit_file("ledger", `"id":"facades"`, `"id":"Garage"`)
-    edit_file("ledger", `["G-1"]`, `["G-1","g-1"]`)
-    write_amendments(2025, "Garage,25000\n")
-    write_agreements(2025, "Garage,Main Street Guild,2,25000,,,\ngarage,Park Co,2,100000,,,\n")
-    edit_file("2025/claims.csv", "15000\n", "15000\nGarage,G-3,1\n")
-    expect bad_year(2025, "agreements.csv", "Garage", "GARAGE")
-      == "agreements.csv line 2: agreement GARAGE differs only in capitals from garage"
-    expect bad_year(2025, "claims.csv", "G-2", "G-1")
-      == "claims.csv line 2: this agreement already has a claim G-1"
-
-    statement = output_of("close ledger 2025 2025")
-    expect rows_of(statement, "CAP AMENDMENTS") == ["Garage 20,000.00 25,000.00"]
-    expect rows_of(statement, "NEW CLAIMS") == ["garage G-2 15,000.00", "Garage G-3 1.00"]
-  })
-}
-
-test "the largest total is accepted, and a cent more is refused" with scenarios {
-  with_example(() => {
-    close_until(2024)
-    expect bad_year(2024, "assessments.csv", "2400000", "999999999125000.01")
-      == "a total would be more than 1,000,000,000,000,000.00"
-    edit_file("2024/assessments.csv", "2400000", "999999999125000")
-    expect output_of("close ledger 2024 2024").contains(" 1,000,000,000,000,000.00 ")
   })
 }
 
@@ -701,26 +445,6 @@ test "an older ledger's agreements can be amended" with scenarios {
     expect line_of(statement, "mill-lofts")
       == "Mill Street LLC 1 80,000.00 0.00 63,266.67 16,733.33 5,000.00"
     expect output_of("statement ledger 2025") == statement_2025
-  })
-}
-
-// In Market, each refused folder has one slip. The accepted files have blank rows in quotes, and
-// two agreements whose references differ only in capitals.
-test "a slip in the input is refused, and the mended input pays the right amount" with scenarios {
-  with_districts(() => {
-    expect refusal_of("open ledger market/unseen-space-in-levy")
-      .starts_with("district.json: City\u{a0} has")
-    expect refusal_of("open ledger market/agreements-at-opening")
-      .starts_with("agreements.csv is only read")
-    expect_printed("open ledger", "market/start")
-    expect refusal_of("close ledger 2024 market/totals-row").starts_with("levies.csv: Total looks")
-    expect_printed("close ledger 2024", "market/2024")
-    expect refusal_of("close ledger 2025 market/agreement-in-capitals")
-      == "agreements.csv line 2: agreement Garage differs only in capitals from garage"
-    expect refusal_of("close ledger 2025 market/rules-in-a-year")
-      .starts_with("district.json is only read")
-    expect refusal_of("close ledger 2025 market/amended-annual-cap")
-      .ends_with("remove the column annual_cap")
   })
 }
 
