@@ -1,6 +1,6 @@
 // Appeals, late payments, reversals and overpayments.
 import server/scenarios { read_file }
-import ../statements { line_of }
+import ../statements { line_of, rows_of }
 import ./helpers {
   bad_year, close_until, edit_file, expect_printed, expect_statements, output_of, statement_2024,
   statement_2025, with_districts, with_example, write_year,
@@ -19,6 +19,17 @@ test "an appeal reaches a parcel that has since been split" with scenarios {
     close_until(2025)
     edit_file("2025/appeals.csv", "10-100,2024,1900000", "10-200,2024,550000")
     expect line_of(output_of("close ledger 2025 2025"), "Appeals of closed years") == "-2,000.00"
+  })
+}
+
+test "a second appeal doesn't undo the refund from a mistyped one" with scenarios {
+  with_example(() => {
+    close_until(2025)
+    edit_file("2025/appeals.csv", "1900000", "190000\n10-100,2024,1900000")
+    expect rows_of(output_of("close ledger 2025 2025"), "ADJUSTMENTS FOR CLOSED YEARS")[1..] == [
+      "2024 10-100 appeal from 2,400,000.00 to 190,000.00, 88,400.00 refunded -44,200.00",
+      "2024 10-100 appeal from 190,000.00 to 1,900,000.00, 0.00 refunded 0.00",
+    ]
   })
 }
 

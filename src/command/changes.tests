@@ -1,6 +1,6 @@
 // Splits and mergers.
 import server/scenarios { write_file }
-import ./helpers { bad_year, close_until, output_of, with_example }
+import ./helpers { bad_year, close_until, edit_file, output_of, with_example }
 
 test "bases follow their land into divided and combined lots" with scenarios {
   with_example(() => {
@@ -51,5 +51,15 @@ test "a change that's unclear is refused" with scenarios {
       == "changes.csv line 5: parcel 10-100 is already in the district"
     expect bad_year(2025, "assessments.csv", "10-201", "10-200")
       == "assessments.csv line 3: parcel 10-200 isn't in the district"
+  })
+}
+
+test "two changes that have one name pool their bases" with scenarios {
+  with_example(() => {
+    edit_file("2025/changes.csv", "plat-8", "plat-7")
+    edit_file("2025/changes.csv", "10-500,", "10-500,0.25")
+    close_until(2026)
+    expect output_of("parcels ledger")
+      .contains("10-201  200,000.00\n10-202  100,000.00\n10-500  100,000.00\n")
   })
 }

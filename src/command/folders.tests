@@ -92,3 +92,11 @@ test "notes, workbooks and subfolders may be kept beside the input files" with s
     expect_example_statements()
   })
 }
+
+test "a misplaced file is ignored if it isn't a CSV file and its name isn't exact" with scenarios {
+  with_example(() => {
+    write_file("start/agreements.xlsx", "A workbook.")
+    write_file("2024/District.json", "New rules.")
+    expect_example_statements()
+  })
+}

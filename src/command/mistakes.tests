@@ -1,8 +1,8 @@
 // Mistakes in the input that belong to no other subject.
 import server/scenarios
 import ./helpers {
-  bad_start, bad_year, close_until, edit_file, expect_printed, output_of, refusal_of,
-  with_districts, with_example,
+  bad_start, bad_year, close_until, edit_file, expect_printed, expect_statements, output_of,
+  refusal_of, with_districts, with_example,
 }
 
 test "a mistake in the opening files makes no ledger" with scenarios {
@@ -86,5 +86,29 @@ test "a slip in the input is refused, and the mended input pays the right amount
       .starts_with("district.json is only read")
     expect refusal_of("close ledger 2025 market/amended-annual-cap")
       .ends_with("remove the column annual_cap")
+  })
+}
+
+// Harbor has an agreements.xlsx in its opening folder, and SCHOOLS beside Schools in 2024. Each of
+// its refused folders has two mistakes.
+test "of two mistakes, the same one is always reported" with scenarios {
+  with_districts(() => {
+    expect_statements("harbor", 2024)
+    expect refusal_of("close ledger 2025 harbor/repeated-withdrawal")
+      == "claims.csv line 2: this agreement already has a claim P-1"
+    expect refusal_of("close ledger 2025 harbor/respelled-withdrawal")
+      == "claims.csv line 2: this withdraws more than agreement pier has in unpaid claims"
+    expect refusal_of("close ledger 2025 harbor/blank-parcel-and-workbook")
+      == "collections.csv line 2: parcel: can't be blank or hold control characters"
+    expect_printed("close ledger 2025", "harbor/2025")
+    expect output_of("parcels ledger") == """
+      Parcel        Base
+      A1       33,333.34
+      B       200,000.00
+      C        66,666.66
+      Total   300,000.00
+
+      """
+    expect refusal_of("close ledger 2025 harbor/2025") == "2025 is already closed"
   })
 }

@@ -1,0 +1,2 @@
+agreement,reference,amount
+pier,P-2,20000.00

@@ -1,0 +1,4 @@
+levy,mills
+City,10
+County,10
+Schools,20

@@ -1,0 +1,2 @@
+parcel,tax_year,amount
+,2025,16000.00

@@ -1,0 +1,2 @@
+agreement,reference,amount
+pier,P-1,-5000.00
