@@ -151,7 +151,7 @@ fn is_free(wanted: Share, project: Name, agreements: [Agreement]) -> Bool {
 
 // Gives an agreement a new lifetime cap, and returns the one that it had.
 pub fn amend(edit agreements: List<Agreement>, amendment: Amendment) -> Amount {
-  claim differ_only_in_caps(old agreements, agreements)
+  claim same_but_for_lifetime_caps(old agreements, agreements)
   claim if succeeds and has_distinct_ids(old agreements) {
     every at, before in old agreements {
       if before.terms.id == amendment.agreement {
@@ -221,7 +221,7 @@ pub fn update_earnings(edit agreements: List<Agreement>, district: District, yea
   claim total_paid(agreements) == total_paid(old agreements)
   claim every at, before in old agreements { same_but_for_earnings(before, agreements[at]) }
   claim if succeeds {
-    every each in agreements { each.has_earned_from(district, years) }
+    every each in agreements { each.has_earned_from_revenues(district, years) }
   }
 
   for edit each in agreements {
@@ -233,7 +233,13 @@ pub fn update_earnings(edit agreements: List<Agreement>, district: District, yea
   }
 }
 
-pub spec fn Agreement.has_earned_from(self, district: District, years: [Revenues]) -> Bool {
+// It has earned its share of these revenues, whatever they came from. This is a step toward
+// has_earned_from_rolls, which is the rule.
+pub spec fn Agreement.has_earned_from_revenues(
+  self,
+  district: District,
+  years: [Revenues],
+) -> Bool {
   project = @terms.project else return true
   (some(share), some(earnings)) = (@terms.share, @earnings) else return false
   first = earnings.since - district.first_year()
@@ -317,7 +323,7 @@ pub spec fn keeps_history(before: Agreement, after: Agreement) -> Bool {
     }
 }
 
-pub spec fn differ_only_in_caps(before: [Agreement], after: [Agreement]) -> Bool {
+pub spec fn same_but_for_lifetime_caps(before: [Agreement], after: [Agreement]) -> Bool {
   before.size == after.size and every at, was in before {
     after[at].terms == Terms { ..was.terms, lifetime_cap: after[at].terms.lifetime_cap }
       and after[at].claimed == was.claimed

@@ -1,7 +1,7 @@
 // Applies a year's amendments to the agreements' lifetime caps.
 import ./agreements {
-  Agreement, Amendment, Terms, differ_only_in_caps, has_distinct_ids, keeps_history, shares_fit,
-  total_paid,
+  Agreement, Amendment, Terms, same_but_for_lifetime_caps, has_distinct_ids, keeps_history,
+  shares_fit, total_paid,
 }
 import ./inputs { Row }
 import ./money { Amount }
@@ -11,7 +11,8 @@ pub data CapChange { agreement: Name, before: Amount, now: Amount }
 
 // Returns the caps that changed, in the rows' order.
 pub fn apply(edit payees: List<Agreement>, rows: [Row<Amendment>]) -> List<CapChange> {
-  claim differ_only_in_caps(old payees, payees) and total_paid(payees) == total_paid(old payees)
+  claim same_but_for_lifetime_caps(old payees, payees)
+    and total_paid(payees) == total_paid(old payees)
   claim if succeeds and has_distinct_ids(old payees) {
     continues_as_amended(old payees, payees, rows)
   }

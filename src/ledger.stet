@@ -138,7 +138,7 @@ spec fn matches_records(figures: Figures, year: Year, records: Records) -> Bool 
   figures.year == year
     and posting.lists_late_payments(figures.late, records.collections, year)
     and posting.lists_appeals(figures.appeals, records.appeals)
-    and lists_changes(figures.transfers, records.changes)
+    and lists_transfers(figures.transfers, records.changes)
     and figures.claims == records.claims.map(row => row.value)
 }
 
@@ -216,7 +216,7 @@ pub fn Ledger.after_year(take self, year: Year, records: Records) -> Ledger {
 
   // Each project agreement has earned its share of what the rolls now show for its project.
   claim if succeeds {
-    every payee in result.agreements { has_earned(payee, result.district, result.rolls) }
+    every payee in result.agreements { has_earned_from_rolls(payee, result.district, result.rolls) }
   }
 
   // No payment takes it past that (rule 11).
@@ -339,8 +339,8 @@ pub fn Ledger.after_year(take self, year: Year, records: Records) -> Ledger {
   revenues = @rolls.map(projects.revenues_on)
 
   cap_changes = update_agreements(edit @agreements, @district, year, revenues, records)
-  prove every payee in @agreements { has_earned(payee, @district, @rolls) } by {
-    earned_from_rolls(payee, @district, revenues, @rolls)
+  prove every payee in @agreements { has_earned_from_rolls(payee, @district, @rolls) } by {
+    revenues_stand_for_rolls(payee, @district, revenues, @rolls)
   }
 
   before_payout = fund.totals(@district, @rolls, @agreements, @released)
@@ -395,7 +395,8 @@ fn Ledger.check_is_next(self, year: Year) {
   if year != next { fail Refusal.not_next(next) }
 }
 
-spec fn lists_changes(transfers: [Transfer], rows: [Row<Change>]) -> Bool {
+// Each change has its own transfer, in order.
+spec fn lists_transfers(transfers: [Transfer], rows: [Row<Change>]) -> Bool {
   transfers.size == rows.size and every at, row in rows { transfers[at].carries_out(row.value) }
 }
 
@@ -417,7 +418,7 @@ spec fn keeps_other_bases(before: Parcels, after: Parcels, rows: [Row<Change>]) 
 
 fn after_changes(take parcels: Parcels, rows: [Row<Change>]) -> (Parcels, List<Transfer>) {
   claim if succeeds {
-    result.0.total == old parcels.total and lists_changes(result.1, rows)
+    result.0.total == old parcels.total and lists_transfers(result.1, rows)
   }
 
   claim if succeeds { follows_transfers(old parcels, result.0, result.1) }
@@ -563,7 +564,8 @@ spec fn has_listed_terms(payees: [Agreement], records: Records) -> Bool {
   }
 }
 
-spec fn has_earned(payee: Agreement, district: District, rolls: [Roll]) -> Bool {
+// It has earned its share of what the rolls show for its project, from its first tax year on.
+spec fn has_earned_from_rolls(payee: Agreement, district: District, rolls: [Roll]) -> Bool {
   project = payee.terms.project else return true
   (some(share), some(earnings)) = (payee.terms.share, payee.earnings) else return false
   first = earnings.since - district.first_year()
@@ -572,9 +574,14 @@ spec fn has_earned(payee: Agreement, district: District, rolls: [Roll]) -> Bool 
   agreements.is_share_of(earnings.to_date, revenue, district.admin_fee, share)
 }
 
-proof fn earned_from_rolls(payee: Agreement, district: District, years: [Revenues], rolls: [Roll]) {
-  require projects.are_revenues_on(years, rolls), payee.has_earned_from(district, years)
-  claim has_earned(payee, district, rolls)
+proof fn revenues_stand_for_rolls(
+  payee: Agreement,
+  district: District,
+  years: [Revenues],
+  rolls: [Roll],
+) {
+  require projects.are_revenues_on(years, rolls), payee.has_earned_from_revenues(district, years)
+  claim has_earned_from_rolls(payee, district, rolls)
 }
 
 // It's no more than the agreement's share of all the tax collected from its project's parcels.
@@ -585,7 +592,7 @@ spec fn is_from_own_tax(amount: Money, terms: Terms, rolls: [Roll]) -> Bool {
 }
 
 proof fn earnings_are_collected(payee: Agreement, district: District, rolls: [Roll]) {
-  require has_earned(payee, district, rolls)
+  require has_earned_from_rolls(payee, district, rolls)
   claim (payee.room() else 0) < 0 or is_from_own_tax(payee.paid, payee.terms, rolls)
 
   if payee.terms.project is some(project) and payee.earnings is some(earnings) {
@@ -628,7 +635,7 @@ fn update_agreements(
   claim if succeeds { new_ones_start_in(old payees, payees, year) }
   claim if succeeds and shares_fit(old payees) { shares_fit(payees) }
   claim if succeeds {
-    every payee in payees { payee.has_earned_from(district, revenues) }
+    every payee in payees { payee.has_earned_from_revenues(district, revenues) }
   }
 
   cap_changes = amendments.apply(edit payees, records.amendments)

@@ -30,7 +30,7 @@ fn revenues(losses: Losses) -> Revenues {
   roll.assess("A", 10_000, 50_000.67, "mill")
   roll.assess("B", 10_000, 7000, "mill")
   roll.assess("C", 10_000, 7000, "inn")
-  roll.assess("D", 10_000, 7000)
+  roll.assess("D", 10_000, 7000, none)
   roll.collect("A", 2000)
   revenues_on(roll)
 }

@@ -134,7 +134,7 @@ pub fn Roll.account(self, id: Name) -> Account {
   @accounts.get(id) else fail Refusal.not_on_roll(id)
 }
 
-pub fn Roll.assess(edit self, id: Name, base: Amount, assessed: Amount, project: Name? = none) {
+pub fn Roll.assess(edit self, id: Name, base: Amount, assessed: Amount, project: Name?) {
   claim @captured_mills == old @captured_mills and @receipts() == (old self).receipts()
   claim if succeeds {
     not (old @accounts).has(id) and @accounts.size == old @accounts.size + 1

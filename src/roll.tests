@@ -2,8 +2,8 @@
 // value that would have paid 60.
 fn sample() -> Roll {
   var roll = Roll.new(Formula { mills: 20, losses: :offset, partial_payments: :pro_rata }, 15)
-  roll.assess("A", 10_000, 50_000)
-  roll.assess("B", 10_000, 7000)
+  roll.assess("A", 10_000, 50_000, none)
+  roll.assess("B", 10_000, 7000, none)
   roll
 }
 
@@ -53,14 +53,14 @@ test "an appeal refunds nothing to an owner who hasn't paid the lower bill" {
 
 test "a year with no tax has no revenue" {
   var roll = Roll.new(Formula { mills: 0, losses: :offset, partial_payments: :pro_rata }, 0)
-  roll.assess("A", 0, 100)
+  roll.assess("A", 0, 100, none)
   roll.collect("A", 5)
   expect roll.revenue() == 0
 }
 
 test "what doesn't fit the roll is refused" {
   var roll = sample()
-  expect roll.assess("A", 1, 1) fails Refusal.assessed_twice("A")
+  expect roll.assess("A", 1, 1, none) fails Refusal.assessed_twice("A")
   expect roll.collect("C", 1) fails Refusal.not_on_roll("C")
   expect roll.reassess("C", 1) fails Refusal.not_on_roll("C")
   expect roll.collect("A", -0.01) fails Refusal.reverses_too_much("A")
