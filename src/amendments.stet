@@ -3,9 +3,9 @@ import ./agreements {
   Agreement, Amendment, Terms, same_but_for_lifetime_caps, has_distinct_ids, keeps_history,
   shares_fit, total_paid,
 }
-import ./inputs { Row }
 import ./money { Amount }
 import ./names { Name }
+import ./records { Row }
 
 pub data CapChange { agreement: Name, before: Amount, now: Amount }
 

@@ -1,49 +1,19 @@
-// The files that the authority supplies. Each row remembers where it was, for error messages.
+// Reads a command's input files into records.
 import csv
 import io
 import json
 import ./agreements { Amendment, Claim, Terms }
 import ./district { District }
 import ./levies { Levy }
-import ./money { Amount, Percent, SignedAmount }
-import ./names { Name, Year }
+import ./money { Percent }
+import ./names { Name }
 import ./parcels { Change, NewLot, Parcel, Weight }
 import ./projects { Listing }
-
-pub type Stage = opening | closing
-
-pub table Input | file_name: Str    | read_at: Stage {
-  district      | "district.json"   | :opening
-  parcels       | "parcels.csv"     | :opening
-  levies        | "levies.csv"      | :closing
-  assessments   | "assessments.csv" | :closing
-  collections   | "collections.csv" | :closing
-  changes       | "changes.csv"     | :closing
-  projects      | "projects.csv"    | :closing
-  appeals       | "appeals.csv"     | :closing
-  amendments    | "amendments.csv"  | :closing
-  agreements    | "agreements.csv"  | :closing
-  claims        | "claims.csv"      | :closing
-}
+import ./records { Appeal, Assessment, Collection, Input, Mistake, Opening, Records, Row, Stage }
 
 table optional_columns(input: Input) -> [Str] {
   :agreements => ["project", "share"]
   else        => []
-}
-
-pub data Row<T> { input: Input, line: Int, value: T }
-
-pub data Mistake { input: Input, line: Int? = none, message: Text }
-
-pub Mistake is Shown {
-  fn text(self) -> Text {
-    place = if @line is some(line) { " line {line}" } else { "" }
-    "{@input.file_name}{place}: {@message}"
-  }
-}
-
-pub fn Row.mistake(self, message: Str) -> Mistake {
-  Mistake { input: @input, line: @line, message }
 }
 
 pub data StrayFile { name: Text }
@@ -66,35 +36,11 @@ pub Misplaced is Shown {
   }
 }
 
-pub data Opening { district: District, parcels: List<Row<Parcel>> }
-
-pub data Assessment { parcel: Name, tax_year: Year, value: Amount }
-Assessment is csv.Csv
-
-pub data Collection { parcel: Name, tax_year: Year, amount: SignedAmount }
-Collection is csv.Csv
-
-pub data Appeal { parcel: Name, tax_year: Year, new_value: Amount }
-Appeal is csv.Csv
-
 type Action = retire | create
 
 // One row of changes.csv. The rows that have the same `change` make up one Change.
 data ChangePart { change: Name, action: Action, parcel: Name, weight: Weight? }
 ChangePart is csv.Csv
-
-// What one yearly run reads.
-pub data Records {
-  levies: List<Row<Levy>>,
-  assessments: List<Row<Assessment>>,
-  collections: List<Row<Collection>>,
-  changes: List<Row<Change>>,
-  projects: List<Row<Listing>>,
-  appeals: List<Row<Appeal>>,
-  amendments: List<Row<Amendment>>,
-  agreements: List<Row<Terms>>,
-  claims: List<Row<Claim>>,
-}
 
 // A closed year can't be reopened, so a misnamed or misplaced file mustn't be passed over.
 fn check_folder(folder: Path, stage: Stage) {

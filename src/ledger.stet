@@ -8,7 +8,6 @@ import ./agreements {
 import ./amendments { CapChange, continues_as_amended, lists_changed_caps }
 import ./district { District }
 import ./fund { Totals, receipts, total_fees, total_revenue }
-import ./inputs { Assessment, Collection, Mistake, Opening, Records, Row }
 import ./levies { Rate }
 import ./money { Amount, Money }
 import ./names { Name, Year, are_alike, is_padded }
@@ -16,6 +15,7 @@ import ./overpayments
 import ./parcels { Change, Parcels, Transfer, base_after }
 import ./posting { is_posted, received }
 import ./projects { Members, Revenues }
+import ./records { Assessment, Collection, Mistake, Opening, Records, Row }
 import ./references { References }
 import ./report { Figures }
 import ./roll { Roll, gains_are_collected }

@@ -1,12 +1,12 @@
 // Runs generated histories through the ledger and through the model, and compares the statements.
 import random
 import ./agreements { Amendment, Claim, Terms }
-import ./inputs { Appeal, Collection }
 import ./levies { Levy }
 import ./model { Deal, Lot, Model, Rules, Stake, TaxYear, apportion }
 import ./money { Money }
 import ./parcels { NewLot, Parcel }
 import ./projects { Listing }
+import ./records { Appeal, Collection }
 import ./statements { Line, amounts_of, parsed_rows_of }
 import ./tax { Mills }
 

@@ -1,9 +1,9 @@
 // Posts a year's collections and appeals to the rolls. The last roll is the year that's being
 // closed, and whatever changes an earlier one is reported as an adjustment in this year.
 import ./fund { receipts, total_revenue }
-import ./inputs { Appeal, Collection, Records, Row }
 import ./money { Amount, Money, SignedAmount }
 import ./names { Name, Year }
+import ./records { Appeal, Collection, Records, Row }
 import ./roll { Roll, continues, gains_are_collected, same_but_for_payments }
 
 pub type Cause = collection(SignedAmount) | appeal(from: Amount, to: Amount, refund: Amount)

@@ -1,6 +1,6 @@
 // Which files a command's folder may hold (rule 14 in NOTES.md).
 import server/scenarios { read_file, write_file }
-import ../inputs
+import ../records { Input }
 import ./helpers {
   bad_year, close_until, expect_example_statements, refusal_of, with_example, write_amendments,
   write_projects,
@@ -70,7 +70,7 @@ test "new rules in a year's folder aren't passed over" with scenarios {
 // No reader accepts what's in the file, so a command could only succeed by passing it over.
 test "any input or CSV file, in any command's folder, is read or refused" with scenarios {
   with_example(() => {
-    input_names: List<Text> = inputs.Input.all.map(input => "{input.file_name}")
+    input_names: List<Text> = Input.all.map(input => "{input.file_name}")
     name = each(input_names + ["notes.csv", "Parcels.csv", "levies.CSV"])
     (command, folder) = each(("open ledger", "start"), ("close ledger 2024", "2024"))
     if folder == "2024" { close_until(2024) }
