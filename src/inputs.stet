@@ -1,39 +1,19 @@
 // Reads a command's input files into records.
 import csv
-import io
 import json
 import ./agreements { Amendment, Claim, Terms }
 import ./district { District }
+import ./folders { Folder }
 import ./levies { Levy }
 import ./money { Percent }
 import ./names { Name }
 import ./parcels { Change, NewLot, Parcel, Weight }
 import ./projects { Listing }
-import ./records { Appeal, Assessment, Collection, Input, Mistake, Opening, Records, Row, Stage }
+import ./records { Appeal, Assessment, Collection, Input, Mistake, Opening, Records, Row }
 
 table optional_columns(input: Input) -> [Str] {
   :agreements => ["project", "share"]
   else        => []
-}
-
-pub data StrayFile { name: Text }
-
-pub StrayFile is Shown {
-  fn text(self) -> Text {
-    "{@name} isn't one of the input files, so rename it or move it away"
-  }
-}
-
-pub data Misplaced { input: Input }
-
-pub Misplaced is Shown {
-  fn text(self) -> Text {
-    name = @input.file_name
-    match @input.read_at {
-      :opening => "{name} is only read when a ledger is opened, so move it out of the year's folder"
-      :closing => "{name} is only read from a year's folder, so move it there"
-    }
-  }
 }
 
 type Action = retire | create
@@ -42,20 +22,9 @@ type Action = retire | create
 data ChangePart { change: Name, action: Action, parcel: Name, weight: Weight? }
 ChangePart is csv.Csv
 
-// A closed year can't be reopened, so a misnamed or misplaced file mustn't be passed over.
-fn check_folder(folder: Path, stage: Stage) {
-  for name in io.list_names(folder) {
-    if Input.all.first_where(input => input.file_name == name) is some(known) {
-      if known.read_at != stage { fail Misplaced { input: known } }
-    } else if name.lower_ascii().ends_with(".csv") and not name.starts_with(".") {
-      fail StrayFile { name }
-    }
-  }
-}
-
-pub fn read_opening(folder: Path) -> Opening {
-  check_folder(folder, :opening)
-  rules = read_file(folder, :district)
+pub fn read_opening(path: Path) -> Opening {
+  folder = Folder.open(path, :opening)
+  rules = folder.read(:district)
   district = json.decode_strict<District>(rules) catch e {
     fail Mistake { input: :district, message: "{e}" }
   }
@@ -78,8 +47,8 @@ fn with_trimmed_names(district: District) -> District {
   District { ..district, name: district.name.trim(), capture }
 }
 
-pub fn read_records(folder: Path) -> Records {
-  check_folder(folder, :closing)
+pub fn read_records(path: Path) -> Records {
+  folder = Folder.open(path, :closing)
   Records {
     levies: required<Levy>(folder, :levies),
     assessments: required<Assessment>(folder, :assessments),
@@ -123,26 +92,14 @@ fn change_of(rows: [Row<ChangePart>]) -> Row<Change> {
   Row { input: :changes, line: rows[0].line, value: change }
 }
 
-// This asks the listing, so that a broken link is an error and not a file that was left out.
-fn optional<T: csv.Csv + Owned>(folder: Path, input: Input) -> List<Row<T>> {
-  listed = io.list_names(folder)
-  if listed.has(input.file_name) { return required<T>(folder, input) }
-
-  // Nor was it left out if it's there with another ending, such as .xlsx or .csv.txt.
-  for name in listed {
-    if stem(name) == stem(input.file_name) { fail StrayFile { name } }
-  }
-
-  []
+fn required<T: csv.Csv + Owned>(folder: Folder, input: Input) -> List<Row<T>> {
+  parse<T>(input, folder.read(input))
 }
 
-fn stem(file_name: Str) -> Text { file_name.cut('.').0.trim().lower_ascii() }
-
-fn required<T: csv.Csv + Owned>(folder: Path, input: Input) -> List<Row<T>> {
-  parse<T>(input, read_file(folder, input))
+fn optional<T: csv.Csv + Owned>(folder: Folder, input: Input) -> List<Row<T>> {
+  text = folder.read_optional(input) else return []
+  parse<T>(input, text)
 }
-
-fn read_file(folder: Path, input: Input) -> Text { io.read_text("{folder}/{input.file_name}") }
 
 fn parse<T: csv.Csv + Owned>(input: Input, text: Str) -> List<Row<T>> {
   rows_of<T>(input, with_blank_rows_emptied(text)) catch e {
