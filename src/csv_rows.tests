@@ -1,3 +1,5 @@
+import ./parcels { Parcel }
+
 // Rows of a parcels.csv that has a column for notes. Some only look blank, or have lines that do.
 table Sample   | text: Str {
   plain        | "A,1,"
@@ -26,9 +28,11 @@ table LineEnd | text: Str {
   cr_cr_lf    | "\r\r\n"
 }
 
+fn parse_parcels(text: Str) -> List<Row<Parcel>> { parse<Parcel>(:parcels, text, Columns {}) }
+
 // Each parcel that's read, or else the mistake, with its line.
 fn read_parcels(rows: [Text], end: LineEnd) -> List<(Int?, Text)> {
-  parsed = parse<Parcel>(:parcels, rows.map(row => row + end.text).join("")) catch mistake {
+  parsed = parse_parcels(rows.map(row => row + end.text).join("")) catch mistake {
     return [(mistake.line, mistake.message)]
   }
 
@@ -60,5 +64,5 @@ test "a file whose CRs are doubled needs no blank row at its end" {
 
 test "a row that holds only a comma or a quote isn't blank" {
   sample = each(Sample.only_a_comma, :only_a_quote)
-  expect parse<Parcel>(:parcels, "parcel,base,note\n{sample.text}\n") fails Mistake { line: 2, .. }
+  expect parse_parcels("parcel,base,note\n{sample.text}\n") fails Mistake { line: 2, .. }
 }
