@@ -1,4 +1,6 @@
 // Reimbursement agreements, with all that each has ever claimed, earned and been paid.
+part claims
+
 import csv
 import json { Json }
 import ./district { District }
@@ -35,6 +37,7 @@ pub type Refusal =
   | unknown_project(Name)
   | overpromised(Name)
   | repeated(Name)
+  | respelled_claim(Name, Name)
   | withdraws_paid(Name)
   | cuts_below_paid(Name, Amount)
   | share_given_up(Name)
@@ -48,6 +51,8 @@ pub Refusal is Shown {
       :unknown_project(project) => "there's no project {project}"
       :overpromised(project) => "the shares of project {project} would come to more than 100"
       :repeated(reference) => "this agreement already has a claim {reference}"
+      :respelled_claim(reference, earlier) =>
+        "claim {reference} differs only in capitals from this agreement's {earlier}"
       :withdraws_paid(id) => "this withdraws more than agreement {id} has in unpaid claims"
       :cuts_below_paid(id, paid) =>
         "agreement {id} has been paid {show(paid)}, so its cap can't be less"
@@ -181,38 +186,6 @@ pub fn amend(edit agreements: List<Agreement>, amendment: Amendment) -> Amount {
 
   agreement.terms.lifetime_cap = cap
   cap_before
-}
-
-pub fn add_claim(edit agreements: List<Agreement>, approved: Claim) {
-  claim continues(old agreements, agreements) and agreements.size == old agreements.size
-  claim total_paid(agreements) == total_paid(old agreements)
-  claim if succeeds {
-    any each in agreements { each.terms.id == approved.agreement }
-  }
-
-  claim adds_no_padded_name(old agreements, agreements)
-
-  // It adds to what that agreement has claimed, and changes no other figure.
-  claim every at, before in old agreements { agreements[at].paid == before.paid }
-  claim if succeeds and has_distinct_ids(old agreements) {
-    every at, before in old agreements {
-      added = if before.terms.id == approved.agreement { approved.amount } else { 0 }
-      agreements[at].claimed == before.claimed + added
-    }
-  }
-
-  claim if succeeds and has_distinct_ids(old agreements) {
-    not has_counted(old agreements, approved) and has_counted(agreements, approved)
-  }
-
-  edit agreement = agreements.first_where(each => each.terms.id == approved.agreement)
-    else fail Refusal.unknown(approved.agreement)
-  if agreement.references.has(approved.reference) { fail Refusal.repeated(approved.reference) }
-  names.check_new(approved.reference)
-  claimed = agreement.claimed + approved.amount
-  if claimed < agreement.paid { fail Refusal.withdraws_paid(approved.agreement) }
-  agreement.claimed = Amount.of(claimed) else fail TooLarge {}
-  agreement.references.add(approved.reference)
 }
 
 // `years` has the projects' present revenue for each of the district's tax years.
@@ -383,20 +356,6 @@ pub spec fn adds_no_padded_name(before: [Agreement], after: [Agreement]) -> Bool
 pub spec fn adds_no_alike_id(before: [Agreement], after: [Agreement]) -> Bool {
   every at in before.size..after.size {
     every earlier in 0..at { not are_alike(after[earlier].terms.id, after[at].terms.id) }
-  }
-}
-
-pub spec fn has_counted(agreements: [Agreement], approved: Claim) -> Bool {
-  any each in agreements {
-    each.terms.id == approved.agreement and each.references.has(approved.reference)
-  }
-}
-
-pub spec fn has_counted_alike(agreements: [Agreement], approved: Claim) -> Bool {
-  any each in agreements {
-    each.terms.id == approved.agreement and any reference: Name {
-      each.references.has(reference) and are_alike(reference, approved.reference)
-    }
   }
 }
 

@@ -10,6 +10,11 @@ fn list(edit agreements: List<Agreement>, terms: Terms) {
   register(edit agreements, terms, 2021, Set.of(["inn", "mill"]))
 }
 
+fn book(edit agreements: List<Agreement>, approved: Claim) {
+  var index = ReferenceIndex.of(agreements)
+  add_claim(edit agreements, edit index, approved)
+}
+
 fn claiming(reference: Name, amount: SignedAmount) -> Claim {
   Claim { agreement: "hotel", reference, amount }
 }
@@ -17,7 +22,7 @@ fn claiming(reference: Name, amount: SignedAmount) -> Claim {
 fn with_claim(amount: Amount) -> List<Agreement> {
   var agreements = List<Agreement>()
   list(edit agreements, hotel)
-  add_claim(edit agreements, claiming("first", amount))
+  book(edit agreements, claiming("first", amount))
   agreements
 }
 
@@ -33,7 +38,7 @@ test "an unpaid claim carries over, under the annual cap, until the lifetime cap
 test "what an annual cap holds back goes to the next in line" {
   var agreements = with_claim(100)
   list(edit agreements, Terms { ..hotel, id: "shop", priority: 2 })
-  add_claim(edit agreements, Claim { agreement: "shop", reference: "first", amount: 50 })
+  book(edit agreements, Claim { agreement: "shop", reference: "first", amount: 50 })
   expect pay(edit agreements, 80) == [60, 20]
 }
 
@@ -49,8 +54,13 @@ test "listing an agreement again doesn't reset it or raise its cap" {
 
 test "a claim counts once, and only for an agreement that exists" {
   var agreements = with_claim(10)
-  expect add_claim(edit agreements, claiming("first", 10)) fails Refusal.repeated("first")
-  expect add_claim(edit agreements, Claim {
+  expect book(edit agreements, claiming("first", 10)) fails Refusal.repeated("first")
+  expect book(edit agreements, claiming("First", 10)) fails Refusal.respelled_claim(
+    "First",
+    "first",
+  )
+  expect agreements[0].claimed == 10
+  expect book(edit agreements, Claim {
     agreement: "shop",
     reference: "x",
     amount: 1,
@@ -60,8 +70,8 @@ test "a claim counts once, and only for an agreement that exists" {
 test "only the unpaid part of a claim can be withdrawn" {
   var agreements = with_claim(50)
   _ = pay(edit agreements, 20)
-  expect add_claim(edit agreements, claiming("audit", -30.01)) fails Refusal.withdraws_paid("hotel")
-  add_claim(edit agreements, claiming("audit", -30))
+  expect book(edit agreements, claiming("audit", -30.01)) fails Refusal.withdraws_paid("hotel")
+  book(edit agreements, claiming("audit", -30))
   expect agreements[0].owed() == 0
 }
 

@@ -17,7 +17,13 @@ fn payout(surplus: Surplus, before: Totals) -> Payout {
   var payees = List<Agreement>()
   terms = Terms { id: "shop", developer: "Ada", priority: 1, lifetime_cap: 99, annual_cap: none }
   agreements.register(edit payees, terms, 2021, Set())
-  agreements.add_claim(edit payees, Claim { agreement: "shop", reference: "1", amount: 50 })
+  var index = agreements.ReferenceIndex.of(payees)
+  agreements.add_claim(edit payees, edit index, Claim {
+    agreement: "shop",
+    reference: "1",
+    amount: 50,
+  })
+
   pay_out(district, before, edit payees)
 }
 

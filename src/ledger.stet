@@ -1,9 +1,9 @@
 // All that's remembered from one yearly run to the next, and the run itself.
 import json { Json }
 import ./agreements {
-  Agreement, Claim, Terms, adds_no_alike_id, adds_no_padded_name, claimed_since, has_counted,
-  has_counted_alike, has_distinct_ids, keeps_annual_caps, keeps_priority, leaves_anyone_short,
-  new_ones_start_in, paid_since, shares_fairly, shares_fit, total_paid,
+  Agreement, Claim, ReferenceIndex, Terms, adds_no_alike_id, adds_no_padded_name, claimed_since,
+  has_counted, has_counted_alike, has_distinct_ids, keeps_annual_caps, keeps_priority,
+  leaves_anyone_short, new_ones_start_in, paid_since, shares_fairly, shares_fit, total_paid,
 }
 import ./amendments { CapChange, continues_as_amended, lists_changed_caps }
 import ./district { District }
@@ -16,7 +16,6 @@ import ./parcels { Change, Parcels, Transfer, base_after }
 import ./posting { is_posted, received }
 import ./projects { Members, Revenues }
 import ./records { Assessment, Collection, Mistake, Opening, Records, Row }
-import ./references { References }
 import ./report { Figures }
 import ./roll { Roll, gains_are_collected }
 import ./tax { Formula }
@@ -647,22 +646,17 @@ fn update_agreements(
   }
 
   spec registered = payees
-  var counted = References.of(payees)
+  var index = ReferenceIndex.of(payees)
   for done, row in records.claims {
     invariant agreements.continues(registered, payees)
-    invariant counted.covers(registered)
-    invariant every earlier in records.claims[..done] {
-      counted.has(earlier.value.agreement, earlier.value.reference)
-    }
-
+    invariant index.covers(payees)
     invariant if has_distinct_ids(old payees) {
       has_distinct_ids(payees)
         and keeps_claims(old payees, payees, records.claims[..done])
         and counts_once(old payees, payees, records.claims[..done])
     }
 
-    agreements.add_claim(edit payees, row.value) catch e { fail row.mistake("{e}") }
-    counted.add(row.value) catch e { fail row.mistake("{e}") }
+    agreements.add_claim(edit payees, edit index, row.value) catch e { fail row.mistake("{e}") }
   }
 
   agreements.update_earnings(edit payees, district, revenues)
