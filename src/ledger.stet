@@ -6,19 +6,21 @@ import ./agreements {
   leaves_anyone_short, new_ones_start_in, paid_since, shares_fairly, shares_fit, total_paid,
 }
 import ./amendments { CapChange, continues_as_amended, lists_changed_caps }
+import ./assessments { assess, has_bases_of, has_values }
+import ./changes { after_changes, follows_transfers, keeps_other_bases, lists_transfers }
 import ./district { District }
 import ./fund { Totals, receipts, total_fees, total_revenue }
-import ./levies { Rate }
+import ./levies
+import ./membership { has_projects, next_members }
 import ./money { Amount, Money }
 import ./names { Name, Year, are_alike, is_padded }
 import ./overpayments
-import ./parcels { Change, Parcels, Transfer, base_after }
-import ./posting { is_posted, received }
-import ./projects { Members, Revenues }
-import ./records { Assessment, Collection, Mistake, Opening, Records, Row }
+import ./parcels { Parcels }
+import ./posting { has_payments, is_posted }
+import ./projects { Revenues }
+import ./records { Mistake, Opening, Records, Row }
 import ./report { Figures }
 import ./roll { Roll, gains_are_collected }
-import ./tax { Formula }
 
 pub type Refusal = already_closed(Year) | not_next(Int) | no_statement(Year)
 
@@ -392,147 +394,6 @@ fn Ledger.check_is_next(self, year: Year) {
   next = @district.first_year() + @statements.size
   if @district.first_year() <= year < next { fail Refusal.already_closed(year) }
   if year != next { fail Refusal.not_next(next) }
-}
-
-// Each change has its own transfer, in order.
-spec fn lists_transfers(transfers: [Transfer], rows: [Row<Change>]) -> Bool {
-  transfers.size == rows.size and every at, row in rows { transfers[at].carries_out(row.value) }
-}
-
-// Each transfer takes the bases that its parcels had by then, and the district has what they leave.
-spec fn follows_transfers(before: Parcels, after: Parcels, transfers: [Transfer]) -> Bool {
-  (every id: Name { after.bases.get(id) == base_after(before, transfers, id) })
-    and every at, transfer in transfers {
-      every parcel in transfer.from {
-        base_after(before, transfers[..at], parcel.id) == parcel.base
-      }
-    }
-}
-
-spec fn keeps_other_bases(before: Parcels, after: Parcels, rows: [Row<Change>]) -> Bool {
-  every id: Name {
-    rows.any(row => row.value.names(id)) or after.bases.get(id) == before.bases.get(id)
-  }
-}
-
-fn after_changes(take parcels: Parcels, rows: [Row<Change>]) -> (Parcels, List<Transfer>) {
-  claim if succeeds {
-    result.0.total == old parcels.total and lists_transfers(result.1, rows)
-  }
-
-  claim if succeeds { follows_transfers(old parcels, result.0, result.1) }
-  claim if succeeds { keeps_other_bases(old parcels, result.0, rows) }
-
-  var transfers = List<Transfer>()
-  for row in rows {
-    (changed, transfer) = parcels.after(row.value) catch e { fail row.mistake("{e}") }
-    parcels = changed
-    transfers.push(transfer)
-  }
-
-  (parcels, transfers)
-}
-
-spec fn is_untouched(id: Name, records: Records) -> Bool {
-  not records.changes.any(row => row.value.names(id))
-    and not records.projects.any(row => row.value.parcel == id)
-}
-
-spec fn has_projects(roll: Roll, closed: [Roll], records: Records) -> Bool {
-  (every row in records.projects { roll.project_of(row.value.parcel) == row.value.project })
-    and every id, account in roll.accounts {
-      if is_untouched(id, records) { account.project == closed.last()?.project_of(id) }
-    }
-}
-
-// Carries the last closed year's projects through this year's changes, and then adds its listings.
-fn next_members(closed: [Roll], parcels: Parcels, records: Records) -> Members {
-  claim if succeeds {
-    every row in records.projects {
-      parcels.bases.has(row.value.parcel) and result.get(row.value.parcel) == row.value.project
-    }
-  }
-
-  claim if succeeds {
-    every id: Name {
-      if is_untouched(id, records) { result.get(id) == closed.last()?.project_of(id) }
-    }
-  }
-
-  var members = if closed.last() is some(roll) { projects.members_on(roll) } else { Members() }
-  for row in records.changes { projects.follow(edit members, row.value) }
-  for row in records.projects {
-    projects.enroll(edit members, parcels, row.value) catch e { fail row.mistake("{e}") }
-  }
-
-  members
-}
-
-spec fn has_bases_of(roll: Roll, parcels: Parcels) -> Bool {
-  every id: Name { roll.accounts.get(id)?.base == parcels.bases.get(id) }
-}
-
-spec fn has_values(roll: Roll, rows: [Row<Assessment>]) -> Bool {
-  roll.accounts.size == rows.size and every row in rows {
-    roll.accounts.get(row.value.parcel) is some(account)
-      and account.assessed == row.value.value
-      and account.raised_from is none
-  }
-}
-
-spec fn has_payments(roll: Roll, rows: [Row<Collection>], year: Year) -> Bool {
-  every id: Name { roll.paid_by(id) == received(rows, year, id) }
-}
-
-// Makes the year's roll, on which every parcel of the district has to be assessed once.
-fn assess(
-  district: District,
-  parcels: Parcels,
-  members: Members,
-  year: Year,
-  rate: Rate,
-  rows: [Row<Assessment>],
-) -> Roll {
-  claim if succeeds {
-    result.receipts() == 0 and every id: Name { result.paid_by(id) == 0 }
-  }
-
-  claim if succeeds { has_bases_of(result, parcels) and has_values(result, rows) }
-  claim if succeeds {
-    every id, account in result.accounts { account.project == members.get(id) }
-  }
-
-  claim if succeeds {
-    result.captured_mills == rate.captured
-      and result.formula.mills == rate.mills
-      and result.formula.losses == district.losses
-      and result.formula.partial_payments == district.partial_payments
-  }
-
-  formula = Formula {
-    mills: rate.mills,
-    losses: district.losses,
-    partial_payments: district.partial_payments,
-  }
-
-  var roll = Roll.new(formula, rate.captured)
-  for done, row in rows {
-    invariant every id, account in roll.accounts { parcels.bases.get(id) == account.base }
-    invariant has_values(roll, rows[..done])
-
-    Assessment { parcel, tax_year, value } = row.value
-    if tax_year != year { fail row.mistake("the tax year has to be {year}") }
-    base = parcels.bases.get(parcel) else fail row.mistake("parcel {parcel} isn't in the district")
-    roll.assess(parcel, base, value, members.get(parcel)) catch e { fail row.mistake("{e}") }
-  }
-
-  for id, _ in parcels.bases {
-    if not roll.accounts.has(id) {
-      fail Mistake { input: :assessments, message: "parcel {id} has no assessment" }
-    }
-  }
-
-  roll
 }
 
 // Each agreement has its earlier claims and the new ones that name it, and no new one is left over.

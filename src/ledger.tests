@@ -4,9 +4,9 @@ import ./agreements { Amendment, Claim, Terms }
 import ./levies { Levy }
 import ./model { Deal, Lot, Model, Rules, Stake, TaxYear, apportion }
 import ./money { Money }
-import ./parcels { NewLot, Parcel }
+import ./parcels { Change, NewLot, Parcel }
 import ./projects { Listing }
-import ./records { Appeal, Collection }
+import ./records { Appeal, Assessment, Collection }
 import ./statements { Line, amounts_of, parsed_rows_of }
 import ./tax { Mills }
 

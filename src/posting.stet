@@ -24,6 +24,10 @@ pub spec fn received(rows: [Row<Collection>], tax_year: Int, id: Name) -> Money 
   })
 }
 
+pub spec fn has_payments(roll: Roll, rows: [Row<Collection>], year: Year) -> Bool {
+  every id: Name { roll.paid_by(id) == received(rows, year, id) }
+}
+
 // The value that the last of a parcel's appeals for a tax year decided, if it has any.
 spec fn decided(rows: [Row<Appeal>], tax_year: Int, id: Name) -> Amount? {
   last = try rows.last()
