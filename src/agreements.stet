@@ -207,7 +207,7 @@ pub fn update_earnings(edit agreements: List<Agreement>, district: District, yea
 }
 
 // It has earned its share of these revenues, whatever they came from. This is a step toward
-// has_earned_from_rolls, which is the rule.
+// has_earned_from_rolls in earnings.stet, which is the rule.
 pub spec fn Agreement.has_earned_from_revenues(
   self,
   district: District,

@@ -1,24 +1,28 @@
 // All that's remembered from one yearly run to the next, and the run itself.
 import json { Json }
+import ./agreement_updates { counts_once, has_listed_terms, keeps_claims, update_agreements }
 import ./agreements {
-  Agreement, Claim, ReferenceIndex, Terms, adds_no_alike_id, adds_no_padded_name, claimed_since,
-  has_counted, has_counted_alike, has_distinct_ids, keeps_annual_caps, keeps_priority,
-  leaves_anyone_short, new_ones_start_in, paid_since, shares_fairly, shares_fit, total_paid,
+  Agreement, adds_no_alike_id, adds_no_padded_name, has_distinct_ids, keeps_annual_caps,
+  keeps_priority, leaves_anyone_short, new_ones_start_in, paid_since, shares_fairly, shares_fit,
+  total_paid,
 }
-import ./amendments { CapChange, continues_as_amended, lists_changed_caps }
+import ./amendments { continues_as_amended }
 import ./assessments { assess, has_bases_of, has_values }
 import ./changes { after_changes, follows_transfers, keeps_other_bases, lists_transfers }
 import ./district { District }
+import ./earnings {
+  earnings_are_collected, has_earned_from_rolls, is_from_own_tax, revenues_stand_for_rolls,
+}
 import ./fund { Totals, receipts, total_fees, total_revenue }
 import ./levies
 import ./membership { has_projects, next_members }
 import ./money { Amount, Money }
-import ./names { Name, Year, are_alike, is_padded }
+import ./names { Name, Year, is_padded }
 import ./overpayments
 import ./parcels { Parcels }
 import ./posting { has_payments, is_posted }
-import ./projects { Revenues }
-import ./records { Mistake, Opening, Records, Row }
+import ./projects
+import ./records { Mistake, Opening, Records }
 import ./report { Figures }
 import ./roll { Roll, gains_are_collected }
 
@@ -394,132 +398,4 @@ fn Ledger.check_is_next(self, year: Year) {
   next = @district.first_year() + @statements.size
   if @district.first_year() <= year < next { fail Refusal.already_closed(year) }
   if year != next { fail Refusal.not_next(next) }
-}
-
-// Each agreement has its earlier claims and the new ones that name it, and no new one is left over.
-spec fn keeps_claims(before: [Agreement], after: [Agreement], rows: [Row<Claim>]) -> Bool {
-  (every at, payee in after {
-    claimed_since(before, after, at)
-      == rows.sum(row => if row.value.agreement == payee.terms.id { row.value.amount } else { 0 })
-  })
-    and every row in rows {
-      any payee in after { payee.terms.id == row.value.agreement }
-    }
-}
-
-spec fn counts_once(before: [Agreement], after: [Agreement], rows: [Row<Claim>]) -> Bool {
-  every at, row in rows {
-    not has_counted_alike(before, row.value)
-      and has_counted(after, row.value)
-      and every earlier in 0..at {
-        rows[earlier].value.agreement != row.value.agreement
-          or not are_alike(rows[earlier].value.reference, row.value.reference)
-      }
-  }
-}
-
-spec fn has_listed_terms(payees: [Agreement], records: Records) -> Bool {
-  every row in records.agreements {
-    any payee in payees { payee.terms == row.value }
-  }
-}
-
-// It has earned its share of what the rolls show for its project, from its first tax year on.
-spec fn has_earned_from_rolls(payee: Agreement, district: District, rolls: [Roll]) -> Bool {
-  project = payee.terms.project else return true
-  (some(share), some(earnings)) = (payee.terms.share, payee.earnings) else return false
-  first = earnings.since - district.first_year()
-  if not (0 <= first <= rolls.size) { return false }
-  revenue = rolls[first..].sum(roll => projects.revenue_of(roll, project))
-  agreements.is_share_of(earnings.to_date, revenue, district.admin_fee, share)
-}
-
-proof fn revenues_stand_for_rolls(
-  payee: Agreement,
-  district: District,
-  years: [Revenues],
-  rolls: [Roll],
-) {
-  require projects.are_revenues_on(years, rolls), payee.has_earned_from_revenues(district, years)
-  claim has_earned_from_rolls(payee, district, rolls)
-}
-
-// It's no more than the agreement's share of all the tax collected from its project's parcels.
-spec fn is_from_own_tax(amount: Money, terms: Terms, rolls: [Roll]) -> Bool {
-  (some(project), some(share)) = (terms.project, terms.share) else return true
-  collected = rolls.sum(roll => projects.collected_from(roll, project))
-  amount.units * 1_000_000 <= collected.units * share.units
-}
-
-proof fn earnings_are_collected(payee: Agreement, district: District, rolls: [Roll]) {
-  require has_earned_from_rolls(payee, district, rolls)
-  claim (payee.room() else 0) < 0 or is_from_own_tax(payee.paid, payee.terms, rolls)
-
-  if payee.terms.project is some(project) and payee.earnings is some(earnings) {
-    prove every roll in rolls {
-      0 <= projects.revenue_of(roll, project) <= projects.collected_from(roll, project)
-    } by {
-      projects.revenue_is_collected(roll, project)
-    }
-
-    counted = rolls[earnings.since - district.first_year()..]
-    prove 0
-      <= counted.sum(roll => projects.revenue_of(roll, project))
-      <= counted.sum(roll => projects.collected_from(roll, project))
-      <= rolls.sum(roll => projects.collected_from(roll, project))
-  }
-}
-
-// Applies the year's amendments, adds its agreements and claims, and brings what each has earned up
-// to date. It returns the caps that changed.
-fn update_agreements(
-  edit payees: List<Agreement>,
-  district: District,
-  year: Year,
-  revenues: [Revenues],
-  records: Records,
-) -> List<CapChange> {
-  claim payees.size >= old payees.size and total_paid(payees) == total_paid(old payees)
-  claim every at in 0..payees.size { paid_since(old payees, payees, at) == 0 }
-  claim if succeeds and has_distinct_ids(old payees) {
-    has_distinct_ids(payees)
-      and continues_as_amended(old payees, payees, records.amendments)
-      and lists_changed_caps(result, old payees, payees)
-      and keeps_claims(old payees, payees, records.claims)
-      and counts_once(old payees, payees, records.claims)
-  }
-
-  claim adds_no_padded_name(old payees, payees)
-  claim adds_no_alike_id(old payees, payees)
-  claim if succeeds { has_listed_terms(payees, records) }
-  claim if succeeds { new_ones_start_in(old payees, payees, year) }
-  claim if succeeds and shares_fit(old payees) { shares_fit(payees) }
-  claim if succeeds {
-    every payee in payees { payee.has_earned_from_revenues(district, revenues) }
-  }
-
-  cap_changes = amendments.apply(edit payees, records.amendments)
-  listed_projects = projects.listed(revenues)
-  for row in records.agreements {
-    agreements.register(edit payees, row.value, year, listed_projects) catch e {
-      fail row.mistake("{e}")
-    }
-  }
-
-  spec registered = payees
-  var index = ReferenceIndex.of(payees)
-  for done, row in records.claims {
-    invariant agreements.continues(registered, payees)
-    invariant index.covers(payees)
-    invariant if has_distinct_ids(old payees) {
-      has_distinct_ids(payees)
-        and keeps_claims(old payees, payees, records.claims[..done])
-        and counts_once(old payees, payees, records.claims[..done])
-    }
-
-    agreements.add_claim(edit payees, edit index, row.value) catch e { fail row.mistake("{e}") }
-  }
-
-  agreements.update_earnings(edit payees, district, revenues)
-  cap_changes
 }

@@ -6,7 +6,7 @@ import ./model { Deal, Lot, Model, Rules, Stake, TaxYear, apportion }
 import ./money { Money }
 import ./parcels { Change, NewLot, Parcel }
 import ./projects { Listing }
-import ./records { Appeal, Assessment, Collection }
+import ./records { Appeal, Assessment, Collection, Row }
 import ./statements { Line, amounts_of, parsed_rows_of }
 import ./tax { Mills }
 
