@@ -1,4 +1,4 @@
-// Lays out what the program prints.
+// Lays out what the program prints. Below a section are the spec functions that say what it shows.
 import unicode
 import ./agreements { Agreement, Claim, total_paid }
 import ./amendments { CapChange }
@@ -41,167 +41,6 @@ spec fn Figures.add_up(self) -> Bool {
     and @payout.after.paid == @opening.paid + @payout.payments.sum()
     and @payout.after.paid == total_paid(@agreements)
     and @payout.payments.size == @agreements.size
-}
-
-// The row has this label, and this amount in its first column.
-spec fn shows(row: [Text], label: Str, amount: Money) -> Bool {
-  row.size >= 2
-    and row[0] == label
-    and Int.min_value() <= amount.units <= Int.max_value()
-    and row[1] == show(amount)
-}
-
-// The lines add up from what's brought forward to what's carried forward.
-spec fn shows_fund(rows: [List<Text>], figures: Figures) -> Bool {
-  brought = figures.opening.balance()
-  fee = figures.payout.after.fees - figures.opening.fees
-  paid = figures.payout.payments.sum()
-  released = figures.payout.after.released - figures.opening.released
-  rows.size == 10
-    and shows(rows[1], "Brought forward", brought)
-    and shows(rows[2], "  Tax growth in {figures.year}", figures.roll.revenue())
-    and shows(rows[3], "  Collections for closed years", figures.late.sum(each => each.revenue))
-    and shows(rows[4], "  Appeals of closed years", figures.appeals.sum(each => each.revenue))
-    and shows(rows[5], "Revenue", figures.came_in())
-    and shows(rows[6], "Administration fee", -fee)
-    and shows(rows[7], "Paid to agreements", -paid)
-    and shows(rows[8], "Released to taxing bodies", -released)
-    and shows(rows[9], "Carried forward", brought + figures.came_in() - fee - paid - released)
-}
-
-// Below the header, each claim has a row as it was read, so a withdrawal is negative.
-spec fn shows_claims(rows: [List<Text>], claims: [Claim]) -> Bool {
-  rows.size == claims.size + 1 and every at, each in claims {
-    row = rows[at + 1]
-    row.size == 3
-      and row[0] == each.agreement
-      and row[1] == each.reference
-      and row[2] == show(each.amount)
-  }
-}
-
-// Below the header, each adjustment has a row with its tax year, its parcel and its amount.
-spec fn shows_adjustments(rows: [List<Text>], adjustments: [Adjustment]) -> Bool {
-  rows.size == adjustments.size + 1 and every at, each in adjustments {
-    row = rows[at + 1]
-    row.size == 4
-      and row[0] == "{each.tax_year}"
-      and row[1] == each.parcel
-      and row[3] == show(each.revenue)
-  }
-}
-
-spec fn shows_overpayments(rows: [List<Text>], overpayments: [Overpayment]) -> Bool {
-  rows.size == overpayments.size + 1
-    and every at, each in overpayments { shows_overpayment(rows[at + 1], each) }
-}
-
-spec fn shows_overpayment(row: [Text], overpayment: Overpayment) -> Bool {
-  row.size == 5
-    and row[0] == "{overpayment.tax_year}"
-    and row[1] == overpayment.parcel
-    and row[2] == show(overpayment.billed)
-    and row[3] == show(overpayment.before)
-    and row[4] == show(overpayment.now)
-}
-
-spec fn has_fund(text: Str, figures: Figures) -> Bool {
-  any unicode.format_table(rows, _) returned laid_out {
-    text.contains(laid_out) and shows_fund(rows, figures)
-  }
-}
-
-spec fn has_claims(text: Str, claims: [Claim]) -> Bool {
-  claims.is_empty() or any unicode.format_table(rows, _) returned laid_out {
-    text.contains(laid_out) and shows_claims(rows, claims)
-  }
-}
-
-spec fn has_adjustments(text: Str, adjustments: [Adjustment]) -> Bool {
-  adjustments.is_empty() or any unicode.format_table(rows, _) returned laid_out {
-    text.contains(laid_out) and shows_adjustments(rows, adjustments)
-  }
-}
-
-spec fn has_overpayments(text: Str, overpayments: [Overpayment]) -> Bool {
-  overpayments.is_empty() or any unicode.format_table(rows, _) returned laid_out {
-    text.contains(laid_out) and shows_overpayments(rows, overpayments)
-  }
-}
-
-spec fn has_overpayment(text: Str, overpayment: Overpayment) -> Bool {
-  any unicode.format_table(rows, _) returned laid_out {
-    text.contains(laid_out) and any row in rows { shows_overpayment(row, overpayment) }
-  }
-}
-
-// Each parcel whose overpayment has changed has a row, with its bill, the old amount and the new.
-pub spec fn has_overpaid_changes(text: Str, before: Roll, after: Roll, tax_year: Int) -> Bool {
-  every id: Name {
-    before.overpaid_by(id) == after.overpaid_by(id)
-      or any unicode.format_table(rows, _) returned laid_out {
-        text.contains(laid_out) and any row in rows {
-          row.size == 5
-            and row[0] == "{tax_year}"
-            and row[1] == id
-            and row[2] == show(after.billed_to(id))
-            and row[3] == show(before.overpaid_by(id))
-            and row[4] == show(after.overpaid_by(id))
-        }
-      }
-  }
-}
-
-spec fn shows_cap_change(row: [Text], id: Name, before: Amount, now: Amount) -> Bool {
-  row.size == 3 and row[0] == id and row[1] == show(before) and row[2] == show(now)
-}
-
-spec fn has_cap_change(text: Str, id: Name, before: Amount, now: Amount) -> Bool {
-  any unicode.format_table(rows, _) returned laid_out {
-    text.contains(laid_out) and any row in rows { shows_cap_change(row, id, before, now) }
-  }
-}
-
-// Each agreement whose lifetime cap has changed has a row, with the old amount and the new.
-pub spec fn has_changed_caps(text: Str, before: [Agreement], after: [Agreement]) -> Bool {
-  before.size <= after.size and every at, was in before {
-    now = after[at].terms.lifetime_cap
-    now == was.terms.lifetime_cap or has_cap_change(text, was.terms.id, was.terms.lifetime_cap, now)
-  }
-}
-
-// Each agreement has a row with what it's paid now and to date, and all its unpaid claims.
-spec fn has_agreements(text: Str, agreements: [Agreement], payments: [Amount]) -> Bool {
-  agreements.is_empty() or any unicode.format_table(rows, _) returned laid_out {
-    text.contains(laid_out) and any positions_by_priority(_) returned order {
-      is_by_priority(order, agreements)
-        and rows.size == order.size + 1
-        and every line, at in order {
-          shows_agreement(rows[line + 1], agreements[at], payments.get(at) else 0)
-        }
-    }
-  }
-}
-
-// It has each agreement's position once, by priority. Equals stay in the ledger's order, which is
-// the one in which they were first listed.
-spec fn is_by_priority(order: [Int], agreements: [Agreement]) -> Bool {
-  order.size == agreements.size
-    and (every at in order { 0 <= at < agreements.size })
-    and (every at in 0..agreements.size { order.has(at) })
-    and every line in 1..order.size {
-      (above, below) = (order[line - 1], order[line])
-      (agreements[above].terms.priority, above) < (agreements[below].terms.priority, below)
-    }
-}
-
-spec fn shows_agreement(row: [Text], agreement: Agreement, payment: Amount) -> Bool {
-  row.size == 8
-    and row[0] == agreement.terms.id
-    and row[4] == show(payment)
-    and row[5] == show(agreement.paid)
-    and row[6] == show(agreement.owed())
-    and row[7] == show(agreement.over_cap())
 }
 
 pub fn statement(figures: Figures) -> Text {
@@ -278,6 +117,38 @@ fn fund_row(label: Str, this_year: Money, to_date: Money) -> List<Text> {
   [label, show(this_year), show(to_date)]
 }
 
+spec fn has_fund(text: Str, figures: Figures) -> Bool {
+  any unicode.format_table(rows, _) returned laid_out {
+    text.contains(laid_out) and shows_fund(rows, figures)
+  }
+}
+
+// The lines add up from what's brought forward to what's carried forward.
+spec fn shows_fund(rows: [List<Text>], figures: Figures) -> Bool {
+  brought = figures.opening.balance()
+  fee = figures.payout.after.fees - figures.opening.fees
+  paid = figures.payout.payments.sum()
+  released = figures.payout.after.released - figures.opening.released
+  rows.size == 10
+    and shows(rows[1], "Brought forward", brought)
+    and shows(rows[2], "  Tax growth in {figures.year}", figures.roll.revenue())
+    and shows(rows[3], "  Collections for closed years", figures.late.sum(each => each.revenue))
+    and shows(rows[4], "  Appeals of closed years", figures.appeals.sum(each => each.revenue))
+    and shows(rows[5], "Revenue", figures.came_in())
+    and shows(rows[6], "Administration fee", -fee)
+    and shows(rows[7], "Paid to agreements", -paid)
+    and shows(rows[8], "Released to taxing bodies", -released)
+    and shows(rows[9], "Carried forward", brought + figures.came_in() - fee - paid - released)
+}
+
+// The row has this label, and this amount in its first column.
+spec fn shows(row: [Text], label: Str, amount: Money) -> Bool {
+  row.size >= 2
+    and row[0] == label
+    and Int.min_value() <= amount.units <= Int.max_value()
+    and row[1] == show(amount)
+}
+
 fn agreements_section(agreements: [Agreement], payments: [Amount]) -> Text {
   claim has_agreements(result, agreements, payments)
 
@@ -313,6 +184,40 @@ fn positions_by_priority(agreements: [Agreement]) -> List<Int> {
 
   positions: List<Int> = List.filled_by(agreements.size, at => at)
   positions.sorted_by(at => agreements[at].terms.priority)
+}
+
+// Each agreement has a row with what it's paid now and to date, and all its unpaid claims.
+spec fn has_agreements(text: Str, agreements: [Agreement], payments: [Amount]) -> Bool {
+  agreements.is_empty() or any unicode.format_table(rows, _) returned laid_out {
+    text.contains(laid_out) and any positions_by_priority(_) returned order {
+      is_by_priority(order, agreements)
+        and rows.size == order.size + 1
+        and every line, at in order {
+          shows_agreement(rows[line + 1], agreements[at], payments.get(at) else 0)
+        }
+    }
+  }
+}
+
+// It has each agreement's position once, by priority. Equals stay in the ledger's order, which is
+// the one in which they were first listed.
+spec fn is_by_priority(order: [Int], agreements: [Agreement]) -> Bool {
+  order.size == agreements.size
+    and (every at in order { 0 <= at < agreements.size })
+    and (every at in 0..agreements.size { order.has(at) })
+    and every line in 1..order.size {
+      (above, below) = (order[line - 1], order[line])
+      (agreements[above].terms.priority, above) < (agreements[below].terms.priority, below)
+    }
+}
+
+spec fn shows_agreement(row: [Text], agreement: Agreement, payment: Amount) -> Bool {
+  row.size == 8
+    and row[0] == agreement.terms.id
+    and row[4] == show(payment)
+    and row[5] == show(agreement.paid)
+    and row[6] == show(agreement.owed())
+    and row[7] == show(agreement.over_cap())
 }
 
 fn project_agreements_section(agreements: [Agreement]) -> Text {
@@ -363,6 +268,24 @@ fn cap_changes_section(changes: [CapChange]) -> Text {
   section("Cap amendments", rows, words: 1)
 }
 
+// Each agreement whose lifetime cap has changed has a row, with the old amount and the new.
+pub spec fn has_changed_caps(text: Str, before: [Agreement], after: [Agreement]) -> Bool {
+  before.size <= after.size and every at, was in before {
+    now = after[at].terms.lifetime_cap
+    now == was.terms.lifetime_cap or has_cap_change(text, was.terms.id, was.terms.lifetime_cap, now)
+  }
+}
+
+spec fn has_cap_change(text: Str, id: Name, before: Amount, now: Amount) -> Bool {
+  any unicode.format_table(rows, _) returned laid_out {
+    text.contains(laid_out) and any row in rows { shows_cap_change(row, id, before, now) }
+  }
+}
+
+spec fn shows_cap_change(row: [Text], id: Name, before: Amount, now: Amount) -> Bool {
+  row.size == 3 and row[0] == id and row[1] == show(before) and row[2] == show(now)
+}
+
 fn claims_section(claims: [Claim]) -> Text {
   claim has_claims(result, claims)
 
@@ -372,6 +295,23 @@ fn claims_section(claims: [Claim]) -> Text {
   }
 
   section("New claims", rows, words: 2)
+}
+
+spec fn has_claims(text: Str, claims: [Claim]) -> Bool {
+  claims.is_empty() or any unicode.format_table(rows, _) returned laid_out {
+    text.contains(laid_out) and shows_claims(rows, claims)
+  }
+}
+
+// Below the header, each claim has a row as it was read, so a withdrawal is negative.
+spec fn shows_claims(rows: [List<Text>], claims: [Claim]) -> Bool {
+  rows.size == claims.size + 1 and every at, each in claims {
+    row = rows[at + 1]
+    row.size == 3
+      and row[0] == each.agreement
+      and row[1] == each.reference
+      and row[2] == show(each.amount)
+  }
 }
 
 fn adjustments_section(adjustments: [Adjustment]) -> Text {
@@ -393,6 +333,23 @@ fn adjustments_section(adjustments: [Adjustment]) -> Text {
   section("Adjustments for closed years", rows, words: 3)
 }
 
+spec fn has_adjustments(text: Str, adjustments: [Adjustment]) -> Bool {
+  adjustments.is_empty() or any unicode.format_table(rows, _) returned laid_out {
+    text.contains(laid_out) and shows_adjustments(rows, adjustments)
+  }
+}
+
+// Below the header, each adjustment has a row with its tax year, its parcel and its amount.
+spec fn shows_adjustments(rows: [List<Text>], adjustments: [Adjustment]) -> Bool {
+  rows.size == adjustments.size + 1 and every at, each in adjustments {
+    row = rows[at + 1]
+    row.size == 4
+      and row[0] == "{each.tax_year}"
+      and row[1] == each.parcel
+      and row[3] == show(each.revenue)
+  }
+}
+
 fn overpayments_section(overpayments: [Overpayment]) -> Text {
   claim has_overpayments(result, overpayments)
 
@@ -408,6 +365,49 @@ fn overpayments_section(overpayments: [Overpayment]) -> Text {
   }
 
   section("Overpaid for closed years", rows, words: 2)
+}
+
+// Each parcel whose overpayment has changed has a row, with its bill, the old amount and the new.
+pub spec fn has_overpaid_changes(text: Str, before: Roll, after: Roll, tax_year: Int) -> Bool {
+  every id: Name {
+    before.overpaid_by(id) == after.overpaid_by(id)
+      or any unicode.format_table(rows, _) returned laid_out {
+        text.contains(laid_out) and any row in rows {
+          row.size == 5
+            and row[0] == "{tax_year}"
+            and row[1] == id
+            and row[2] == show(after.billed_to(id))
+            and row[3] == show(before.overpaid_by(id))
+            and row[4] == show(after.overpaid_by(id))
+        }
+      }
+  }
+}
+
+spec fn has_overpayments(text: Str, overpayments: [Overpayment]) -> Bool {
+  overpayments.is_empty() or any unicode.format_table(rows, _) returned laid_out {
+    text.contains(laid_out) and shows_overpayments(rows, overpayments)
+  }
+}
+
+spec fn has_overpayment(text: Str, overpayment: Overpayment) -> Bool {
+  any unicode.format_table(rows, _) returned laid_out {
+    text.contains(laid_out) and any row in rows { shows_overpayment(row, overpayment) }
+  }
+}
+
+spec fn shows_overpayments(rows: [List<Text>], overpayments: [Overpayment]) -> Bool {
+  rows.size == overpayments.size + 1
+    and every at, each in overpayments { shows_overpayment(rows[at + 1], each) }
+}
+
+spec fn shows_overpayment(row: [Text], overpayment: Overpayment) -> Bool {
+  row.size == 5
+    and row[0] == "{overpayment.tax_year}"
+    and row[1] == overpayment.parcel
+    and row[2] == show(overpayment.billed)
+    and row[3] == show(overpayment.before)
+    and row[4] == show(overpayment.now)
 }
 
 fn changes_section(transfers: [Transfer]) -> Text {
