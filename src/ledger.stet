@@ -170,7 +170,12 @@ pub fn Ledger.after_year(take self, year: Year, records: Records) -> Ledger {
   claim if succeeds {
     text = result.statements[old @statements.size]
     every at, before in old @rolls {
-      report.has_overpaid_changes(text, before, result.rolls[at], result.district.first_year() + at)
+      report.reports_overpaid_changes(
+        text,
+        before,
+        result.rolls[at],
+        result.district.first_year() + at,
+      )
     }
   }
 
@@ -362,17 +367,6 @@ pub fn Ledger.after_year(take self, year: Year, records: Records) -> Ledger {
   }
 
   overpaid_changes = overpayments.changed_since(opening_overpaid, @rolls, @district.first_year())
-
-  // Saying this here spares the prover a long search for rule 10.
-  prove every at, before in old @rolls {
-    overpayments.lists_differences(
-      overpaid_changes,
-      before,
-      @rolls[at],
-      @district.first_year() + at,
-    )
-  }
-
   statement = report.statement(Figures {
     district: @district.name,
     year,

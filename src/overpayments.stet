@@ -24,7 +24,9 @@ pub fn on_roll(roll: Roll) -> Overpaid {
 // Lists the amounts that differ from those at the start, by tax year and then by parcel.
 pub fn changed_since(start: [Overpaid], rolls: [Roll], first_year: Int) -> List<Overpayment> {
   require start.size <= rolls.size
-  claim every at, overpaid in start { lists_changes(result, overpaid, rolls[at], first_year + at) }
+  claim every at, overpaid in start {
+    lists_every_overpaid_change(result, overpaid, rolls[at], first_year + at)
+  }
 
   var changed = List<Overpayment>()
   for at, overpaid in start {
@@ -34,7 +36,14 @@ pub fn changed_since(start: [Overpaid], rolls: [Roll], first_year: Int) -> List<
   changed
 }
 
-spec fn lists_changes(listed: [Overpayment], start: Overpaid, roll: Roll, tax_year: Int) -> Bool {
+// Each parcel that has overpaid a different amount than at the start is listed. This is a step
+// toward rule 10, which `report.reports_overpaid_changes` states.
+spec fn lists_every_overpaid_change(
+  listed: [Overpayment],
+  start: Overpaid,
+  roll: Roll,
+  tax_year: Int,
+) -> Bool {
   every id, _ in roll.accounts {
     before = start.get(id) else 0
     before == roll.overpaid_by(id) or any each in listed {
@@ -47,26 +56,8 @@ spec fn lists_changes(listed: [Overpayment], start: Overpaid, roll: Roll, tax_ye
   }
 }
 
-// Each parcel whose overpayment differs between the two rolls is listed.
-pub spec fn lists_differences(
-  listed: [Overpayment],
-  before: Roll,
-  after: Roll,
-  tax_year: Int,
-) -> Bool {
-  every id: Name {
-    before.overpaid_by(id) == after.overpaid_by(id) or any each in listed {
-      each.tax_year == tax_year
-        and each.parcel == id
-        and each.billed == after.billed_to(id)
-        and each.before == before.overpaid_by(id)
-        and each.now == after.overpaid_by(id)
-    }
-  }
-}
-
 fn changed_on(roll: Roll, start: Overpaid, tax_year: Int) -> List<Overpayment> {
-  claim lists_changes(result, start, roll, tax_year)
+  claim lists_every_overpaid_change(result, start, roll, tax_year)
 
   var changed = List<Overpayment>()
   for parcel, account in roll.accounts {

@@ -58,10 +58,7 @@ pub fn statement(figures: Figures) -> Text {
 
   claim if succeeds { has_claims(result, figures.claims) }
   claim if succeeds { has_adjustments(result, figures.late + figures.appeals) }
-  claim if succeeds { has_overpayments(result, figures.overpayments) }
-  claim if succeeds {
-    every each in figures.overpayments { has_overpayment(result, each) }
-  }
+  claim if succeeds { has_overpayments_table(result, figures.overpayments) }
 
   "{figures.district}\nStatement for {figures.year}\n"
     + fund_section(figures)
@@ -351,7 +348,7 @@ spec fn shows_adjustments(rows: [List<Text>], adjustments: [Adjustment]) -> Bool
 }
 
 fn overpayments_section(overpayments: [Overpayment]) -> Text {
-  claim has_overpayments(result, overpayments)
+  claim has_overpayments_table(result, overpayments)
 
   var rows: List<List<Text>> = [["Tax year", "Parcel", "Billed", "Overpaid before", "Overpaid now"]]
   for each in overpayments {
@@ -367,32 +364,28 @@ fn overpayments_section(overpayments: [Overpayment]) -> Text {
   section("Overpaid for closed years", rows, words: 2)
 }
 
-// Each parcel whose overpayment has changed has a row, with its bill, the old amount and the new.
-pub spec fn has_overpaid_changes(text: Str, before: Roll, after: Roll, tax_year: Int) -> Bool {
-  every id: Name {
-    before.overpaid_by(id) == after.overpaid_by(id)
-      or any unicode.format_table(rows, _) returned laid_out {
-        text.contains(laid_out) and any row in rows {
-          row.size == 5
-            and row[0] == "{tax_year}"
-            and row[1] == id
-            and row[2] == show(after.billed_to(id))
-            and row[3] == show(before.overpaid_by(id))
-            and row[4] == show(after.overpaid_by(id))
-        }
-      }
+// This is rule 10 in NOTES.md: each parcel whose overpayment has changed has a row, with its bill,
+// the old amount and the new. It follows from two steps. `overpayments.lists_every_overpaid_change`
+// says that a list has all those parcels, and `has_overpayments_table` that the list is printed.
+pub spec fn reports_overpaid_changes(text: Str, before: Roll, after: Roll, tax_year: Int) -> Bool {
+  every parcel: Name {
+    change = Overpayment {
+      tax_year,
+      parcel,
+      billed: after.billed_to(parcel),
+      before: before.overpaid_by(parcel),
+      now: after.overpaid_by(parcel),
+    }
+
+    change.before == change.now or any unicode.format_table(rows, _) returned laid_out {
+      text.contains(laid_out) and any row in rows { shows_overpayment(row, change) }
+    }
   }
 }
 
-spec fn has_overpayments(text: Str, overpayments: [Overpayment]) -> Bool {
+spec fn has_overpayments_table(text: Str, overpayments: [Overpayment]) -> Bool {
   overpayments.is_empty() or any unicode.format_table(rows, _) returned laid_out {
     text.contains(laid_out) and shows_overpayments(rows, overpayments)
-  }
-}
-
-spec fn has_overpayment(text: Str, overpayment: Overpayment) -> Bool {
-  any unicode.format_table(rows, _) returned laid_out {
-    text.contains(laid_out) and any row in rows { shows_overpayment(row, overpayment) }
   }
 }
 
