@@ -148,44 +148,10 @@ spec fn matches_records(figures: Figures, year: Year, records: Records) -> Bool 
 }
 
 // Closes the next year. This takes the ledger, so a failure leaves none that's half changed.
+// The claims are in the order of the rules in NOTES.md, and the year's steps follow them. Rule 9 is
+// claimed of each parcel, by `Formula.growth_tax`.
 pub fn Ledger.after_year(take self, year: Year, records: Records) -> Ledger {
-  // Years close in turn, and earlier statements are untouched (rules 5 and 6 in NOTES.md).
-  claim if succeeds { year == old @district.base_year + old @statements.size + 1 }
-  claim if succeeds { identical(result.district, old @district) }
-  claim if succeeds { result.statements.size == old @statements.size + 1 }
-  claim if succeeds {
-    every at, issued in old @statements { result.statements[at] == issued }
-  }
-
-  // The new statement matches the books, and has every adjustment (rules 5 and 7).
-  claim if succeeds {
-    any report.statement(figures) returned text {
-      result.statements.last() == text
-        and matches_books(figures, old self, result)
-        and matches_records(figures, year, records)
-    }
-  }
-
-  // What's overpaid for a closed year never changes without the statement showing it (rule 10).
-  claim if succeeds {
-    text = result.statements[old @statements.size]
-    every at, before in old @rolls {
-      report.reports_overpaid_changes(
-        text,
-        before,
-        result.rolls[at],
-        result.district.first_year() + at,
-      )
-    }
-  }
-
-  // No cap changes without the statement showing the old amount and the new (rule 13).
-  claim if succeeds {
-    text = result.statements[old @statements.size]
-    report.has_changed_caps(text, old @agreements, result.agreements)
-  }
-
-  // Changes keep the total base, and the bases that they don't name (rule 1).
+  // Rule 1, bases. Changes keep the total base, and the bases that they don't name.
   claim if succeeds { result.parcels.total == old @parcels.total }
   claim if succeeds {
     keeps_other_bases(old @parcels, result.parcels, records.changes)
@@ -197,117 +163,34 @@ pub fn Ledger.after_year(take self, year: Year, records: Records) -> Ledger {
     has_values(result.rolls[old @rolls.size], records.assessments)
   }
 
-  // It follows the district's rules and the levies that were read.
-  claim if succeeds {
-    roll = result.rolls[old @rolls.size]
-    roll.formula.losses == result.district.losses
-      and roll.formula.partial_payments == result.district.partial_payments
-      and roll.formula.mills == records.levies.sum(row => row.value.mills)
-      and roll.captured_mills
-        == records.levies.sum(row => levies.captured_mills(result.district, year, row.value))
-  }
-
-  claim if succeeds {
-    every row in records.levies { levies.is_named_if_alike(result.district, row.value.name) }
-  }
-
-  // Agreements keep their payments, and their terms but for the amended caps (rules 2 and 13).
-  claim if succeeds {
-    continues_as_amended(old @agreements, result.agreements, records.amendments)
-  }
-
+  // Rule 2, caps. Each agreement has the caps that were listed for it. The type Agreement keeps its
+  // payments within its lifetime cap and what it has claimed.
   claim if succeeds { has_listed_terms(result.agreements, records) }
+
+  // An annual cap holds for the whole year, in which payments are made only once.
   claim if succeeds { keeps_annual_caps(old @agreements, result.agreements) }
-  claim agreements.pay.calls.size <= 1  // So an annual cap holds for the whole year.
+  claim agreements.pay.calls.size <= 1
 
-  // A new agreement earns from this tax year on, and only a share that's free.
-  claim if succeeds { new_ones_start_in(old @agreements, result.agreements, year) }
-  claim if succeeds and shares_fit(old @agreements) { shares_fit(result.agreements) }
-
-  // Each project agreement has earned its share of what the rolls now show for its project.
-  claim if succeeds {
-    every payee in result.agreements { has_earned_from_rolls(payee, result.district, result.rolls) }
-  }
-
-  // No payment takes it past that (rule 11).
-  claim if succeeds {
-    every at, payee in result.agreements {
-      if payee.earnings is some(earnings)
-          and paid_since(old @agreements, result.agreements, at) > 0 {
-        payee.paid <= earnings.to_date
-      }
-    }
-  }
-
-  // So no developer is paid out of the neighbors' tax, or out of tax that hasn't come in (rule 11).
-  claim if succeeds {
-    every at, payee in result.agreements {
-      if paid_since(old @agreements, result.agreements, at) > 0 {
-        is_from_own_tax(payee.paid, payee.terms, result.rolls)
-      }
-    }
-  }
-
-  // No claim counts twice, in this year or a later one, whatever its capitals (rule 2).
+  // No claim counts twice, in this year or a later one, whatever its capitals.
   claim if succeeds {
     counts_once(old @agreements, result.agreements, records.claims)
   }
 
-  // Writing a name another way doesn't make a second one of it (rule 2).
+  // Writing a name another way doesn't make a second one of it.
   claim if succeeds { adds_no_alike_id(old @agreements, result.agreements) }
   claim if succeeds { adds_no_padded_name(old @agreements, result.agreements) }
 
-  // No claim is forgotten (rule 4).
-  claim if succeeds {
-    keeps_claims(old @agreements, result.agreements, records.claims)
-  }
-
-  // Nobody is paid while an agreement ahead of them is short (rule 4).
-  claim if succeeds { keeps_priority(old @agreements, result.agreements) }
-  claim if succeeds { shares_fairly(old @agreements, result.agreements) }
-
-  // No money is held back or released while an agreement could take it.
-  claim if succeeds and leaves_anyone_short(old @agreements, result.agreements) {
-    result.balance() <= 0 and result.released == old @released
-  }
-
-  claim if succeeds {
-    match result.district.surplus {
-      :kept => result.released == old @released
-      :released => result.balance() <= 0
-    }
-  }
-
-  // In a year when anyone is paid, owners' payments less refunds cover all that has ever gone out.
-  claim if succeeds and total_paid(result.agreements) > total_paid(old @agreements) {
-    total_paid(result.agreements) + result.released <= receipts(result.rolls)
-  }
-
-  // Money goes out only if the tax collected on growth covers it, the fee, and all that went out
-  // before (rule 3).
+  // Rule 3, collected tax. Money goes out only if the tax collected on growth covers it, the fee,
+  // and all that went out before. Nothing that was released is forgotten.
   claim if succeeds {
     result.spent() == (old self).spent() or result.balance() >= 0
   }
 
   claim if succeeds { result.released >= old @released }
 
-  // A closed year keeps its rates and bases, and gains only what's collected (rule 8).
-  claim if succeeds {
-    every at, before in old @rolls {
-      roll.continues(before, result.rolls[at]) and gains_are_collected(before, result.rolls[at])
-    }
-  }
-
-  // A closed year's parcels stay in the projects that they were in (rule 12).
-  claim if succeeds {
-    every at, before in old @rolls {
-      every id, was in before.accounts { result.rolls[at].project_of(id) == was.project }
-    }
-  }
-
-  // The new year has its listings, and a parcel that nothing names is where it was last year.
-  claim if succeeds {
-    has_projects(result.rolls[old @rolls.size], old @rolls, records)
+  // In a year when anyone is paid, owners' payments less refunds cover all that has ever gone out.
+  claim if succeeds and total_paid(result.agreements) > total_paid(old @agreements) {
+    total_paid(result.agreements) + result.released <= receipts(result.rolls)
   }
 
   // The books count no payment that wasn't in the collections.
@@ -325,6 +208,132 @@ pub fn Ledger.after_year(take self, year: Year, records: Records) -> Ledger {
     every at, before in old @rolls {
       is_posted(before, result.rolls[at], records, result.district.first_year() + at)
     }
+  }
+
+  // The new roll follows the district's rules, which never change, and the levies that were read.
+  claim if succeeds { identical(result.district, old @district) }
+  claim if succeeds {
+    roll = result.rolls[old @rolls.size]
+    roll.formula.losses == result.district.losses
+      and roll.formula.partial_payments == result.district.partial_payments
+      and roll.formula.mills == records.levies.sum(row => row.value.mills)
+      and roll.captured_mills
+        == records.levies.sum(row => levies.captured_mills(result.district, year, row.value))
+  }
+
+  // A levy that the rules name never counts as an uncaptured one, whatever its capitals.
+  claim if succeeds {
+    every row in records.levies { levies.is_named_if_alike(result.district, row.value.name) }
+  }
+
+  // Rule 4, priority. Nobody is paid while an agreement ahead of them is short, and equals share in
+  // proportion to what each could take.
+  claim if succeeds { keeps_priority(old @agreements, result.agreements) }
+  claim if succeeds { shares_fairly(old @agreements, result.agreements) }
+
+  // No money is held back or released while an agreement could take it.
+  claim if succeeds and leaves_anyone_short(old @agreements, result.agreements) {
+    result.balance() <= 0 and result.released == old @released
+  }
+
+  // What's left after that is kept or released, as the district's rules say.
+  claim if succeeds {
+    match result.district.surplus {
+      :kept => result.released == old @released
+      :released => result.balance() <= 0
+    }
+  }
+
+  // No claim is forgotten.
+  claim if succeeds {
+    keeps_claims(old @agreements, result.agreements, records.claims)
+  }
+
+  // Rules 5 and 6, closed years. Years close in turn, and earlier statements are untouched.
+  claim if succeeds { year == old @district.base_year + old @statements.size + 1 }
+  claim if succeeds { result.statements.size == old @statements.size + 1 }
+  claim if succeeds {
+    every at, issued in old @statements { result.statements[at] == issued }
+  }
+
+  // Rules 5 and 7, the statement. It has every adjustment, and matches the books.
+  claim if succeeds {
+    any report.statement(figures) returned text {
+      result.statements.last() == text
+        and matches_books(figures, old self, result)
+        and matches_records(figures, year, records)
+    }
+  }
+
+  // Rule 8, raised bills. A closed year keeps its rates and bases, and gains only what's collected.
+  claim if succeeds {
+    every at, before in old @rolls {
+      roll.continues(before, result.rolls[at]) and gains_are_collected(before, result.rolls[at])
+    }
+  }
+
+  // Rule 10, overpayments. None changes for a closed year without the statement showing it.
+  claim if succeeds {
+    text = result.statements[old @statements.size]
+    every at, before in old @rolls {
+      report.reports_overpaid_changes(
+        text,
+        before,
+        result.rolls[at],
+        result.district.first_year() + at,
+      )
+    }
+  }
+
+  // Rule 11, project agreements. Each has earned its share of what the rolls now show for its
+  // project, and no payment takes it past that.
+  claim if succeeds {
+    every payee in result.agreements { has_earned_from_rolls(payee, result.district, result.rolls) }
+  }
+
+  claim if succeeds {
+    every at, payee in result.agreements {
+      if payee.earnings is some(earnings)
+          and paid_since(old @agreements, result.agreements, at) > 0 {
+        payee.paid <= earnings.to_date
+      }
+    }
+  }
+
+  // So no developer is paid out of the neighbors' tax, or out of tax that hasn't come in.
+  claim if succeeds {
+    every at, payee in result.agreements {
+      if paid_since(old @agreements, result.agreements, at) > 0 {
+        is_from_own_tax(payee.paid, payee.terms, result.rolls)
+      }
+    }
+  }
+
+  // A new agreement earns from this tax year on, and only a share that's free.
+  claim if succeeds { new_ones_start_in(old @agreements, result.agreements, year) }
+  claim if succeeds and shares_fit(old @agreements) { shares_fit(result.agreements) }
+
+  // Rule 12, projects' parcels. A closed year's parcels stay in the projects that they were in.
+  claim if succeeds {
+    every at, before in old @rolls {
+      every id, was in before.accounts { result.rolls[at].project_of(id) == was.project }
+    }
+  }
+
+  // The new year has its listings, and a parcel that nothing names is where it was last year.
+  claim if succeeds {
+    has_projects(result.rolls[old @rolls.size], old @rolls, records)
+  }
+
+  // Rule 13, amendments. Agreements keep their payments, and their terms but for the amended caps.
+  claim if succeeds {
+    continues_as_amended(old @agreements, result.agreements, records.amendments)
+  }
+
+  // No cap changes without the statement showing the old amount and the new.
+  claim if succeeds {
+    text = result.statements[old @statements.size]
+    report.has_changed_caps(text, old @agreements, result.agreements)
   }
 
   @check_is_next(year)
