@@ -16,13 +16,14 @@ pub spec fn has_earned_from_rolls(payee: Agreement, district: District, rolls: [
 }
 
 pub proof fn revenues_stand_for_rolls(
-  payee: Agreement,
+  payees: [Agreement],
   district: District,
   years: [Revenues],
   rolls: [Roll],
 ) {
-  require projects.are_revenues_on(years, rolls), payee.has_earned_from_revenues(district, years)
-  claim has_earned_from_rolls(payee, district, rolls)
+  require projects.are_revenues_on(years, rolls)
+  require every payee in payees { payee.has_earned_from_revenues(district, years) }
+  claim every payee in payees { has_earned_from_rolls(payee, district, rolls) }
 }
 
 // It's no more than the agreement's share of all the tax collected from its project's parcels.
@@ -32,7 +33,16 @@ pub spec fn is_from_own_tax(amount: Money, terms: Terms, rolls: [Roll]) -> Bool 
   amount.units * 1_000_000 <= collected.units * share.units
 }
 
-pub proof fn earnings_are_collected(payee: Agreement, district: District, rolls: [Roll]) {
+pub proof fn earnings_are_collected(payees: [Agreement], district: District, rolls: [Roll]) {
+  require every payee in payees { has_earned_from_rolls(payee, district, rolls) }
+  claim every payee in payees {
+    (payee.room() else 0) < 0 or is_from_own_tax(payee.paid, payee.terms, rolls)
+  } by {
+    own_earnings_are_collected(payee, district, rolls)
+  }
+}
+
+proof fn own_earnings_are_collected(payee: Agreement, district: District, rolls: [Roll]) {
   require has_earned_from_rolls(payee, district, rolls)
   claim (payee.room() else 0) < 0 or is_from_own_tax(payee.paid, payee.terms, rolls)
 

@@ -14,15 +14,15 @@ import ./earnings {
   earnings_are_collected, has_earned_from_rolls, is_from_own_tax, revenues_stand_for_rolls,
 }
 import ./fund { Totals, receipts, total_fees, total_revenue }
-import ./levies
-import ./membership { has_projects, next_members }
+import ./levies { Levy, Rates }
+import ./membership { has_projects, next_members, payments_keep_projects }
 import ./money { Amount, Money }
 import ./names { Name, Year, is_padded }
 import ./overpayments
 import ./parcels { Parcels }
 import ./posting { has_payments, is_posted }
 import ./projects
-import ./records { Mistake, Opening, Records }
+import ./records { Mistake, Opening, Records, Row }
 import ./report { Figures }
 import ./roll { Roll, gains_are_collected }
 
@@ -337,44 +337,38 @@ pub fn Ledger.after_year(take self, year: Year, records: Records) -> Ledger {
   }
 
   @check_is_next(year)
+
+  // Note how the books stand, so that the statement can show what changed.
   opening = fund.totals(@district, @rolls, @agreements, @released)
   opening_overpaid = @rolls.map(overpayments.on_roll)
   opening_revenues = @rolls.map(projects.revenues_on)
-  rates = levies.rates(@district, year, records.levies.map(row => row.value)) catch e {
-    fail Mistake { input: :levies, message: "{e}" }
-  }
 
-  // Saying this here spares the prover a long search at the end.
-  prove rates.total.captured
-    == records.levies.sum(row => levies.captured_mills(@district, year, row.value))
-
+  // Make this year's roll, from its levies, parcel changes, projects and assessments.
+  rates = rates_from(@district, year, records.levies)
   (changed, transfers) = after_changes(@parcels, records.changes)
   @parcels = changed
   members = next_members(@rolls, @parcels, records)
   @rolls.push(assess(@district, @parcels, members, year, rates.total, records.assessments))
-  prove has_projects(@rolls[old @rolls.size], old @rolls, records)
+  spec unposted = @rolls[old @rolls.size]
+
+  // Post the collections and appeals, which may reach back into closed years.
   (late, appeals) = posting.post(edit @rolls, @district.first_year(), records)
-  prove has_projects(@rolls[old @rolls.size], old @rolls, records)
+  proof payments_keep_projects(unposted, @rolls[old @rolls.size], old @rolls, records)
+
+  // Bring the agreements up to date, including what each has earned from its project.
   revenues = @rolls.map(projects.revenues_on)
-
   cap_changes = update_agreements(edit @agreements, @district, year, revenues, records)
-  prove every payee in @agreements { has_earned_from_rolls(payee, @district, @rolls) } by {
-    revenues_stand_for_rolls(payee, @district, revenues, @rolls)
-  }
+  proof revenues_stand_for_rolls(@agreements, @district, revenues, @rolls)
 
+  // Pay them, and deal with any surplus.
   before_payout = fund.totals(@district, @rolls, @agreements, @released)
   spec unpaid = @agreements
   payout = fund.pay_out(@district, before_payout, edit @agreements)
-  proof agreements.shares_still_fit(unpaid, @agreements)
   @released = payout.after.released
-  prove every at, payee in @agreements {
-    if paid_since(old @agreements, @agreements, at) > 0 {
-      is_from_own_tax(payee.paid, payee.terms, @rolls)
-    }
-  } by {
-    earnings_are_collected(payee, @district, @rolls)
-  }
+  proof agreements.shares_still_fit(unpaid, @agreements)
+  proof earnings_are_collected(@agreements, @district, @rolls)
 
+  // Issue the statement.
   overpaid_changes = overpayments.changed_since(opening_overpaid, @rolls, @district.first_year())
   statement = report.statement(Figures {
     district: @district.name,
@@ -401,4 +395,19 @@ fn Ledger.check_is_next(self, year: Year) {
   next = @district.first_year() + @statements.size
   if @district.first_year() <= year < next { fail Refusal.already_closed(year) }
   if year != next { fail Refusal.not_next(next) }
+}
+
+fn rates_from(district: District, year: Year, rows: [Row<Levy>]) -> Rates {
+  claim if succeeds { result.total.mills == rows.sum(row => row.value.mills) }
+  claim if succeeds {
+    result.total.captured == rows.sum(row => levies.captured_mills(district, year, row.value))
+  }
+
+  claim if succeeds {
+    every row in rows { levies.is_named_if_alike(district, row.value.name) }
+  }
+
+  levies.rates(district, year, rows.map(row => row.value)) catch e {
+    fail Mistake { input: :levies, message: "{e}" }
+  }
 }

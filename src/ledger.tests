@@ -1,12 +1,11 @@
 // Runs generated histories through the ledger and through the model, and compares the statements.
 import random
 import ./agreements { Amendment, Claim, Terms }
-import ./levies { Levy }
 import ./model { Deal, Lot, Model, Rules, Stake, TaxYear, apportion }
 import ./money { Money }
 import ./parcels { Change, NewLot, Parcel }
 import ./projects { Listing }
-import ./records { Appeal, Assessment, Collection, Row }
+import ./records { Appeal, Assessment, Collection }
 import ./statements { Line, amounts_of, parsed_rows_of }
 import ./tax { Mills }
 

@@ -3,7 +3,7 @@ import ./names { Name }
 import ./parcels { Parcels }
 import ./projects { Members }
 import ./records { Records }
-import ./roll { Roll }
+import ./roll { Roll, same_but_for_payments }
 
 // Carries the last closed year's projects through this year's changes, and then adds its listings.
 pub fn next_members(closed: [Roll], parcels: Parcels, records: Records) -> Members {
@@ -28,6 +28,7 @@ pub fn next_members(closed: [Roll], parcels: Parcels, records: Records) -> Membe
   members
 }
 
+// The roll has the year's listings, and a parcel that nothing names is where it was last year.
 pub spec fn has_projects(roll: Roll, closed: [Roll], records: Records) -> Bool {
   (every row in records.projects { roll.project_of(row.value.parcel) == row.value.project })
     and every id, account in roll.accounts {
@@ -38,4 +39,10 @@ pub spec fn has_projects(roll: Roll, closed: [Roll], records: Records) -> Bool {
 spec fn is_untouched(id: Name, records: Records) -> Bool {
   not records.changes.any(row => row.value.names(id))
     and not records.projects.any(row => row.value.parcel == id)
+}
+
+// The roll gets its projects before its payments, and posting those changes none of them.
+pub proof fn payments_keep_projects(before: Roll, after: Roll, closed: [Roll], records: Records) {
+  require has_projects(before, closed, records), same_but_for_payments(before, after)
+  claim has_projects(after, closed, records)
 }
