@@ -34,6 +34,7 @@ README.md and the comments in src/ cite these by number.
 - A run applies parcel changes, then projects, assessments, collections, appeals, amendments,
   agreements and claims, and pays last. Changes, appeals, agreements and claims go in their file's
   order, so a withdrawal goes below the claim that it takes back.
+- The ledger is locked while a year is closed, so two runs at once take turns.
 - Years after `last_year` close as usual, so that late tax, appeals and unpaid claims are settled.
 - A bill is rounded half up to a cent. Revenue and the fee are rounded down.
 - When a base or a payment is divided, odd cents go to the shares that lost most by rounding, and
@@ -50,8 +51,10 @@ README.md and the comments in src/ cite these by number.
   may come to more than the district's.
 
 ### Appeals
-- An appeal can't change a base, or name the year that's being closed. That year's value goes in the
-  assessments.
+- An appeal can't change a base or a closed year's rates, or name the year that's being closed. That
+  year's value goes in the assessments.
+- A parcel takes the value of its last appeal for a tax year. An appeal or a late payment has a row
+  on the statement even if it changes the revenue by 0.00.
 - An appeal that lowers a bill refunds the tax that was paid above the new one, and leaves what's
   overpaid as it was.
 - The extra tax on a raised bill counts as it arrives, as a late payment. What was already overpaid,
@@ -70,7 +73,7 @@ README.md and the comments in src/ cite these by number.
 - Unpaid claims earn no interest and never expire. A surplus is released even if an annual cap or a
   lack of room leaves claims unpaid.
 - AGREEMENTS and PROJECT AGREEMENTS go by priority, with equals in the order in which they were
-  first listed.
+  first listed. NEW CLAIMS goes in the file's order.
 
 ### Reading the input
 - Every levy that the rules name has to be listed each year, even at 0 mills.
