@@ -370,6 +370,13 @@ pub fn Ledger.after_year(take self, year: Year, records: Records) -> Ledger {
 
   // Issue the statement.
   overpaid_changes = overpayments.changed_since(opening_overpaid, @rolls, @district.first_year())
+  proof overpayments.start_stands_for_rolls(
+    overpaid_changes,
+    opening_overpaid,
+    old @rolls,
+    @rolls,
+    @district.first_year(),
+  )
   statement = report.statement(Figures {
     district: @district.name,
     year,

@@ -1,7 +1,7 @@
 // Finds what a run has changed in the amounts that parcels have overpaid for closed years.
 import ./money { Amount }
 import ./names { Name }
-import ./roll { Roll }
+import ./roll { Roll, continues }
 
 // What a parcel had overpaid when the run began, and what it has overpaid on its bill now.
 pub data Overpayment { tax_year: Int, parcel: Name, billed: Amount, before: Amount, now: Amount }
@@ -52,6 +52,35 @@ spec fn lists_every_overpaid_change(
         and each.billed == roll.billed_to(id)
         and each.before == before
         and each.now == roll.overpaid_by(id)
+    }
+  }
+}
+
+// This carries that step over from the amounts that were noted at the start to the rolls that they
+// came from, which rule 10 compares. Without it, the prover needs a long search.
+pub proof fn start_stands_for_rolls(
+  listed: [Overpayment],
+  start: [Overpaid],
+  before: [Roll],
+  after: [Roll],
+  first_year: Int,
+) {
+  require start.size == before.size, before.size <= after.size
+  require every at, was in before {
+    lists_every_overpaid_change(listed, start[at], after[at], first_year + at)
+      and continues(was, after[at])
+      and every id: Name { (start[at].get(id) else 0) == was.overpaid_by(id) }
+  }
+
+  claim every at, was in before {
+    every id: Name {
+      was.overpaid_by(id) == after[at].overpaid_by(id) or any each in listed {
+        each.tax_year == first_year + at
+          and each.parcel == id
+          and each.billed == after[at].billed_to(id)
+          and each.before == was.overpaid_by(id)
+          and each.now == after[at].overpaid_by(id)
+      }
     }
   }
 }
